@@ -4,6 +4,8 @@
 // An interrupt finds its entry with a count of leading zeros and two shifts.
 import /src/engine { Engine, degrees_per_cycle, steps_per_tooth }
 
+part physics
+
 // Periods are grouped as a floating-point format would group them, so that every speed has the
 // same relative precision. Each doubling of the period has 128 buckets.
 const fraction_bits = 7
@@ -24,9 +26,15 @@ pub type Predictor {
   pub readonly distance: Distance,
   times: List<u32>,
 }
+  claim @times.size == bucket_count
+  claim every bucket in 0..bucket_count {
+    @times[bucket] <= longest_time
+      and is_safe(@engine, @distance, window_of(@engine, bucket), @times[bucket])
+  }
 
 pub fn Predictor.new(engine: Engine, distance: Distance) -> Predictor {
   require distance <= degrees_per_cycle * engine.teeth
+  claim result.engine == engine, result.distance == distance
 
   var times = List<u32>()
   for bucket in 0..bucket_count {
@@ -42,6 +50,8 @@ pub fn Predictor.safe_time(self, period: Period) -> Int {
 }
 
 fn bucket_of(period: Time) -> Bucket {
+  claim shortest_period(result) <= period
+
   shift = max(period.bit_width() - fraction_bits - 1, 0)
   (shift << fraction_bits) + (period >> shift)
 }
@@ -75,6 +85,9 @@ fn is_safe(engine: Engine, distance: Distance, window: Time, time: Time) -> Bool
 }
 
 fn longest_safe_time(engine: Engine, distance: Distance, window: Time) -> Time {
+  claim is_safe(engine, distance, window, result)
+  claim result == longest_time or not is_safe(engine, distance, window, result + 1)
+
   var safe: Time = 0, too_long = longest_time + 1
   while too_long - safe > 1 {
     middle = (safe + too_long) / 2

@@ -1,0 +1,153 @@
+// Why a predicted deadline is never late, for any motion of the shaft. None of this runs.
+part of predictor
+
+// The shaft's angle at each tick, in units of which `scale` make a step. The scale can be as fine
+// as you like, so the shaft isn't limited to whole steps.
+pub spec data Motion { angles: List<Int>, scale: Int }
+
+spec fn speed(motion: Motion, tick: Int) -> Int {
+  require 0 <= tick < motion.angles.size - 1
+
+  motion.angles[tick + 1] - motion.angles[tick]
+}
+
+pub spec fn never_reverses(motion: Motion) -> Bool {
+  every later in 0..motion.angles.size {
+    every earlier in 0..later { motion.angles[earlier] <= motion.angles[later] }
+  }
+}
+
+// The shaft never gains speed faster than the limit. It may lose speed as abruptly as it likes.
+// An rpm is 6 degrees a second, a degree is `teeth` steps, and a second is a million ticks.
+pub spec fn is_within_limit(motion: Motion, engine: Engine) -> Bool {
+  motion.scale > 0 and gains_at_most(motion, engine.limit * 6 * engine.teeth * motion.scale)
+}
+
+spec fn gains_at_most(motion: Motion, limit: Int) -> Bool {
+  every tick in 1..motion.angles.size - 1 {
+    (speed(motion, tick) - speed(motion, tick - 1)) * 1_000_000 * 1_000_000 <= limit
+  }
+}
+
+// The shaft goes past this angle during the tick, so that's the timestamp of a tooth there.
+pub spec fn passes(motion: Motion, angle: Int, tick: Int) -> Bool {
+  0 <= tick < motion.angles.size - 1
+    and motion.angles[tick] <= angle * motion.scale < motion.angles[tick + 1]
+}
+
+// Whatever the shaft does within the limit, it doesn't arrive at any tick up to the deadline.
+pub proof fn deadline_is_never_late(
+  predictor: Predictor,
+  motion: Motion,
+  tooth: Int,
+  period: Period,
+  now: Int,
+  tick: Int,
+) {
+  require never_reverses(motion), is_within_limit(motion, predictor.engine)
+  require passes(motion, tooth - steps_per_tooth, now - period), passes(motion, tooth, now)
+  require now <= tick <= now + predictor.safe_time(period), tick < motion.angles.size
+  claim motion.angles[tick] < (tooth + predictor.distance) * motion.scale
+
+  bucket = bucket_of(min(period, longest_time))
+  window = window_of(predictor.engine, bucket)
+  time = tick - now
+  half = half_limit(predictor.engine)
+  behind = motion.angles[now] - motion.angles[now - window]
+  ahead = motion.angles[tick] - motion.angles[now]
+  prove 0 <= window < period
+  prove behind < steps_per_tooth * motion.scale
+  prove gains_at_most(motion, 2 * (half * motion.scale))
+  prove is_safe(predictor.engine, predictor.distance, window, predictor.times[bucket])
+  sooner_is_safe(half, predictor.distance, window, time, predictor.times[bucket])
+  least_travel_behind(motion, half * motion.scale, now, window)
+  most_travel_ahead(motion, half * motion.scale, now, time)
+  speed_cancels(half * motion.scale, speed(motion, now), window, time, behind, ahead)
+  if time > 0 {
+    falls_short(half, motion.scale, predictor.distance, window, time, behind, ahead)
+  } else {
+    mul_monotonic(1, predictor.distance, motion.scale)
+  }
+}
+
+proof fn speed_grows_linearly(motion: Motion, limit: Int, from: Int, ticks: Int) {
+  require gains_at_most(motion, limit), 0 <= from, 0 <= ticks, from + ticks < motion.angles.size - 1
+  claim (speed(motion, from + ticks) - speed(motion, from)) * ticks_per_second_squared
+    <= limit * ticks
+
+  if ticks > 0 { speed_grows_linearly(motion, limit, from, ticks - 1) }
+}
+
+// To have its present speed, the shaft must have been turning nearly as fast just before.
+proof fn least_travel_behind(motion: Motion, half: Int, now: Int, window: Int) {
+  require gains_at_most(motion, 2 * half), 0 <= window <= now < motion.angles.size - 1
+  claim (motion.angles[now] - motion.angles[now - window]) * ticks_per_second_squared
+    >= speed(motion, now) * window * ticks_per_second_squared - half * window * (window + 1)
+
+  if window > 0 {
+    least_travel_behind(motion, half, now, window - 1)
+    speed_grows_linearly(motion, 2 * half, now - window, window)
+  }
+}
+
+proof fn most_travel_ahead(motion: Motion, half: Int, now: Int, time: Int) {
+  require gains_at_most(motion, 2 * half), 0 <= now < motion.angles.size - 1
+  require 0 <= time < motion.angles.size - now
+  claim (motion.angles[now + time] - motion.angles[now]) * ticks_per_second_squared
+    <= speed(motion, now) * time * ticks_per_second_squared + half * time * (time - 1)
+
+  if time > 0 {
+    most_travel_ahead(motion, half, now, time - 1)
+    speed_grows_linearly(motion, 2 * half, now, time - 1)
+  }
+}
+
+// The kernel can't see the present speed, but it drops out of those two bounds.
+proof fn speed_cancels(half: Int, present: Int, window: Int, time: Int, behind: Int, ahead: Int) {
+  require window >= 0, time >= 0
+  require behind * ticks_per_second_squared
+    >= present * window * ticks_per_second_squared - half * window * (window + 1)
+  require ahead * ticks_per_second_squared
+    <= present * time * ticks_per_second_squared + half * time * (time - 1)
+  claim (ahead * window - behind * time) * ticks_per_second_squared
+    <= half * window * time * (window + time)
+
+  unit = ticks_per_second_squared
+  mul_monotonic(present * window * unit - half * window * (window + 1), behind * unit, time)
+  mul_monotonic(ahead * unit, present * time * unit + half * time * (time - 1), window)
+}
+
+spec fn fits(half: Int, distance: Int, window: Int, time: Int) -> Bool {
+  half * window * time * (window + time)
+    <= (distance * window - steps_per_tooth * time) * ticks_per_second_squared
+}
+
+proof fn sooner_is_safe(half: Int, distance: Int, window: Int, sooner: Int, time: Int) {
+  require half >= 0, window >= 0, 0 <= sooner <= time, fits(half, distance, window, time)
+  claim fits(half, distance, window, sooner)
+
+  prove sooner * (window + sooner) <= time * (window + time)
+
+  mul_monotonic(sooner * (window + sooner), time * (window + time), half * window)
+}
+
+proof fn falls_short(
+  half: Int,
+  scale: Int,
+  distance: Int,
+  window: Int,
+  time: Int,
+  behind: Int,
+  ahead: Int,
+) {
+  require scale > 0, window >= 0, time > 0, behind < steps_per_tooth * scale
+  require fits(half, distance, window, time)
+  require (ahead * window - behind * time) * ticks_per_second_squared
+    <= half * scale * window * time * (window + time)
+  claim ahead < distance * scale
+
+  spare = (distance * window - steps_per_tooth * time) * ticks_per_second_squared
+  mul_monotonic(half * window * time * (window + time), spare, scale)
+  mul_monotonic(behind + 1, steps_per_tooth * scale, time)
+  if ahead >= distance * scale { mul_monotonic(distance * scale, ahead, window) }
+}
