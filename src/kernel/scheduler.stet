@@ -1,0 +1,55 @@
+// One processor, which always runs the job with the earliest deadline.
+import /src/plan { Interval }
+
+// A job is settled at its release. The scheduler never learns the engine's speed.
+pub data Job {
+  task: Size,
+  version: Size,
+  cost: Interval,
+  released: Int,
+  deadline: Int,
+  angle: Int? = none,  // This is the pass that released it, in degrees since the start.
+}
+
+// A job that ends with work left has missed its deadline.
+pub data Ending { job: Job, time: Int, work_left: Int }
+
+data Waiting { job: Job, turn: Int, work_left: Interval }
+
+// Equal deadlines are served in order of release, so a tie never preempts.
+fn runs_before(a: Waiting, b: Waiting) -> Bool {
+  a.job.deadline < b.job.deadline or (a.job.deadline == b.job.deadline and a.turn < b.turn)
+}
+
+pub type Scheduler { pub readonly now: Int = 0, waiting: Heap<Waiting> = Heap(), turns: Int = 0 }
+
+pub fn Scheduler.new() -> Scheduler { Scheduler {} }
+
+pub fn Scheduler.add(edit self, job: Job) {
+  require job.released == @now, job.deadline >= @now
+
+  @waiting.push(Waiting { job, turn: @turns, work_left: job.cost }, runs_before)
+  @turns += 1
+}
+
+// Runs the most urgent job until it finishes or its deadline stops it, and returns how it ended.
+// Returns none if `until` comes first.
+pub fn Scheduler.run(edit self, until: Int) -> Ending? {
+  require until >= @now
+
+  first = @waiting.peek() else {
+    @now = until
+    return none
+  }
+
+  stop = min(until, min(@now + first.work_left, first.job.deadline))
+  work_left = first.work_left - (stop - @now)
+  @now = stop
+  if work_left > 0 and stop < first.job.deadline {
+    @waiting.replace_first(Waiting { ..first, work_left }, runs_before)
+    return none
+  }
+
+  @waiting.pop(runs_before)
+  Ending { job: first.job, time: stop, work_left }
+}
