@@ -1,5 +1,5 @@
 // What the developers ask the kernel to run.
-import ./engine { Engine, degrees_per_cycle }
+import ./engine { Engine, Teeth, degrees_per_cycle, steps_per_tooth }
 
 pub type Rpm = Int where 0 <= it <= 20_000
 
@@ -26,3 +26,16 @@ pub type Versions = List<Version>
   where it.size > 0
     and it[0].from_rpm == 0
     and every i in 1..it.size { it[i - 1].from_rpm < it[i].from_rpm }
+
+pub fn Angles.has(self, degree: Int) -> Bool { (degree - @offset).floor_mod(@period) == 0 }
+
+// Finds an angle that the wheel can't serve, because its deadline is no further than the next
+// tooth.
+pub fn Angles.blind_angle(self, teeth: Teeth) -> Degree? {
+  for degree in 0..degrees_per_cycle {
+    next_tooth = (degree * teeth).round_up(steps_per_tooth)
+    if @has(degree) and (degree + @deadline) * teeth <= next_tooth { return degree }
+  }
+
+  none
+}

@@ -1,0 +1,62 @@
+import /src/engine { Engine }
+import /src/plan { Angles }
+import /src/samples { angle_task, truck }
+
+type FewTeeth = Int where 1 <= it <= 13
+
+// Returns all that's released by pulses with these periods, after a first one at time 0.
+fn jobs_for(plan: Plan, periods: [Int]) -> List<Job> {
+  var crank = Crank(plan, 1000), jobs = List<Job>(), released = List<Job>(), now = 0
+  crank.on_pulse(0, edit jobs)
+  for period in periods {
+    now += period
+    crank.on_pulse(now, edit released)
+    jobs.extend(released)
+  }
+
+  jobs
+}
+
+test "an angle on a tooth is released by that tooth, in each cycle" {
+  plan = Plan { engine: truck, tasks: [angle_task(720, 12, 90)] }
+  first = Job { task: 0, version: 0, cost: 900, released: 2000, deadline: 16_867, angle: 12 }
+  expect jobs_for(plan, List.filled(239, 1000))
+    == [first, Job { ..first, released: 122_000, deadline: 136_867, angle: 732 }]
+}
+
+test "an angle between teeth waits for the next, and its deadline doesn't move" {
+  plan = Plan { engine: truck, tasks: [angle_task(720, 7, 95)] }
+  expect jobs_for(plan, [1000, 1000]).map(job => (job.released, job.deadline)) == [(2000, 16_867)]
+}
+
+test "an angle at the end of the cycle isn't released before its first pass" {
+  plan = Plan { engine: truck, tasks: [angle_task(720, 719, 90)] }
+  expect jobs_for(plan, List.filled(120, 1000)).map(job => job.released) == [120_000]
+}
+
+test "the version follows the latest period" {
+  plan = Plan { engine: truck, tasks: [angle_task(6, 0, 6)] }
+  expect jobs_for(plan, [668, 667, 5000]).map(job => job.cost) == [900, 900, 300, 900]
+}
+
+test "silence counts as a long period" {
+  var crank = Crank(Plan { engine: truck, tasks: [] }, 2000), released = List<Job>()
+  crank.on_pulse(0, edit released)
+  expect crank.period_by(100) == 500 and crank.period_by(9000) == 9000
+}
+
+test "each pass is released once, whatever the pulses' timing" (
+  teeth: FewTeeth,
+  angles: Angles,
+  gaps: List<u16>,
+) {
+  // The deadline is a whole cycle, so that even a wheel with one tooth can serve it.
+  task = angle_task(angles.period, angles.offset, 720)
+  plan = Plan { engine: Engine { teeth, limit: 1000 }, tasks: [task] }
+  var expected = List<Int?>()
+  for degree in 0..=gaps.size * 360 / teeth {
+    if degree % angles.period == angles.offset % angles.period { expected.push(degree) }
+  }
+
+  expect jobs_for(plan, gaps.map(gap => Int(gap) + 1)).map(job => job.angle) == expected
+}

@@ -1,0 +1,20 @@
+// Plans for the tests of several modules.
+import ./engine { Engine }
+import ./plan { Angles, Arc, Degree, Task, Version, Versions }
+
+pub const truck = Engine { teeth: 60, limit: 1000 }
+
+pub fn two_versions() -> Versions {
+  [
+    Version { name: "full", cost: 900, from_rpm: 0 },
+    Version { name: "cheap", cost: 300, from_rpm: 1500 },
+  ]
+}
+
+pub fn angle_task(period: Arc, offset: Degree, deadline: Arc) -> Task {
+  Task {
+    name: "angle",
+    trigger: :angular(Angles { period, offset, deadline }),
+    versions: two_versions(),
+  }
+}
