@@ -1,6 +1,6 @@
 // Plans for the tests of several modules.
 import ./engine { Engine }
-import ./plan { Angles, Arc, Degree, Task, Version, Versions }
+import ./plan { Angles, Arc, Degree, Interval, Micros, Task, Times, Version, Versions }
 
 pub const truck = Engine { teeth: 60, limit: 1000 }
 
@@ -15,6 +15,14 @@ pub fn angle_task(period: Arc, offset: Degree, deadline: Arc) -> Task {
   Task {
     name: "angle",
     trigger: :angular(Angles { period, offset, deadline }),
+    versions: two_versions(),
+  }
+}
+
+pub fn timed_task(period: Interval, offset: Micros, deadline: Interval) -> Task {
+  Task {
+    name: "timed",
+    trigger: :timed(Times { period, offset, deadline }),
     versions: two_versions(),
   }
 }

@@ -60,5 +60,8 @@ pub fn Crank.on_pulse(edit self, now: Int, edit released: List<Job>) {
   }
 }
 
-// An overdue pulse shows that the shaft has slowed, so a stalled engine doesn't still look fast.
-pub fn Crank.period_by(self, now: Int) -> Period { max(@period, now - @last_pulse) }
+// Chooses a version between pulses. An overdue pulse shows that the shaft has slowed, so a stalled
+// engine doesn't still look fast.
+pub fn Crank.version_at(self, task: Size, now: Int) -> Size {
+  @bands[task].version_for(max(@period, now - @last_pulse))
+}

@@ -40,9 +40,10 @@ test "the version follows the latest period" {
 }
 
 test "silence counts as a long period" {
-  var crank = Crank(Plan { engine: truck, tasks: [] }, 2000), released = List<Job>()
+  var crank = Crank(Plan { engine: truck, tasks: [angle_task(720, 0, 90)] }, 2000)
+  var released = List<Job>()
   crank.on_pulse(0, edit released)
-  expect crank.period_by(100) == 500 and crank.period_by(9000) == 9000
+  expect crank.version_at(0, each(0, 667)) == 1 and crank.version_at(0, 668) == 0
 }
 
 test "each pass is released once, whatever the pulses' timing" (
