@@ -11,7 +11,7 @@ pub data Job {
   angle: Int? = none,  // This is the pass that released it, in degrees since the start.
 }
 
-// A job that ends with work left has missed its deadline.
+// A job ends with work left if it was stopped.
 pub data Ending { job: Job, time: Int, work_left: Int }
 
 data Waiting { job: Job, turn: Int, work_left: Interval }
@@ -52,4 +52,11 @@ pub fn Scheduler.run(edit self, until: Int) -> Ending? {
 
   @waiting.pop(runs_before)
   Ending { job: first.job, time: stop, work_left }
+}
+
+// Returns the jobs that haven't ended, with the most urgent first.
+pub fn Scheduler.unfinished(self) -> List<Ending> {
+  var waiting = copy @waiting.unordered()
+  waiting.sort_with(runs_before)
+  waiting.map(each => Ending { job: each.job, time: @now, work_left: each.work_left })
 }

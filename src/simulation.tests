@@ -1,0 +1,135 @@
+import ./engine { Engine }
+import ./plan { Angles, Rpm, Task, Version }
+import ./samples { angle_task, timed_task, truck }
+
+fn trace_of(from_rpm: Rpm, samples: [(Int, Int)]) -> Trace {
+  var ramps: List<Ramp> = [Ramp { start: 0, end: samples[0].0, from_rpm, to_rpm: samples[0].1 }]
+  for (time, rpm) in samples[1..] { ramps.push(ramps[ramps.size - 1].followed_by(time, rpm)) }
+  ramps
+}
+
+// Returns how the jobs ended, having checked that each one ends once, just as it was released.
+fn results(plan: Plan, ramps: Trace) -> List<(Ending, Verdict)> {
+  var running = List<Job>(), ended = List<(Ending, Verdict)>()
+  run(plan, ramps, event => match event {
+    :released(job) => running.push(job)
+    :ended(ending, verdict) => {
+      _ = running.remove(running.find(ending.job) else panic("this job wasn't released"))
+      ended.push((ending, verdict))
+    }
+  })
+
+  expect running.is_empty()
+  ended
+}
+
+fn verdicts(task: Task, cost: Int, ramps: Trace) -> List<Verdict> {
+  costly = Task { ..task, versions: [Version { name: "only", cost, from_rpm: 0 }] }
+  results(Plan { engine: truck, tasks: [costly] }, ramps).map(((_, verdict)) => verdict)
+}
+
+test "a job that's running when the band changes keeps its version and its cost" {
+  versions: List<Version> = [
+    Version { name: "full", cost: 9000, from_rpm: 0 },
+    Version { name: "cheap", cost: 100, from_rpm: 1500 },
+  ]
+  plan = Plan { engine: truck, tasks: [Task { ..timed_task(10_000, 0, 10_000), versions }] }
+  ended = results(plan, trace_of(1000, [(2000, 2000), (20_000, 2000)]))
+  expect ended.map(((ending, _)) => (ending.job.version, ending.time)) == [(0, 9000), (1, 10_100)]
+}
+
+test "a miss has the speed at its deadline, and the acceleration that led there" {
+  ramps = trace_of(1000, [(100_000, 1050), (300_000, 950)])
+  expect verdicts(timed_task(100_000, 0, 100_000), 100_001, ramps) == [
+    :missed(Conditions { time: 100_000, rpm: 1050, acceleration: 500 }),
+    :missed(Conditions { time: 200_000, rpm: 1000, acceleration: -500 }),
+    :missed(Conditions { time: 300_000, rpm: 950, acceleration: -500 }),
+  ]
+}
+
+test "beyond the limit, the shaft can overtake a job, whether or not that goes on to finish" {
+  // The shaft turns 12 degrees in the first millisecond, and then 18 in each.
+  ramps = trace_of(1000, [(1000, 3000), (5500, 3000), (each(6000, 20_000), 2900)])
+  expect verdicts(angle_task(720, 0, 90), 5333, ramps) == [:met]
+  expect verdicts(angle_task(720, 0, 90), each(5334, 9000, 15_000), ramps)
+    == [:overtaken(Conditions { time: 5333, rpm: 3000, acceleration: 0 })]
+}
+
+test "a job that the end of the trace cuts short isn't a miss" {
+  expect verdicts(timed_task(1000, 0, 1000), 900, trace_of(0, [(899, 0)])) == [:unfinished]
+}
+
+test "an engine at rest releases no angle task" {
+  expect verdicts(angle_task(6, 0, 6), 1, trace_of(0, [(1_000_000, 0)])).is_empty()
+}
+
+type Hundreds = Int where 0 <= it <= 80
+type WheelSize = Int where 7 <= it <= 120
+type Reach = Int where 52 <= it <= 200  // This is beyond the next tooth on each of those wheels.
+
+const leg_time = 8000  // The steepest leg is then at the highest limit that can be declared.
+
+// Returns the angle at each tick, by adding up the speed.
+fn turn_slowly(speeds: [Int]) -> List<Int> {
+  var turned: List<Int> = [0]
+  for leg in 1..speeds.size {
+    for tick in 0..leg_time {
+      step = 2 * leg_time * speeds[leg - 1] + (speeds[leg] - speeds[leg - 1]) * (2 * tick + 1)
+      turned.push(turned[turned.size - 1] + step)
+    }
+  }
+
+  turned
+}
+
+const revolution = 2 * leg_time * 60_000_000
+
+test "on any trace, each pass is released once, in time, and judged by the real shaft" (
+  first: [Hundreds; 2],
+  rest: List<Hundreds>,
+  teeth: WheelSize,
+  angles: Angles,
+  deadline: Reach,
+  keeps_limit: Bool,
+) {
+  speeds = [first[0] * 100, first[1] * 100] + rest.first_items(10).map(speed => speed * 100)
+  turned = turn_slowly(speeds)
+  var samples = List<(Int, Int)>(), limit = 1
+  for leg in 1..speeds.size {
+    samples.push((leg * leg_time, speeds[leg]))
+    if keeps_limit {
+      limit = max(limit, (speeds[leg] - speeds[leg - 1]) * 1_000_000 / leg_time)
+    }
+  }
+
+  plan = Plan {
+    engine: Engine { teeth, limit },
+    tasks: [angle_task(angles.period, angles.offset, deadline)],
+  }
+
+  ended = results(plan, trace_of(speeds[0], samples))
+
+  var expected = List<(Int, Int)>()
+  for degree in angles.offset % angles.period..100_000 by angles.period {
+    tooth = (degree * teeth).ceil_div(360)
+    ticks = turned.partition_point(angle => angle * teeth <= tooth * revolution)
+    if ticks == turned.size { break }
+    expected.push((degree, ticks - 1))
+  }
+
+  var passes = List<(Int, Int)>()
+  for (ending, verdict) in ended {
+    degree = ending.job.angle else panic("the only task is an angle task")
+    passes.push((degree, ending.job.released))
+    due = (degree + deadline) * revolution
+    if keeps_limit {
+      expect turned[min(ending.job.deadline, turned.size - 1)] * 360 < due
+    }
+
+    is_late = turned[ending.time] * 360 > due
+    expect (verdict is :overtaken(_)) == is_late
+    expect (verdict is :met) == (ending.work_left == 0 and not is_late)
+  }
+
+  expect passes.sorted() == expected
+}
