@@ -1,0 +1,156 @@
+// Reads the file of tasks, whose format is in README.md.
+import /src/engine { AccelerationLimit, Engine, Teeth, degrees_per_cycle }
+import /src/plan { Angles, Arc, Degree, Interval, Micros, Plan, Rpm, Task, Times, Trigger, Version }
+import ./mistake { Mistake }
+
+type Milliseconds = Decimal(3)
+
+// A line's words, without its comment.
+data Line { number: Int, words: List<Str> }
+
+// A task whose versions are still being read.
+data Draft { line: Int, name: Text, trigger: Trigger, versions: List<Version> = [] }
+
+pub fn parse(text: Str) -> Plan {
+  var teeth: Teeth? = none, limit: AccelerationLimit? = none
+  var drafts = List<Draft>(), names = Set<Text>()
+  for index, written in text.trim_prefix("\u{feff}").lines() {
+    line = Line { number: index + 1, words: written.cut('#').0.words().list() }
+    match line.words {
+      [] => {}
+      ["teeth", word] => {
+        if teeth is not none { fail line.mistake("the teeth were already given") }
+        teeth =
+          Teeth.of(line.quantity(word, "")) else fail line.mistake("a wheel has 1 to 1000 teeth")
+      }
+      ["limit", word] => {
+        if limit is not none { fail line.mistake("the limit was already given") }
+        limit = AccelerationLimit.of(line.quantity(word, "rpm/s"))
+          else fail line.mistake("the limit must be from 1rpm/s to 1000000rpm/s")
+      }
+      ["task", name, "every", period, ..] => {
+        if names.has(name) { fail line.mistake("there's already a task named {name}") }
+        names.add(name)
+        drafts.push(Draft {
+          line: line.number,
+          name: line.name(name),
+          trigger: line.trigger(period),
+        })
+      }
+      ["version", ..] => {
+        if drafts.is_empty() { fail line.mistake("a version must follow its task") }
+        drafts[drafts.size - 1].add_version(line)
+      }
+      ["teeth", ..] => fail line.mistake("expected a line such as: teeth 60")
+      ["limit", ..] => fail line.mistake("expected a line such as: limit 1500rpm/s")
+      ["task", ..] => fail line.mistake(task_usage)
+      else => fail line.mistake("a line must begin with teeth, limit, task or version")
+    }
+  }
+
+  engine = Engine {
+    teeth: teeth else fail Mistake { line: none, message: "it needs a line such as: teeth 60" },
+    limit: limit
+      else fail Mistake { line: none, message: "it needs a line such as: limit 1500rpm/s" },
+  }
+
+  if drafts.is_empty() { fail Mistake { line: none, message: "it has no tasks" } }
+  Plan { engine, tasks: drafts.map(draft => draft.finish(engine.teeth)) }
+}
+
+const task_usage = "expected: task NAME every PERIOD [at OFFSET] [within DEADLINE]"
+
+fn Line.trigger(self, period: Str) -> Trigger {
+  is_angle = period.ends_with("deg")
+  zero: Str = if is_angle { "0deg" } else { "0us" }
+  (offset, deadline) = match @words[4..] {
+    [] => (zero, period)
+    ["at", start] => (start, period)
+    ["within", allowed] => (zero, allowed)
+    ["at", start, "within", allowed] => (start, allowed)
+    else => fail @mistake(task_usage)
+  }
+
+  if is_angle { return :angular(@angles(period, offset, deadline)) }
+  :timed(Times { period: @interval(period), offset: @time(offset), deadline: @interval(deadline) })
+}
+
+fn Line.angles(self, period_word: Str, offset_word: Str, deadline_word: Str) -> Angles {
+  period = @arc(period_word)
+  if degrees_per_cycle % period != 0 {
+    fail @mistake("{period_word} doesn't divide the 720deg cycle")
+  }
+
+  offset = Degree.of(@quantity(offset_word, "deg"))
+    else fail @mistake("{offset_word} isn't from 0deg to 719deg")
+  Angles { period, offset, deadline: @arc(deadline_word) }
+}
+
+fn Draft.add_version(edit self, line: Line) {
+  (name, cost, speed) = match line.words[1..] {
+    [name, cost] => (name, cost, 0)
+    [name, cost, "from", word] => (name, cost, line.quantity(word, "rpm"))
+    else => fail line.mistake("expected: version NAME COST [from SPEED]")
+  }
+
+  from_rpm = Rpm.of(speed) else fail line.mistake("a speed must be from 0rpm to 20000rpm")
+  if @versions.is_empty() and from_rpm > 0 {
+    fail line.mistake("a task's first version must be from 0rpm")
+  }
+
+  if @versions.last() is some(slower) and from_rpm <= slower.from_rpm {
+    fail line.mistake("this version must be from a higher speed than {slower.name}")
+  }
+
+  if @versions.any(version => version.name == name) {
+    fail line.mistake("{@name} already has a version named {name}")
+  }
+
+  @versions.push(Version { name: line.name(name), cost: line.interval(cost), from_rpm })
+}
+
+fn Draft.finish(self, teeth: Teeth) -> Task {
+  if @versions.is_empty() {
+    fail Mistake { line: @line, message: "{@name} has no versions" }
+  }
+
+  if @trigger is :angular(angles) and angles.blind_angle(teeth) is some(degree) {
+    message = "no tooth would release {@name} at {degree}deg before its deadline"
+    fail Mistake { line: @line, message }
+  }
+
+  Task { name: @name, trigger: @trigger, versions: @versions }
+}
+
+fn Line.name(self, word: Str) -> Text {
+  if word.chars.any(char => char.is_unsafe_to_print()) {
+    fail @mistake("a name can't have control characters")
+  }
+
+  word
+}
+
+fn Line.arc(self, word: Str) -> Arc {
+  Arc.of(@quantity(word, "deg")) else fail @mistake("{word} isn't from 1deg to 720deg")
+}
+
+fn Line.interval(self, word: Str) -> Interval {
+  Interval.of(@time(word)) else fail @mistake("a period, a deadline or a cost can't be {word}")
+}
+
+fn Line.time(self, word: Str) -> Micros {
+  micros = micros_in(word) else fail @mistake("expected a time such as 250us or 2.5ms, not {word}")
+  Micros.of(micros) else fail @mistake("{word} isn't from 0 to ten million seconds")
+}
+
+fn micros_in(word: Str) -> Int? {
+  if word.strip_suffix("ms") is some(number) { return Milliseconds.read(number)?.units }
+  (try word.strip_suffix("us")).to_int()
+}
+
+fn Line.quantity(self, word: Str, unit: Str) -> Int {
+  word.strip_suffix(unit)?.to_int()
+    else fail @mistake("expected a whole number such as 60{unit}, not {word}")
+}
+
+fn Line.mistake(self, message: Str) -> Mistake { Mistake { line: @number, message } }

@@ -1,0 +1,101 @@
+import /src/samples { two_versions }
+
+const whole = """
+  # A comment
+  teeth 60
+  limit 1500rpm/s  # Another
+
+  task fuel every 120deg at 30deg within 90deg
+    version full 0.9ms
+    version cheap 300us from 1500rpm
+  task pedal every 10ms at 2.5ms within 5ms
+    version only 1us
+  """
+
+fn trigger_of(clauses: Str) -> Trigger {
+  parse("teeth 60\nlimit 1rpm/s\ntask t {clauses}\nversion v 1us").tasks[0].trigger
+}
+
+fn complaint(text: Str) -> Text {
+  _ = parse(text) catch mistake { return "{mistake.line else 0}: {mistake.message}" }
+  "accepted"
+}
+
+test "every part of the format is read" {
+  expect parse(each(whole, "\u{feff}" + whole.replace("\n", "\r\n"))) == Plan {
+    engine: Engine { teeth: 60, limit: 1500 },
+    tasks: [
+      Task {
+        name: "fuel",
+        trigger: :angular(Angles { period: 120, offset: 30, deadline: 90 }),
+        versions: two_versions(),
+      },
+      Task {
+        name: "pedal",
+        trigger: :timed(Times { period: 10_000, offset: 2500, deadline: 5000 }),
+        versions: [Version { name: "only", cost: 1, from_rpm: 0 }],
+      },
+    ],
+  }
+}
+
+test "the offset defaults to 0, and the deadline to the period" {
+  expect trigger_of("every 90deg") == :angular(Angles { period: 90, offset: 0, deadline: 90 })
+  expect trigger_of("every 9us at 2us") == :timed(Times { period: 9, offset: 2, deadline: 9 })
+  expect trigger_of("every 9us within 20us") == :timed(Times { period: 9, offset: 0, deadline: 20 })
+}
+
+test "mistakes about the engine" {
+  expect complaint("") == "0: it needs a line such as: teeth 60"
+  expect complaint("teeth 60") == "0: it needs a line such as: limit 1500rpm/s"
+  expect complaint("teeth 60\nlimit 1rpm/s") == "0: it has no tasks"
+  expect complaint("teeth {each(0, 1001)}") == "1: a wheel has 1 to 1000 teeth"
+  expect complaint("teeth 6\nteeth 6") == "2: the teeth were already given"
+  expect complaint("limit 1rpm/s\nlimit 1rpm/s") == "2: the limit was already given"
+  expect complaint("limit 0rpm/s") == "1: the limit must be from 1rpm/s to 1000000rpm/s"
+  expect complaint("limit 15") == "1: expected a whole number such as 60rpm/s, not 15"
+  expect complaint("limit 15 rpm/s") == "1: expected a line such as: limit 1500rpm/s"
+  expect complaint("wheel 60") == "1: a line must begin with teeth, limit, task or version"
+}
+
+test "mistakes in a task" {
+  expect complaint(each("task a", "task a every 1ms within")) == "1: {task_usage}"
+  expect complaint("task a every 7deg") == "1: 7deg doesn't divide the 720deg cycle"
+  expect complaint("task a every 6deg at 720deg") == "1: 720deg isn't from 0deg to 719deg"
+  expect complaint("task a every 6deg within 721deg") == "1: 721deg isn't from 1deg to 720deg"
+  expect complaint("task a every 6deg at 1ms")
+    == "1: expected a whole number such as 60deg, not 1ms"
+  expect complaint("task a every 0ms") == "1: a period, a deadline or a cost can't be 0ms"
+  expect complaint("task a every -1us") == "1: -1us isn't from 0 to ten million seconds"
+  expect complaint("task a every 1.0005ms")
+    == "1: expected a time such as 250us or 2.5ms, not 1.0005ms"
+  expect complaint("task a\u{1b} every 1ms") == "1: a name can't have control characters"
+  expect complaint("{whole}\ntask fuel every 1ms") == "10: there's already a task named fuel"
+  expect complaint("{whole}\ntask a every 1ms") == "10: a has no versions"
+}
+
+test "a deadline has to be beyond the tooth that releases the task" {
+  expect complaint("{whole}\ntask a every 8deg within 4deg\nversion v 1us")
+    == "10: no tooth would release a at 8deg before its deadline"
+  expect complaint("{whole}\ntask a every 8deg within 5deg\nversion v 1us") == "accepted"
+}
+
+test "mistakes in a version" {
+  expect complaint("version v 1us") == "1: a version must follow its task"
+  expect complaint("task a every 1ms\nversion v 1us from 1rpm")
+    == "2: a task's first version must be from 0rpm"
+  expect complaint("{whole}\nversion v") == "10: expected: version NAME COST [from SPEED]"
+  expect complaint("{whole}\nversion v 1us")
+    == "10: this version must be from a higher speed than only"
+  expect complaint("{whole}\nversion only 1us from 1rpm")
+    == "10: pedal already has a version named only"
+  expect complaint("{whole}\nversion v 1us from 20001rpm")
+    == "10: a speed must be from 0rpm to 20000rpm"
+}
+
+test "a damaged file is read or refused, and never panics" (position: u16, new_byte: u8?) {
+  var bytes = copy whole.bytes
+  index = Int(position) % bytes.size
+  if new_byte is some(byte) { bytes[index] = byte } else { bytes.truncate(index) }
+  _ = complaint(bytes.utf8_lossy())
+}
