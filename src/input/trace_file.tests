@@ -1,0 +1,41 @@
+fn complaint(text: Str) -> Text {
+  _ = parse(text) catch mistake { return "{mistake.line else 0}: {mistake.message}" }
+  "accepted"
+}
+
+test "samples become ramps, which carry the angle on" {
+  expect parse(
+    each(
+      "ms,rpm\n0,600\n1.5,700\n2,0\n",
+      "gear, rpm, ms\r\n1, 600, 0\r\n\r\n1, 700, 1.5\r\n2, 0, 2",
+    )
+  )
+    == [
+      Ramp { start: 0, end: 1500, from_rpm: 600, to_rpm: 700 },
+      Ramp { start: 1500, end: 2000, from_rpm: 700, to_rpm: 0, travel: 1300 * 1500 },
+    ]
+}
+
+test "mistakes in the times" {
+  expect complaint(each("", "ms,rpm", "ms,rpm\n0,5")) == "0: it needs at least two samples"
+  expect complaint("ms,rpm\n1,5\n2,5") == "2: the first sample must be at 0 ms"
+  expect complaint("ms,rpm\n0,5\n0,6") == "3: each sample must be later than the one before"
+  expect complaint("ms,rpm\n0,5\n2,5\n{each(1, 2)},5")
+    == "4: each sample must be later than the one before"
+  expect complaint("ms,rpm\n0,5\n{each("-1", "10000000000.001")},5")
+    == "3: a time must be from 0 to ten million seconds"
+  expect complaint("ms,rpm\n0,20000\n9999999999.999,20000\n10000000000,0") == "accepted"
+}
+
+test "mistakes in the cells" {
+  expect complaint("ms,rpm\n0,{each(-1, 20_001)}") == "2: rpm: must be 0 to 20000"
+  expect complaint("ms,speed\n0,5") == "2: rpm: there's no column with this name"
+  expect complaint("ms,rpm\n0,5,5") == "2: a row has a different number of cells than the header"
+}
+
+test "a damaged file is read or refused, and never panics" (position: u16, new_byte: u8?) {
+  var bytes = copy "ms,rpm\n0,600\n1.5,700\n2000,0\n".bytes
+  index = Int(position) % bytes.size
+  if new_byte is some(byte) { bytes[index] = byte } else { bytes.truncate(index) }
+  _ = complaint(bytes.utf8_lossy())
+}
