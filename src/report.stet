@@ -1,0 +1,117 @@
+// Counts how jobs ended, and reports the speeds and accelerations where deadlines were missed.
+import unicode
+import ./kernel/scheduler { Ending }
+import ./plan { Plan }
+import ./simulation { Conditions, Trace, Verdict }
+
+pub type Step = Int where 1 <= it <= 1_000_000
+
+// Misses are grouped into ranges of speed and acceleration that are this wide.
+pub data Steps { rpm: Step, acceleration: Step }
+
+data Counts { met: Int = 0, missed: Int = 0, overtaken: Int = 0, unfinished: Int = 0 }
+
+// One row of the table of misses. Its speed and acceleration are the lowest of their ranges.
+data Region { rpm: Int, acceleration: Int, task: Size, version: Size, is_overtaken: Bool }
+
+Region is Ordered
+
+data Misses { count: Int = 0, first_time: Int, most_work_left: Int = 0 }
+
+pub type Tally { steps: Steps, by_version: List<List<Counts>>, misses: Map<Region, Misses> = Map() }
+
+pub fn Tally.new(plan: Plan, steps: Steps) -> Tally {
+  Tally { steps, by_version: plan.tasks.map(task => List.filled(task.versions.size, Counts {})) }
+}
+
+pub fn Tally.has_misses(self) -> Bool { not @misses.is_empty() }
+
+pub fn Tally.add(edit self, ending: Ending, verdict: Verdict) {
+  claim @has_misses() == ((old self).has_misses() or verdict is :missed(_) | :overtaken(_))
+
+  edit counts = @by_version[ending.job.task][ending.job.version]
+  match verdict {
+    :met => counts.met += 1
+    :unfinished => counts.unfinished += 1
+    :missed(conditions) => {
+      counts.missed += 1
+      @add_miss(ending, conditions, is_overtaken: false)
+    }
+    :overtaken(conditions) => {
+      counts.overtaken += 1
+      @add_miss(ending, conditions, is_overtaken: true)
+    }
+  }
+}
+
+fn Tally.add_miss(edit self, ending: Ending, conditions: Conditions, is_overtaken: Bool) {
+  region = Region {
+    rpm: range_start(conditions.rpm, @steps.rpm),
+    acceleration: range_start(conditions.acceleration, @steps.acceleration),
+    task: ending.job.task,
+    version: ending.job.version,
+    is_overtaken,
+  }
+
+  edit misses = @misses.get_or_insert(region, Misses { first_time: conditions.time })
+  misses.count += 1
+  misses.first_time = min(misses.first_time, conditions.time)
+  misses.most_work_left = max(misses.most_work_left, ending.work_left)
+}
+
+fn range_start(value: Int, step: Step) -> Int { value - value.floor_mod(step) }
+
+pub fn Tally.report(self, plan: Plan, ramps: Trace) -> Text {
+  "{@job_table(plan)}\n{limit_summary(plan, ramps)}\n\n{@miss_table(plan)}"
+}
+
+fn Tally.job_table(self, plan: Plan) -> Text {
+  var rows: List<List<Text>> = [
+    ["task", "version", "released", "met", "missed", "overtaken", "unfinished"],
+  ]
+  for index, task in plan.tasks {
+    for version, counts in @by_version[index] {
+      numbers = [counts.met, counts.missed, counts.overtaken, counts.unfinished]
+      labels: List<Text> = [task.name, task.versions[version].name, "{numbers.sum()}"]
+      rows.push(labels + numbers.map(number => "{number}"))
+    }
+  }
+
+  unicode.format_table(rows, [:left, :left, :right, :right, :right, :right, :right])
+}
+
+fn limit_summary(plan: Plan, ramps: Trace) -> Text {
+  limit = plan.engine.limit
+  too_steep = ramps.filter(ramp => ramp.exceeds(limit))
+  steepest = too_steep.max_by(ramp => (ramp.acceleration(), -ramp.start))
+    else return "The trace stays within the limit of {limit} rpm/s."
+  "The trace exceeds the limit of {limit} rpm/s, so the shaft may arrive before a deadline.\n"
+    + "It first does at {milliseconds(too_steep[0].start)} ms, and is steepest at "
+    + "{milliseconds(steepest.start)} ms, with at least {steepest.acceleration()} rpm/s."
+}
+
+fn Tally.miss_table(self, plan: Plan) -> Text {
+  if not @has_misses() { return "No deadline was missed.\n" }
+  var rows: List<List<Text>> = [
+    ["rpm", "rpm/s", "task", "version", "misses", "first at ms", "most work left"],
+  ]
+  for region in @misses.keys().sorted() {
+    misses = @misses[region]
+    task = plan.tasks[region.task]
+    rows.push([
+      "{region.rpm} to {region.rpm + @steps.rpm - 1}",
+      "{region.acceleration} to {region.acceleration + @steps.acceleration - 1}",
+      task.name,
+      task.versions[region.version].name,
+      "{misses.count}",
+      milliseconds(misses.first_time),
+      if region.is_overtaken { "overtaken" } else { "{misses.most_work_left} us" },
+    ])
+  }
+
+  total = @misses.values().sum(misses => misses.count)
+  "{total.with_noun("deadline was", "deadlines were")} missed:\n"
+    + unicode.format_table(rows, [:right, :right, :left, :left, :right, :right, :right])
+}
+
+pub fn milliseconds(micros: Int) -> Text { "{micros / 1000}.{(micros % 1000).zero_pad(3)}" }
