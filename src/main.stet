@@ -2,6 +2,7 @@
 import cli
 import io
 import system
+import ./event_log
 import ./input/mistake { Mistake }
 import ./input/plan_file
 import ./input/trace_file
@@ -15,6 +16,7 @@ data Options {
   speeds: cli.File,               // a CSV file with the columns ms and rpm
   rpm_step: Step = 100,           // group misses into ranges of N rpm
   acceleration_step: Step = 100,  // group misses into ranges of N rpm/s
+  log: Bool,                      // first print each job's release and end
 }
 
 Options is cli.Cli { tasks as "TASKS", speeds as "TRACE" }
@@ -35,8 +37,10 @@ fn simulate_and_print(plan: Plan, ramps: Trace, options: Options) -> Bool {
   io.with_stdout(print => {
     simulation.run(plan, ramps, event => {
       if event is :ended(ending, verdict) { tally.add(ending, verdict) }
+      if options.log { print(event_log.line(plan, event)) }
     })
 
+    if options.log { print("\n") }
     print(tally.report(plan, ramps))
   })
 

@@ -19,6 +19,7 @@ fn with_tool(scene: fn()) {
       ("tasks", task_file),
       ("slow", "ms,rpm\n0,1000\n65,1000\n"),
       ("fast", "ms,rpm\n0,2000\n60,2000\n"),
+      ("jolt", "ms,rpm\n0,1000\n1,3000\n16,3000\n"),
       ("empty", ""),
     ],
     scene,
@@ -60,6 +61,33 @@ test "a miss is reported, and the exit code is 1" with scenarios {
     expect run_command("tasks slow") == CommandResult { exit_code: 1, stdout: slow_report }
     regrouped = run_command("tasks slow --rpm-step 300 --acceleration-step 10")
     expect regrouped.stdout.contains("900 to 1199  0 to 9  fuel")
+  })
+}
+
+test "--log lists each release and end before the report" with scenarios {
+  stdout = """
+    0.000 fuel full released for 0 deg, deadline 14.867
+    1.000 pedal only released, deadline 6.000
+    4.000 pedal only met (job of 1.000)
+    14.867 fuel full missed at 1000 rpm and 0 rpm/s, 133 us left (job of 0.000)
+    41.000 pedal only released, deadline 46.000
+    44.000 pedal only met (job of 41.000)
+    60.000 fuel full released for 360 deg, deadline 74.867
+    65.000 fuel full unfinished, 7000 us left (job of 60.000)
+
+    {slow_report}
+    """
+  with_tool(() => {
+    expect run_command("tasks slow --log") == CommandResult { exit_code: 1, stdout }
+  })
+}
+
+test "a jolt beyond the limit is reported, with the job that it overtook" with scenarios {
+  with_tool(() => {
+    jolted = run_command("tasks jolt --log")
+    expect jolted.exit_code == 1
+    expect jolted.stdout.contains("14.867 fuel full overtaken at 5.333, 3000 rpm and 0 rpm/s")
+    expect jolted.stdout.contains("The trace exceeds the limit of 1000 rpm/s")
   })
 }
 
