@@ -27,7 +27,7 @@ pub type Versions = List<Version>
     and it[0].from_rpm == 0
     and every i in 1..it.size { it[i - 1].from_rpm < it[i].from_rpm }
 
-pub fn Angles.has(self, degree: Int) -> Bool { (degree - @offset).floor_mod(@period) == 0 }
+pub fn Angles.has(self, degree: Int) -> Bool { (i128(degree) - @offset).floor_mod(@period) == 0 }
 
 // Finds an angle that the wheel can't serve, because its deadline is no further than the next
 // tooth.

@@ -1,4 +1,6 @@
 // The real shaft, of which the kernel only sees pulses. Its angle is exact, so it never drifts.
+must not panic
+
 import ./engine { AccelerationLimit, Teeth }
 import ./plan { Micros, Rpm, longest_run }
 
@@ -9,7 +11,7 @@ type Travel = Int where 0 <= it <= 40_000 * longest_run
 
 // A stretch of time in which the speed changes evenly. `travel` is the angle at its start.
 pub data Ramp { start: Micros, end: Micros, from_rpm: Rpm, to_rpm: Rpm, travel: Travel = 0 }
-  where start < end
+  where start < end and travel <= 40_000 * start
 
 pub fn Ramp.followed_by(self, end: Micros, to_rpm: Rpm) -> Ramp {
   require end > @end
@@ -32,7 +34,7 @@ pub fn Ramp.rpm_at(self, time: Int) -> Int {
 pub fn Ramp.acceleration(self) -> Int { (@gain() * ticks_per_second).floor_div(@duration()) }
 
 pub fn Ramp.exceeds(self, limit: AccelerationLimit) -> Bool {
-  @gain() * ticks_per_second > limit * @duration()
+  @gain() * ticks_per_second > i128(limit) * @duration()
 }
 
 // The angle is in steps since the start of the run.

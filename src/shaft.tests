@@ -25,6 +25,10 @@ test "the last tooth of the longest and fastest run is exact" {
   expect ramp(20_000, 20_000, longest_run).passing_time(last_tooth * 360, 1000) == last_tooth * 3
 }
 
+test "the longest ramp can be compared with the highest limit" {
+  expect not ramp(1000, 0, longest_run).exceeds(1_000_000)
+}
+
 test "speed and acceleration are rounded down, but the limit is compared exactly" {
   expect ramp(1000, 999, 3_000_000).rpm_at(1) == 999
   expect ramp(1000, 999, 3_000_000).acceleration() == -1

@@ -22,11 +22,21 @@ fn runs_before(a: Waiting, b: Waiting) -> Bool {
 }
 
 pub type Scheduler { pub readonly now: Int = 0, waiting: Heap<Waiting> = Heap(), turns: Int = 0 }
+  claim is_heap(@waiting.items(), runs_before)
+  claim every each in @waiting.items() { each.job.deadline >= @now }
+
+// Counts the jobs that match in every way, including their version and cost.
+pub spec fn Scheduler.copies_of(self, job: Job) -> Int {
+  @waiting.items().count(each => each.job == job)
+}
 
 pub fn Scheduler.new() -> Scheduler { Scheduler {} }
 
 pub fn Scheduler.add(edit self, job: Job) {
   require job.released == @now, job.deadline >= @now
+  claim every other: Job {
+    @copies_of(other) == (old self).copies_of(other) + Int(other == job)
+  }
 
   @waiting.push(Waiting { job, turn: @turns, work_left: job.cost }, runs_before)
   @turns += 1
@@ -36,6 +46,26 @@ pub fn Scheduler.add(edit self, job: Job) {
 // Returns none if `until` comes first.
 pub fn Scheduler.run(edit self, until: Int) -> Ending? {
   require until >= @now
+
+  // A job leaves only by being returned, and just as it was added.
+  claim every job: Job {
+    @copies_of(job) + Int(result?.job == job) == (old self).copies_of(job)
+  }
+
+  // No job runs or ends while another has an earlier deadline.
+  claim every each in old @waiting.items() {
+    @waiting.items().has(each)
+      or every other in old @waiting.items() { each.job.deadline <= other.job.deadline }
+  }
+
+  // A job is only stopped at its deadline, and none is kept beyond it.
+  claim if result is some(ending) {
+    ending.time == @now
+      and @now <= ending.job.deadline
+      and (ending.work_left == 0 or @now == ending.job.deadline)
+  } else {
+    @now == until
+  }
 
   first = @waiting.peek() else {
     @now = until
