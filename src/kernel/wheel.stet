@@ -8,22 +8,76 @@ import ./predictor { Distance, Predictor }
 // The predictor covers the distance from the tooth to the task's deadline.
 pub data Mark { task: Size, degree: Int, predictor: Frozen<Predictor> }
 
+// The degree is one of the task's angles, and lies after the tooth before this one and up to
+// itself.
+pub spec fn is_pass(plan: Plan, task: Int, degree: Int, tooth: Int) -> Bool {
+  0 <= task < plan.tasks.size
+    and plan.tasks[task].trigger is :angular(angles)
+    and (degree - angles.offset).floor_mod(angles.period) == 0
+    and (tooth - 1) * 360 < degree * plan.engine.teeth <= tooth * 360
+}
+
+// The predictor measures from the tooth to the deadline of the task's pass at this degree.
+pub spec fn aims_at_deadline(
+  predictor: Predictor,
+  plan: Plan,
+  task: Int,
+  degree: Int,
+  tooth: Int,
+) -> Bool {
+  0 <= task < plan.tasks.size
+    and plan.tasks[task].trigger is :angular(angles)
+    and predictor.engine == plan.engine
+    and tooth * steps_per_tooth + predictor.distance
+      == (degree + angles.deadline) * plan.engine.teeth
+}
+
+pub spec fn has_each_pass_once(marks: [Mark], plan: Plan, tooth: Int) -> Bool {
+  every task: Int {
+    every degree: Int {
+      marks.count(mark => mark.task == task and mark.degree == degree)
+        == Int(is_pass(plan, task, degree, tooth))
+    }
+  }
+}
+
+pub spec fn is_sound(marks: [Mark], plan: Plan, tooth: Int) -> Bool {
+  every mark in marks {
+    aims_at_deadline(mark.predictor, plan, mark.task, mark.degree, tooth)
+  }
+}
+
 // Returns, for each tooth, the marks that lie after the tooth before it and up to itself.
 pub fn marks_by_tooth(plan: Plan) -> List<List<Mark>> {
+  claim result.size == 2 * plan.engine.teeth
+  claim every tooth, marks in result {
+    has_each_pass_once(marks, plan, tooth) and is_sound(marks, plan, tooth)
+  }
+
   var predictors = Predictors { engine: plan.engine }, teeth = List<List<Mark>>()
   for tooth in 0..2 * plan.engine.teeth { teeth.push(marks_at(plan, tooth, edit predictors)) }
   teeth
 }
 
 fn marks_at(plan: Plan, tooth: Int, edit predictors: Predictors) -> List<Mark> {
+  proved require predictors.engine == plan.engine
+  claim predictors.engine == plan.engine
+  claim has_each_pass_once(result, plan, tooth), is_sound(result, plan, tooth)
+
   teeth = plan.engine.teeth
   here = tooth * steps_per_tooth
   first_degree = (here - steps_per_tooth).floor_div(teeth) + 1
   end_degree = here.floor_div(teeth) + 1
   var marks = List<Mark>()
   for task in 0..plan.tasks.size {
+    invariant predictors.engine == plan.engine and is_sound(marks, plan, tooth)
+    invariant is_complete_before(marks, plan, tooth, task, first_degree)
+
     :angular(angles) = plan.tasks[task].trigger else continue
     for degree in first_degree..end_degree {
+      invariant predictors.engine == plan.engine and is_sound(marks, plan, tooth)
+      invariant is_complete_before(marks, plan, tooth, task, degree)
+
       if not angles.has(degree) { continue }
       distance = Distance.of((degree + angles.deadline) * teeth - here)
         else panic("a plan has no blind angles")
@@ -34,10 +88,32 @@ fn marks_at(plan: Plan, tooth: Int, edit predictors: Predictors) -> List<Mark> {
   marks
 }
 
+spec fn is_complete_before(
+  marks: [Mark],
+  plan: Plan,
+  tooth: Int,
+  next_task: Int,
+  next_degree: Int,
+) -> Bool {
+  every task: Int {
+    every degree: Int {
+      marks.count(mark => mark.task == task and mark.degree == degree) == Int(
+        is_pass(plan, task, degree, tooth)
+          and (task < next_task or (task == next_task and degree < next_degree))
+      )
+    }
+  }
+}
+
 // Marks that are equally far from their deadlines share a table.
 type Predictors { engine: Engine, by_distance: Map<Distance, Frozen<Predictor>> = Map() }
+  claim every distance, predictor in @by_distance {
+    predictor.engine == @engine and predictor.distance == distance
+  }
 
 fn Predictors.for_distance(edit self, distance: Distance) -> Frozen<Predictor> {
+  claim @engine == old @engine, result.engine == @engine, result.distance == distance
+
   if @by_distance.get(distance) is some(known) { return known }
   predictor = Frozen.of(Predictor(@engine, distance))
   @by_distance[distance] = predictor
