@@ -2,12 +2,14 @@
 //
 // Only the count of pulses decides what's released, so no change of speed can skip or repeat a
 // pass.
-import /src/engine { degrees_per_cycle }
+import /src/engine { degrees_per_cycle, steps_per_tooth }
 import /src/plan { Plan, Rpm }
 import ./bands { Bands, period_at }
-import ./predictor { Period }
+import ./predictor { Motion, Period, is_within_limit, never_reverses, passes }
 import ./scheduler { Job }
-import ./wheel { Mark }
+import ./wheel { Mark, has_each_pass_once, is_pass, is_sound }
+
+part crank_proofs
 
 pub type Crank {
   pub readonly plan: Plan,
@@ -18,9 +20,37 @@ pub type Crank {
   pub readonly last_pulse: Int,
   period: Period,
 }
+  claim @tooth < @marks.size, @marks.size == 2 * @plan.engine.teeth
+  claim every tooth, marks in @marks {
+    has_each_pass_once(marks, @plan, tooth) and is_sound(marks, @plan, tooth)
+  }
+
+pub spec fn Crank.pulses_seen(self) -> Int { @cycle * 2 * @plan.engine.teeth + @tooth }
+
+// The motion keeps within the limit, and would give the last pulse and then one at `now`.
+pub spec fn Crank.could_be_seeing(self, motion: Motion, now: Int) -> Bool {
+  never_reverses(motion)
+    and is_within_limit(motion, @plan.engine)
+    and passes(motion, (@pulses_seen() - 1) * steps_per_tooth, @last_pulse)
+    and passes(motion, @pulses_seen() * steps_per_tooth, now)
+}
+
+// From the job's release up to its deadline, the shaft is short of the angle where it's due.
+pub spec fn is_due_before_arrival(job: Job, plan: Plan, motion: Motion) -> Bool {
+  job.task < plan.tasks.size
+    and plan.tasks[job.task].trigger is :angular(angles)
+    and job.angle is some(angle)
+    and every tick in 0..motion.angles.size {
+      if job.released <= tick <= job.deadline {
+        motion.angles[tick] < (angle + angles.deadline) * plan.engine.teeth * motion.scale
+      }
+    }
+}
 
 // The shaft is just reaching 0 degrees, and has held `rpm` since the tooth before.
 pub fn Crank.new(plan: Plan, rpm: Rpm) -> Crank {
+  claim result.plan == plan, result.pulses_seen() == 0
+
   period = period_at(rpm, plan.engine.teeth)
   Crank {
     plan,
@@ -34,23 +64,65 @@ pub fn Crank.new(plan: Plan, rpm: Rpm) -> Crank {
 // Replaces the contents of `released` with this tooth's jobs.
 pub fn Crank.on_pulse(edit self, now: Int, edit released: List<Job>) {
   require now > @last_pulse
+  claim @plan == old @plan, @last_pulse == now, @pulses_seen() == (old self).pulses_seen() + 1
+
+  // Each angle that the shaft has passed since the last pulse is released once, and no other is.
+  claim every task: Int {
+    every angle: Int {
+      released.count(job => job.task == task and job.angle == angle)
+        == Int(angle >= 0 and is_pass(@plan, task, angle, (old self).pulses_seen()))
+    }
+  }
+
+  // No deadline is later than the shaft's arrival, however it moves within the limit.
+  claim every job in released {
+    every motion: Motion {
+      if (old self).could_be_seeing(motion, now) { is_due_before_arrival(job, @plan, motion) }
+    }
+  }
 
   period = now - @last_pulse
   released.clear()
-  for mark in @marks[@tooth] {
+  for done, mark in @marks[@tooth] {
+    invariant every task: Int {
+      every angle: Int {
+        released.count(job => job.task == task and job.angle == angle)
+          == if angle < 0 {
+            0
+          } else {
+            marks_for(@marks[@tooth][..done], task, angle - @cycle * degrees_per_cycle)
+          }
+      }
+    }
+
+    invariant every job in released {
+      every motion: Motion {
+        if @could_be_seeing(motion, now) { is_due_before_arrival(job, @plan, motion) }
+      }
+    }
+
     angle = @cycle * degrees_per_cycle + mark.degree
     if angle < 0 { continue }  // The shaft was already past it at the start.
     version = @bands[mark.task].version_for(period)
-    released.push(Job {
+    job = Job {
       task: mark.task,
       version,
       cost: @plan.tasks[mark.task].versions[version].cost,
       released: now,
       deadline: now + mark.predictor.safe_time(period),
       angle,
-    })
+    }
+
+    prove every motion: Motion {
+      if @could_be_seeing(motion, now) { is_due_before_arrival(job, @plan, motion) }
+    } by {
+      job_is_due_before_arrival(self, mark, period, job, motion)
+    }
+
+    released.push(job)
   }
 
+  proof table_serves_every_cycle(self)
   @period = period
   @last_pulse = now
   @tooth += 1
