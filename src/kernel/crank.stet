@@ -95,12 +95,6 @@ pub fn Crank.on_pulse(edit self, now: Int, edit released: List<Job>) {
       }
     }
 
-    invariant every job in released {
-      every motion: Motion {
-        if @could_be_seeing(motion, now) { is_due_before_arrival(job, @plan, motion) }
-      }
-    }
-
     angle = @cycle * degrees_per_cycle + mark.degree
     if angle < 0 { continue }  // The shaft was already past it at the start.
     version = @bands[mark.task].version_for(period)

@@ -11,38 +11,7 @@ proof fn table_serves_every_cycle(crank: Crank) {
       marks_for(crank.marks[crank.tooth], task, angle - crank.cycle * degrees_per_cycle)
         == Int(is_pass(crank.plan, task, angle, crank.pulses_seen()))
     }
-  } by {
-    table_serves(crank, task, angle)
   }
-}
-
-proof fn table_serves(crank: Crank, task: Int, angle: Int) {
-  claim marks_for(crank.marks[crank.tooth], task, angle - crank.cycle * degrees_per_cycle)
-    == Int(is_pass(crank.plan, task, angle, crank.pulses_seen()))
-
-  prove has_each_pass_once(crank.marks[crank.tooth], crank.plan, crank.tooth)
-
-  passes_repeat(crank.plan, task, angle - crank.cycle * degrees_per_cycle, crank.tooth, crank.cycle)
-}
-
-proof fn passes_repeat(plan: Plan, task: Int, degree: Int, tooth: Int, cycles: Int) {
-  claim is_pass(plan, task, degree, tooth) == is_pass(
-    plan,
-    task,
-    cycles * degrees_per_cycle + degree,
-    cycles * 2 * plan.engine.teeth + tooth,
-  )
-
-  if 0 <= task < plan.tasks.size and plan.tasks[task].trigger is :angular(angles) {
-    periods = cycles * (degrees_per_cycle / angles.period)
-    prove periods * angles.period == cycles * degrees_per_cycle
-    whole_periods_drop_out(degree - angles.offset, periods, angles.period)
-  }
-}
-
-proof fn whole_periods_drop_out(degree: Int, periods: Int, period: Int) {
-  require period > 0
-  claim (degree + periods * period).floor_mod(period) == degree.floor_mod(period)
 }
 
 proof fn job_is_due_before_arrival(

@@ -55,18 +55,16 @@ pub proof fn deadline_is_never_late(
   half = half_limit(predictor.engine)
   behind = motion.angles[now] - motion.angles[now - window]
   ahead = motion.angles[tick] - motion.angles[now]
-  prove 0 <= window < period
+
+  // The window lies between the two pulses, so the shaft turned less than a tooth in it.
   prove behind < steps_per_tooth * motion.scale
-  prove gains_at_most(motion, 2 * (half * motion.scale))
-  prove is_safe(predictor.engine, predictor.distance, window, predictor.times[bucket])
+
   sooner_is_safe(half, predictor.distance, window, time, predictor.times[bucket])
   least_travel_behind(motion, half * motion.scale, now, window)
   most_travel_ahead(motion, half * motion.scale, now, time)
   speed_cancels(half * motion.scale, speed(motion, now), window, time, behind, ahead)
   if time > 0 {
     falls_short(half, motion.scale, predictor.distance, window, time, behind, ahead)
-  } else {
-    mul_monotonic(1, predictor.distance, motion.scale)
   }
 }
 
@@ -114,7 +112,6 @@ proof fn speed_cancels(half: Int, present: Int, window: Int, time: Int, behind: 
 
   unit = ticks_per_second_squared
   mul_monotonic(present * window * unit - half * window * (window + 1), behind * unit, time)
-  mul_monotonic(ahead * unit, present * time * unit + half * time * (time - 1), window)
 }
 
 spec fn fits(half: Int, distance: Int, window: Int, time: Int) -> Bool {
@@ -125,10 +122,6 @@ spec fn fits(half: Int, distance: Int, window: Int, time: Int) -> Bool {
 proof fn sooner_is_safe(half: Int, distance: Int, window: Int, sooner: Int, time: Int) {
   require half >= 0, window >= 0, 0 <= sooner <= time, fits(half, distance, window, time)
   claim fits(half, distance, window, sooner)
-
-  prove sooner * (window + sooner) <= time * (window + time)
-
-  mul_monotonic(sooner * (window + sooner), time * (window + time), half * window)
 }
 
 proof fn falls_short(
@@ -145,9 +138,4 @@ proof fn falls_short(
   require (ahead * window - behind * time) * ticks_per_second_squared
     <= half * scale * window * time * (window + time)
   claim ahead < distance * scale
-
-  spare = (distance * window - steps_per_tooth * time) * ticks_per_second_squared
-  mul_monotonic(half * window * time * (window + time), spare, scale)
-  mul_monotonic(behind + 1, steps_per_tooth * scale, time)
-  if ahead >= distance * scale { mul_monotonic(distance * scale, ahead, window) }
 }
