@@ -1,0 +1,54 @@
+#!/bin/sh
+# Runs long and extreme inputs, and checks that the number of releases is exact.
+set -eu
+
+# Checks how many jobs of a task were released, over all of its versions.
+expect_releases() {
+  count=$(awk -v task="$1" '$1 == task { total += $3 } END { print total }' out)
+  [ "$count" = "$2" ] || { echo "expected $2 releases of $1, but got: $(cat out)"; exit 1; }
+}
+
+# Each of these inputs misses some deadlines.
+simulate() {
+  code=0
+  "$PROGRAM" "$@" > out || code=$?
+  [ "$code" = 1 ] || { echo "$*: expected exit code 1, but got $code"; exit 1; }
+}
+
+# An hour, sampled every 10 ms, swings evenly about 1,500 rpm. That's 90,000 turns.
+awk 'BEGIN {
+  print "ms,rpm"
+  for (i = 0; i <= 360000; i++) {
+    phase = i % 400
+    print i * 10 "," 600 + 9 * (phase < 200 ? phase : 400 - phase)
+  }
+}' > trace
+simulate "$(dirname "$0")/../examples/truck.tasks" trace
+expect_releases injection 270000
+expect_releases misfire 45000
+expect_releases pedal 360000
+
+# The longest trace, period and cost, with the highest limit.
+cat > tasks <<END
+teeth 1
+limit 1000000rpm/s
+task cycle every 720deg
+  version only 10000000000ms
+task once every 10000000000ms
+  version only 10000000000ms
+END
+printf 'ms,rpm\n0,6\n10000000000,0\n' > trace
+simulate tasks trace
+expect_releases cycle 250000
+expect_releases once 1
+
+# The finest wheel, from rest to the top speed in one tick, and back in another.
+cat > tasks <<END
+teeth 1000
+limit 1rpm/s
+task degree every 1deg within 720deg
+  version only 10us
+END
+printf 'ms,rpm\n0,0\n0.001,20000\n3000,20000\n3000.001,0\n' > trace
+simulate tasks trace
+expect_releases degree 360000
