@@ -12,3 +12,14 @@
 4. The job with the earliest deadline is the one that runs.
 5. No miss goes unreported, and each is reported with the speed and acceleration where it happened.
 6. Interrupts never divide.
+
+## Other rules
+- The shaft starts at 0 degrees with the kernel already synchronized, and is taken to have held the first sample's speed before that. It never turns backward.
+- The timer ticks each microsecond. A pulse has the tick in which the shaft goes past the tooth, so a shaft that rests on a tooth gives no pulse until it moves off.
+- Nothing is released at the trace's last instant.
+- The limit is only on gaining speed, since braking can't make a deadline late.
+- A version is chosen from the latest tooth period, with no hysteresis. Where the timer's rounding leaves the band in doubt, the faster band wins. For a timed task, an overdue pulse counts as a longer period.
+- A job misses at its assigned deadline, even if the shaft then arrives later than predicted. Finishing exactly on the deadline meets it.
+- Equal deadlines run in order of release. Within a tick, jobs end first, then angle tasks are released, and then timed ones, each in the file's order.
+- A miss is reported with the real shaft's speed and acceleration, rounded down, at the deadline, or at the shaft's arrival if that overtook the job. A deadline that falls on a sample takes the acceleration that led up to it.
+- The kernel doesn't know that a job was overtaken, so that job runs until it finishes or its deadline comes.
