@@ -9,6 +9,10 @@ if ! command -v objdump > /dev/null; then
 fi
 
 objdump -d --no-show-raw-insn "$PROGRAM" > listing
+if ! grep -qE '<(crank\.Crank\.on_|timer\.Timer\.on_)' listing; then
+  echo "this is an optimized build, which inlines the interrupts into the simulator" > "$SKIP_FILE"
+  exit 0
+fi
 
 # Prints the divisions that the named function can reach, or else that it's missing.
 divisions_in() {

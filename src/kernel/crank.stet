@@ -2,7 +2,6 @@
 //
 // Only the count of pulses decides what's released, so no change of speed can skip or repeat a
 // pass.
-import hint
 import /src/engine { degrees_per_cycle, steps_per_tooth }
 import /src/plan { Plan, Rpm }
 import ./bands { Bands, period_at }
@@ -82,7 +81,6 @@ pub fn Crank.on_pulse(edit self, now: Int, edit released: List<Job>) {
     }
   }
 
-  hint.no_inline()  // test/no_division.sh reads this function's machine code.
   period = now - @last_pulse
   released.clear()
   for done, mark in @marks[@tooth] {

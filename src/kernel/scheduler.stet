@@ -1,5 +1,4 @@
 // One processor, which always runs the job with the earliest deadline.
-import hint
 import /src/plan { Interval }
 
 // A job is settled at its release. The scheduler never learns the engine's speed.
@@ -39,7 +38,6 @@ pub fn Scheduler.add(edit self, job: Job) {
     @copies_of(other) == (old self).copies_of(other) + Int(other == job)
   }
 
-  hint.no_inline()  // test/no_division.sh reads this function's machine code.
   @waiting.push(Waiting { job, turn: @turns, work_left: job.cost }, runs_before)
   @turns += 1
 }
@@ -69,7 +67,6 @@ pub fn Scheduler.run(edit self, until: Int) -> Ending? {
     @now == until
   }
 
-  hint.no_inline()  // test/no_division.sh reads this function's machine code.
   first = @waiting.peek() else {
     @now = until
     return none

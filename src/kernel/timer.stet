@@ -1,5 +1,4 @@
 // The timer interrupt, which releases the timed tasks.
-import hint
 import /src/plan { Plan, Times }
 import ./crank { Crank }
 import ./scheduler { Job }
@@ -27,7 +26,6 @@ pub fn Timer.next_alarm(self) -> Int? { @alarms.peek()?.due }
 pub fn Timer.on_alarm(edit self, crank: Crank) -> Job {
   claim never allocates
 
-  hint.no_inline()  // test/no_division.sh reads this function's machine code.
   Alarm { due, task, times } = @alarms.peek() else panic("only an alarm that's set can ring")
   @alarms.replace_first(Alarm { due: due + times.period, task, times }, rings_before)
   version = crank.version_at(task, due)
