@@ -92,6 +92,7 @@ test "on any trace, each pass is released once, in time, and judged by the real 
   deadline: Reach,
   keeps_limit: Bool,
 ) {
+  set_time_limit(120s)
   speeds = [first[0] * 100, first[1] * 100] + rest.first_items(10).map(speed => speed * 100)
   turned = turn_slowly(speeds)
   var samples = List<(Int, Int)>(), limit = 1

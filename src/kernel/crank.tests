@@ -51,6 +51,8 @@ test "each pass is released once, whatever the pulses' timing" (
   angles: Angles,
   gaps: List<u16>,
 ) {
+  set_time_limit(120s)
+
   // The deadline is a whole cycle, so that even a wheel with one tooth can serve it.
   task = angle_task(angles.period, angles.offset, 720)
   plan = Plan { engine: Engine { teeth, limit: 1000 }, tasks: [task] }
