@@ -8,15 +8,17 @@ if ! command -v objdump > /dev/null; then
   exit 0
 fi
 
-objdump -d --no-show-raw-insn "$PROGRAM" > listing
-if ! grep -qE '<(crank\.Crank\.on_|timer\.Timer\.on_)' listing; then
-  echo "this is an optimized build, which inlines the interrupts into the simulator" > "$SKIP_FILE"
-  exit 0
-fi
+objdump -d -l --inlines --no-show-raw-insn "$PROGRAM" > listing
 
-# Prints the divisions that the named function can reach, or else that it's missing.
+# Prints the divisions that the named function can reach, or else that it's missing. Where it was
+# inlined, the listing names it above its instructions.
 divisions_in() {
-  awk -v root=".$1#" '
+  awk -v root="$1" '
+    function record(owner) {
+      if (symbol != "" && symbol !~ /\+0x/) calls[owner] = calls[owner] " " symbol
+      if (/div|sqrt/) divisions[owner] = divisions[owner] owner ":" $0 "\n"
+    }
+
     function visit(name,    callees, count, i) {
       if (seen[name]++ || name ~ /^(rt|runtime)\./) return
       printf "%s", divisions[name]
@@ -25,14 +27,20 @@ divisions_in() {
     }
 
     { symbol = match($0, /<.*>/) ? substr($0, RSTART + 1, RLENGTH - 2) : "" }
-    /^[0-9a-f]+ </ { current = symbol; if (index(current, root)) roots[++found] = current; next }
-    symbol != "" && symbol !~ /\+0x/ { calls[current] = calls[current] " " symbol }
-    /div|sqrt/ { divisions[current] = divisions[current] current ":" $0 "\n" }
+    /^[0-9a-f]+ </ { outermost = symbol; innermost = "" }
+    /\(\):$/ { innermost = $0 }
+    /^inlined by / && index($0, "(" root ")") { is_below_root = 1 }
+    /^ +[0-9a-f]+:/ {
+      record(outermost)
+      if (is_below_root || innermost == root "():" || index(outermost, "." root "#")) {
+        record(root)
+        found = 1
+      }
 
-    END {
-      if (!found) print "missing"
-      for (each in roots) visit(roots[each])
+      is_below_root = 0
     }
+
+    END { if (found) visit(root); else print "missing" }
   ' listing
 }
 
