@@ -20,6 +20,6 @@
 - The limit is only on gaining speed, since braking can't make a deadline late.
 - A version is chosen from the latest tooth period, with no hysteresis. Where the timer's rounding leaves the band in doubt, the faster band wins. For a timed task, an overdue pulse counts as a longer period.
 - A job misses at its assigned deadline, even if the shaft then arrives later than predicted. Finishing exactly on the deadline meets it.
-- Equal deadlines run in order of release. Within a tick, jobs end first, then angle tasks are released, and then timed ones, each in the file's order.
+- Equal deadlines run in order of release. Within a tick, jobs end first, then angle tasks are released, and then timed ones, each in the file's order. A job whose deadline is the tick of its release misses at once, before the timed tasks are released.
 - A miss is reported with the real shaft's speed and acceleration, rounded down, at the deadline, or at the shaft's arrival if that overtook the job. A deadline that falls on a sample takes the acceleration that led up to it.
 - The kernel doesn't know that a job was overtaken, so that job runs until it finishes or its deadline comes.

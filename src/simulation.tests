@@ -1,4 +1,6 @@
+import ./drives { Drive }
 import ./engine { Engine }
+import ./model { SlowShaft, simulate_slowly }
 import ./plan { Angles, Rpm, Task, Version }
 import ./samples { angle_task, timed_task, truck }
 
@@ -53,6 +55,33 @@ test "beyond the limit, the shaft can overtake a job, whether or not that goes o
   expect verdicts(angle_task(720, 0, 90), 5333, ramps) == [:met]
   expect verdicts(angle_task(720, 0, 90), each(5334, 9000, 15_000), ramps)
     == [:overtaken(Conditions { time: 5333, rpm: 3000, acceleration: 0 })]
+}
+
+test "an overtaken job has the speed and acceleration at the arrival, partway through a ramp" {
+  // The shaft turns 12 degrees in the first millisecond, and the other 78 in 3,290.07 us.
+  ramps = trace_of(1000, [(1000, 3000), (6000, 5890), (20_000, 0)])
+  expect verdicts(angle_task(720, 0, 90), each(4500, 9000, 15_000), ramps)[0]
+    == :overtaken(Conditions { time: 4290, rpm: 4901, acceleration: 578_000 })
+}
+
+test "within a tick, jobs end, then the tooth releases its tasks, and then the timer does" {
+  plan = Plan { engine: truck, tasks: [timed_task(1000, 0, 1000), angle_task(6, 0, 6)] }
+  var at_second_tooth = List<Text>()
+  run(plan, trace_of(1000, [(1001, 1000)]), event => match event {
+    :released(job) if job.released == 1000 => at_second_tooth.push("release {job.task}")
+    :ended(ending, _) if ending.time == 1000 => at_second_tooth.push("end {ending.job.task}")
+    else => {}
+  })
+
+  expect at_second_tooth == ["end 0", "release 1", "release 0"]
+}
+
+test "a timed task's version follows a pulse in its own tick" {
+  // The shaft jumps to 2,000 rpm, and the second tooth is the first to show it.
+  plan = Plan { engine: truck, tasks: [timed_task(1, 499, 1)] }
+  ended = results(plan, trace_of(1000, [(1, 2000), (501, 2000)]))
+  expect ended.map(((ending, _)) => (ending.job.released, ending.job.version))
+    == [(499, 0), (500, 1)]
 }
 
 test "a job that the end of the trace cuts short isn't a miss" {
@@ -133,4 +162,52 @@ test "on any trace, each pass is released once, in time, and judged by the real 
   }
 
   expect passes.sorted() == expected
+}
+
+fn events_of(drive: Drive) -> List<Event> {
+  var events = List<Event>()
+  ramps = trace_of(drive.samples[0].rpm, drive.samples[1..].map(each => (each.time, each.rpm)))
+  run(drive.plan, ramps, event => events.push(event))
+  events
+}
+
+test "angle and timed tasks together give just the events of a tick-by-tick model" (seed: u64) {
+  set_time_limit(120s)
+  drive = Drive(seed)
+  events = events_of(drive)
+  expected = simulate_slowly(drive.plan, drive.samples)
+
+  // One at a time, so that a failure shows the first difference.
+  for index in 0..max(events.size, expected.size) {
+    expect events.get(index) == expected.get(index)
+  }
+
+  // The model takes its predictions from the program, so those are checked against the shaft.
+  if not drive.keeps_limit { return }
+  shaft = SlowShaft(drive.samples)
+  for event in events {
+    :released(job) = event else continue
+    :angular(angles) = drive.plan.tasks[job.task].trigger else continue
+    angle = job.angle else panic("an angle task's job has its angle")
+    expect not shaft.has_reached(angle + angles.deadline, job.deadline)
+  }
+}
+
+test "a few random drives reach every verdict, and a tooth and the timer in one tick" {
+  set_time_limit(120s)
+  var seen = Set<Text>(), last_tooth = 0
+  for seed in 0..12 {
+    for event in events_of(Drive(u64(seed))) {
+      match event {
+        :released(job) if job.angle is not none => last_tooth = job.released
+        :released(job) => if job.released == last_tooth and last_tooth > 0 { seen.add("tie") }
+        :ended(_, :met) => seen.add("met")
+        :ended(_, :missed(_)) => seen.add("missed")
+        :ended(_, :overtaken(_)) => seen.add("overtaken")
+        :ended(_, :unfinished) => seen.add("unfinished")
+      }
+    }
+  }
+
+  expect seen.keys().sorted() == ["met", "missed", "overtaken", "tie", "unfinished"]
 }

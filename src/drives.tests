@@ -1,0 +1,80 @@
+// Random plans and traces, for comparing the program with the model.
+//
+// They're drawn from a seed, because generated numbers lean toward zero, and an engine that hardly
+// turns shows nothing. Each keeps an engine busy for a few milliseconds. Fine wheels and high
+// speeds give many pulses, and times on a coarse grid often share a tick with those or with each
+// other.
+import random { Rng }
+import ./engine { Engine }
+import ./model { Sample }
+import ./plan { Angles, Plan, Task, Times, Trigger, Version }
+
+pub data Drive { plan: Plan, samples: List<Sample>, keeps_limit: Bool }
+
+pub fn Drive.new(seed: u64) -> Drive {
+  var rng = random.new(seed)
+  engine = Engine {
+    teeth: one_of(edit rng, [1, 7, 36, 60, 120, 600, 997, 1000]),
+    limit: one_of(edit rng, [1, 1500, 50_000, 1_000_000]),
+  }
+
+  var tasks = List<Task>()
+  for index in 0..2 + rng.below(4) {
+    trigger = draw_trigger(edit rng, engine)
+    tasks.push(Task { name: "task{index}", trigger, versions: draw_versions(edit rng) })
+  }
+
+  keeps_limit = rng.below(3) == 0
+  var last = Sample { time: 0, rpm: draw_speed(edit rng) }, samples: List<Sample> = [last]
+  for _ in 0..1 + rng.below(5) {
+    duration = max(draw_time(edit rng, 1500), 1)
+    var rpm = if rng.below(3) == 0 { last.rpm } else { draw_speed(edit rng) }
+    if keeps_limit {
+      rpm = min(rpm, last.rpm + engine.limit * duration / 1_000_000)
+    }
+
+    last = Sample { time: last.time + duration, rpm }
+    samples.push(last)
+  }
+
+  Drive { plan: Plan { engine, tasks }, samples, keeps_limit }
+}
+
+fn draw_trigger(edit rng: Rng, engine: Engine) -> Trigger {
+  if rng.below(2) == 0 {
+    return :timed(Times {
+      period: max(draw_time(edit rng, 400), 10),
+      offset: draw_time(edit rng, 300),
+      deadline: max(draw_time(edit rng, 700), 1),
+    })
+  }
+
+  // The deadline is beyond the next tooth, as the file of tasks requires.
+  :angular(Angles {
+    period: one_of(edit rng, [3, 6, 6, 10, 30, 45, 720]),
+    offset: one_of(edit rng, [0, 0, 1, 6, 25, 719]),
+    deadline: 360 / engine.teeth + 1 + rng.below(30),
+  })
+}
+
+fn draw_versions(edit rng: Rng) -> List<Version> {
+  var speeds: List<Int> = [0]
+  for _ in 0..rng.below(4) { speeds.push_unique(draw_speed(edit rng)) }
+  var versions = List<Version>()
+  for from_rpm in speeds.sorted() {
+    cost = max(draw_time(edit rng, 300), 1)
+    versions.push(Version { name: "from{from_rpm}", cost, from_rpm })
+  }
+
+  versions
+}
+
+fn draw_speed(edit rng: Rng) -> Int {
+  if rng.below(2) == 0 { 5000 * rng.below(5) } else { rng.below(20_001) }
+}
+
+fn draw_time(edit rng: Rng, longest: Int) -> Int {
+  if rng.below(3) == 0 { rng.below(longest) } else { 50 * rng.below(longest / 50) }
+}
+
+fn one_of(edit rng: Rng, choices: [Int]) -> Int { choices[rng.below(choices.size)] }

@@ -1,0 +1,165 @@
+// The whole simulation, done a tick at a time from the rules in README.md and NOTES.md.
+//
+// It shares only its types and the Predictor with the program. The Predictor has its own proof, and
+// its own test against the textbook formula. Keep everything else apart, or one slip would change
+// both.
+import ./kernel/predictor { Predictor }
+import ./kernel/scheduler { Ending, Job }
+import ./plan { Plan, Task }
+import ./simulation { Conditions, Event, Verdict }
+
+pub data Sample { time: Int, rpm: Int }
+
+// What the shaft does during one tick. Speeds are rounded down.
+data Tick { start: Conditions, end: Conditions, turned_by_end: i128 }
+
+pub type SlowShaft { ticks: List<Tick>, revolution: i128 }
+
+// Adds up the speed in the middle of each tick, in units that keep it whole.
+pub fn SlowShaft.new(samples: [Sample]) -> SlowShaft {
+  var unit: i128 = 1, turned: i128 = 0, ticks = List<Tick>()
+  for leg in 1..samples.size { unit *= samples[leg].time - samples[leg - 1].time }
+  for leg in 1..samples.size {
+    (from, to) = (samples[leg - 1], samples[leg])
+    (duration, gain) = (to.time - from.time, to.rpm - from.rpm)
+    acceleration = (gain * 1_000_000).floor_div(duration)
+    var start = Conditions { time: from.time, rpm: from.rpm, acceleration }
+    for done in 1..=duration {
+      turned += 2 * unit * from.rpm + unit / duration * gain * (2 * done - 1)
+      rpm = (from.rpm * (duration - done) + to.rpm * done) / duration
+      end = Conditions { time: from.time + done, rpm, acceleration }
+      ticks.push(Tick { start, end, turned_by_end: turned })
+      start = end
+    }
+  }
+
+  SlowShaft { ticks, revolution: 2 * unit * 60_000_000 }
+}
+
+// The angle is `parts` of a turn that has `parts_per_turn`.
+fn SlowShaft.is_past_after(self, tick: Int, parts: Int, parts_per_turn: Int) -> Bool {
+  @ticks[tick].turned_by_end * parts_per_turn > @revolution * parts
+}
+
+// A time after the trace counts as its end.
+pub fn SlowShaft.has_reached(self, degree: Int, time: Int) -> Bool {
+  time > 0 and @ticks[min(time, @ticks.size) - 1].turned_by_end * 360 >= @revolution * degree
+}
+
+data OpenJob { job: Job, work_left: Int, due_degree: Int?, arrival: Conditions? = none }
+
+type Model {
+  plan: Plan,
+  shaft: SlowShaft,
+  last_pulse: Int,
+  period: Int,
+  tooth: Int = 0,
+  degree: Int = 0,  // This is the first that no pulse has covered.
+  open: List<OpenJob> = [],
+  events: List<Event> = [],
+  predictors: Map<Int, Predictor> = Map(),
+}
+
+pub fn simulate_slowly(plan: Plan, samples: [Sample]) -> List<Event> {
+  // Before the start, the shaft held its speed. If it was at rest, its last pulse was ages ago.
+  teeth_per_minute = samples[0].rpm * plan.engine.teeth
+  period = if teeth_per_minute == 0 { 1 << 40 } else { 60_000_000.ceil_div(teeth_per_minute) }
+  var model = Model { plan, shaft: SlowShaft(samples), last_pulse: -period, period }
+  end = samples[samples.size - 1].time
+  for now in 0..end {
+    if model.shaft.is_past_after(now, model.tooth, plan.engine.teeth) {
+      model.release_angle_tasks(now)
+      model.end_jobs(now)  // A deadline can fall in the tick of its release.
+    }
+
+    model.release_timed_tasks(now)
+    model.spend_tick(now)
+    model.end_jobs(now + 1)
+  }
+
+  while not model.open.is_empty() { model.end_first_job(end) }
+  model.events
+}
+
+fn Model.release_angle_tasks(edit self, now: Int) {
+  teeth = @plan.engine.teeth
+  @period = now - @last_pulse
+  @last_pulse = now
+  first_degree = @degree
+  while @degree * teeth <= @tooth * 360 { @degree += 1 }
+  for task in 0..@plan.tasks.size {
+    :angular(angles) = @plan.tasks[task].trigger else continue
+    for angle in first_degree..@degree {
+      if angle % angles.period != angles.offset % angles.period { continue }
+      due = angle + angles.deadline
+      allowed = @predict(due * teeth - @tooth * 360)
+      job = @job(task, now, @period, allowed)
+      @release(Job { ..job, angle }, due)
+    }
+  }
+
+  @tooth += 1
+}
+
+fn Model.predict(edit self, distance: Int) -> Int {
+  if not @predictors.has(distance) { @predictors[distance] = Predictor(@plan.engine, distance) }
+  @predictors[distance].safe_time(@period)
+}
+
+fn Model.release_timed_tasks(edit self, now: Int) {
+  for task in 0..@plan.tasks.size {
+    :timed(times) = @plan.tasks[task].trigger else continue
+    if now >= times.offset and (now - times.offset) % times.period == 0 {
+      @release(@job(task, now, max(@period, now - @last_pulse), times.deadline), none)
+    }
+  }
+}
+
+// Takes the fastest band that the engine may have reached, if a tooth took just over a tick less
+// than the timer read.
+fn Model.job(self, task: Size, now: Int, period: Int, allowed: Int) -> Job {
+  versions = @plan.tasks[task].versions
+  version = versions.find_last_where(each => {
+    i128(each.from_rpm) * @plan.engine.teeth * (period - 1) < 60_000_000
+  }) else panic("the first band begins at rest")
+
+  Job { task, version, cost: versions[version].cost, released: now, deadline: now + allowed }
+}
+
+// The open jobs are kept by deadline, and then in order of release.
+fn Model.release(edit self, job: Job, due_degree: Int?) {
+  place = @open.count(other => other.job.deadline <= job.deadline)
+  @open.insert(place, OpenJob { job, work_left: job.cost, due_degree })
+  @events.push(:released(job))
+}
+
+fn Model.spend_tick(edit self, now: Int) {
+  if not @open.is_empty() { @open[0].work_left -= 1 }
+  for edit each in @open {
+    degree = each.due_degree else continue
+    if each.arrival is none and @shaft.is_past_after(now, degree, 360) {
+      each.arrival = @shaft.ticks[now].start
+    }
+  }
+}
+
+fn Model.end_jobs(edit self, now: Int) {
+  while @open.first() is some(first) and (first.work_left == 0 or first.job.deadline == now) {
+    @end_first_job(now)
+  }
+}
+
+fn Model.end_first_job(edit self, now: Int) {
+  OpenJob { job, work_left, arrival, .. } = @open.remove(0)
+  verdict: Verdict = if arrival is some(conditions) {
+    :overtaken(conditions)
+  } else if work_left == 0 {
+    :met
+  } else if now == job.deadline {
+    :missed(if now == 0 { @shaft.ticks[0].start } else { @shaft.ticks[now - 1].end })
+  } else {
+    :unfinished
+  }
+
+  @events.push(:ended(Ending { job, time: now, work_left }, verdict))
+}
