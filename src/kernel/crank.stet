@@ -5,7 +5,7 @@
 import /src/engine { degrees_per_cycle, steps_per_tooth }
 import /src/plan { Plan, Rpm }
 import ./bands { Bands, period_at }
-import ./predictor { Motion, Period, is_within_limit, never_reverses, passes }
+import ./predictor { Motion, Period, is_past, is_within_limit, never_reverses, passes, starts_at }
 import ./scheduler { Job }
 import ./wheel { Mark, has_each_pass_once, is_pass, is_sound }
 
@@ -27,11 +27,17 @@ pub type Crank {
 
 pub spec fn Crank.pulses_seen(self) -> Int { @cycle * 2 * @plan.engine.teeth + @tooth }
 
-// The motion keeps within the limit, and would give the last pulse and then one at `now`.
+// The shaft was past the last tooth by the end of the tick that's recorded for it. This also suits
+// a shaft that has always been at rest, and never gave that pulse.
+pub spec fn Crank.is_in_step_with(self, motion: Motion) -> Bool {
+  is_past(motion, (@pulses_seen() - 1) * steps_per_tooth, @last_pulse + 1)
+}
+
+// The motion keeps within the limit, agrees with the last pulse, and gives the next one at `now`.
 pub spec fn Crank.could_be_seeing(self, motion: Motion, now: Int) -> Bool {
   never_reverses(motion)
     and is_within_limit(motion, @plan.engine)
-    and passes(motion, (@pulses_seen() - 1) * steps_per_tooth, @last_pulse)
+    and @is_in_step_with(motion)
     and passes(motion, @pulses_seen() * steps_per_tooth, now)
 }
 
@@ -40,16 +46,21 @@ pub spec fn is_due_before_arrival(job: Job, plan: Plan, motion: Motion) -> Bool 
   job.task < plan.tasks.size
     and plan.tasks[job.task].trigger is :angular(angles)
     and job.angle is some(angle)
-    and every tick in 0..motion.angles.size {
-      if job.released <= tick <= job.deadline {
-        motion.angles[tick] < (angle + angles.deadline) * plan.engine.teeth * motion.scale
+    and every tick in job.released..motion.angles.size {
+      if tick <= job.deadline {
+        motion.angle_at(tick) < (angle + angles.deadline) * plan.engine.teeth * motion.scale
       }
     }
 }
 
 // The shaft is just reaching 0 degrees, and has held `rpm` since the tooth before.
 pub fn Crank.new(plan: Plan, rpm: Rpm) -> Crank {
-  claim result.plan == plan, result.pulses_seen() == 0
+  claim result.plan == plan, result.pulses_seen() == 0, result.last_pulse < 0
+
+  // So what `on_pulse` claims of its deadlines covers the first pulse too.
+  claim every motion: Motion {
+    if starts_at(motion, rpm, plan.engine) { result.is_in_step_with(motion) }
+  }
 
   period = period_at(rpm, plan.engine.teeth)
   Crank {

@@ -34,6 +34,18 @@ test "an angle at the end of the cycle isn't released before its first pass" {
   expect jobs_for(plan, List.filled(120, 1000)).map(job => job.released) == [120_000]
 }
 
+test "the first pulse's deadline is safe, from a crawl to the top speed" {
+  plan = Plan { engine: Engine { teeth: 60, limit: 1500 }, tasks: [angle_task(720, 0, 90)] }
+  var released = List<Job>()
+  for rpm in [1, 650, 9000, 17_777, 20_000] {
+    var crank = Crank(plan, rpm)
+    crank.on_pulse(0, edit released)
+
+    // At a steady 1 rpm, a quarter turn takes 15 seconds.
+    expect released[0].deadline * rpm < 15_000_000
+  }
+}
+
 test "the version follows the latest period" {
   plan = Plan { engine: truck, tasks: [angle_task(6, 0, 6)] }
   expect jobs_for(plan, [668, 667, 5000]).map(job => job.cost) == [900, 900, 300, 900]

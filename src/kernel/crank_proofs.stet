@@ -28,9 +28,9 @@ proof fn job_is_due_before_arrival(
   claim is_due_before_arrival(job, crank.plan, motion)
 
   tooth = crank.pulses_seen() * steps_per_tooth
-  prove every tick in 0..motion.angles.size {
-    if job.released <= tick <= job.deadline {
-      motion.angles[tick] < (tooth + mark.predictor.distance) * motion.scale
+  prove every tick in job.released..motion.angles.size {
+    if tick <= job.deadline {
+      motion.angle_at(tick) < (tooth + mark.predictor.distance) * motion.scale
     }
   } by {
     predictor.deadline_is_never_late(mark.predictor, motion, tooth, period, job.released, tick)

@@ -1,20 +1,34 @@
 // Why a predicted deadline is never late, for any motion of the shaft. None of this runs.
 part of predictor
 
-// The shaft's angle at each tick, in units of which `scale` make a step. The scale can be as fine
-// as you like, so the shaft isn't limited to whole steps.
-pub spec data Motion { angles: List<Int>, scale: Int }
+// The shaft's angle at each tick from 0 on, in units of which `scale` make a step. The scale can be
+// as fine as you like, so the shaft isn't limited to whole steps. Before tick 0, it was coming up
+// to 0 degrees by `speed_before` in each tick. That's when it gave the pulse before the first.
+pub spec data Motion { angles: List<Int>, scale: Int, speed_before: Int }
 
-spec fn speed(motion: Motion, tick: Int) -> Int {
-  require 0 <= tick < motion.angles.size - 1
+pub spec fn Motion.angle_at(self, tick: Int) -> Int {
+  require tick < @angles.size
 
-  motion.angles[tick + 1] - motion.angles[tick]
+  if tick < 0 { tick * @speed_before } else { @angles[tick] }
+}
+
+pub spec fn speed(motion: Motion, tick: Int) -> Int {
+  require tick < motion.angles.size - 1
+
+  motion.angle_at(tick + 1) - motion.angle_at(tick)
 }
 
 pub spec fn never_reverses(motion: Motion) -> Bool {
-  every later in 0..motion.angles.size {
-    every earlier in 0..later { motion.angles[earlier] <= motion.angles[later] }
+  motion.speed_before >= 0 and every later in 0..motion.angles.size {
+    every earlier in -1..later { motion.angle_at(earlier) <= motion.angle_at(later) }
   }
+}
+
+// The shaft held this speed before tick 0.
+pub spec fn starts_at(motion: Motion, rpm: Int, engine: Engine) -> Bool {
+  motion.scale > 0
+    and motion.angles.first() == 0
+    and motion.speed_before * 1_000_000 == rpm * 6 * engine.teeth * motion.scale
 }
 
 // The shaft never gains speed faster than the limit. It may lose speed as abruptly as it likes.
@@ -24,15 +38,18 @@ pub spec fn is_within_limit(motion: Motion, engine: Engine) -> Bool {
 }
 
 spec fn gains_at_most(motion: Motion, limit: Int) -> Bool {
-  every tick in 1..motion.angles.size - 1 {
+  limit >= 0 and every tick in -1..motion.angles.size - 1 {
     (speed(motion, tick) - speed(motion, tick - 1)) * 1_000_000 * 1_000_000 <= limit
   }
 }
 
+pub spec fn is_past(motion: Motion, angle: Int, tick: Int) -> Bool {
+  tick < motion.angles.size and motion.angle_at(tick) > angle * motion.scale
+}
+
 // The shaft goes past this angle during the tick, so that's the timestamp of a tooth there.
 pub spec fn passes(motion: Motion, angle: Int, tick: Int) -> Bool {
-  0 <= tick < motion.angles.size - 1
-    and motion.angles[tick] <= angle * motion.scale < motion.angles[tick + 1]
+  not is_past(motion, angle, tick) and is_past(motion, angle, tick + 1)
 }
 
 // Whatever the shaft does within the limit, it doesn't arrive at any tick up to the deadline.
@@ -45,18 +62,19 @@ pub proof fn deadline_is_never_late(
   tick: Int,
 ) {
   require never_reverses(motion), is_within_limit(motion, predictor.engine)
-  require passes(motion, tooth - steps_per_tooth, now - period), passes(motion, tooth, now)
+  require is_past(motion, tooth - steps_per_tooth, now - period + 1), passes(motion, tooth, now)
   require now <= tick <= now + predictor.safe_time(period), tick < motion.angles.size
-  claim motion.angles[tick] < (tooth + predictor.distance) * motion.scale
+  claim motion.angle_at(tick) < (tooth + predictor.distance) * motion.scale
 
   bucket = bucket_of(min(period, longest_time))
   window = window_of(predictor.engine, bucket)
   time = tick - now
   half = half_limit(predictor.engine)
-  behind = motion.angles[now] - motion.angles[now - window]
-  ahead = motion.angles[tick] - motion.angles[now]
+  behind = motion.angle_at(now) - motion.angle_at(now - window)
+  ahead = motion.angle_at(tick) - motion.angle_at(now)
 
   // The window lies between the two pulses, so the shaft turned less than a tooth in it.
+  later_is_further(motion, now - period + 1, now - window)
   prove behind < steps_per_tooth * motion.scale
 
   sooner_is_safe(half, predictor.distance, window, time, predictor.times[bucket])
@@ -68,18 +86,33 @@ pub proof fn deadline_is_never_late(
   }
 }
 
+proof fn later_is_further(motion: Motion, earlier: Int, later: Int) {
+  require never_reverses(motion), earlier <= later < motion.angles.size
+  claim motion.angle_at(earlier) <= motion.angle_at(later)
+
+  if earlier < 0 and later >= 0 { prove motion.angle_at(-1) <= motion.angle_at(later) }
+}
+
+proof fn gains_in_one_tick(motion: Motion, limit: Int, tick: Int) {
+  require gains_at_most(motion, limit), tick < motion.angles.size - 1
+  claim (speed(motion, tick) - speed(motion, tick - 1)) * ticks_per_second_squared <= limit
+}
+
 proof fn speed_grows_linearly(motion: Motion, limit: Int, from: Int, ticks: Int) {
-  require gains_at_most(motion, limit), 0 <= from, 0 <= ticks, from + ticks < motion.angles.size - 1
+  require gains_at_most(motion, limit), 0 <= ticks, from + ticks < motion.angles.size - 1
   claim (speed(motion, from + ticks) - speed(motion, from)) * ticks_per_second_squared
     <= limit * ticks
 
-  if ticks > 0 { speed_grows_linearly(motion, limit, from, ticks - 1) }
+  if ticks > 0 {
+    speed_grows_linearly(motion, limit, from, ticks - 1)
+    gains_in_one_tick(motion, limit, from + ticks)
+  }
 }
 
 // To have its present speed, the shaft must have been turning nearly as fast just before.
 proof fn least_travel_behind(motion: Motion, half: Int, now: Int, window: Int) {
-  require gains_at_most(motion, 2 * half), 0 <= window <= now < motion.angles.size - 1
-  claim (motion.angles[now] - motion.angles[now - window]) * ticks_per_second_squared
+  require gains_at_most(motion, 2 * half), 0 <= window, now < motion.angles.size - 1
+  claim (motion.angle_at(now) - motion.angle_at(now - window)) * ticks_per_second_squared
     >= speed(motion, now) * window * ticks_per_second_squared - half * window * (window + 1)
 
   if window > 0 {
@@ -89,9 +122,9 @@ proof fn least_travel_behind(motion: Motion, half: Int, now: Int, window: Int) {
 }
 
 proof fn most_travel_ahead(motion: Motion, half: Int, now: Int, time: Int) {
-  require gains_at_most(motion, 2 * half), 0 <= now < motion.angles.size - 1
+  require gains_at_most(motion, 2 * half), now < motion.angles.size - 1
   require 0 <= time < motion.angles.size - now
-  claim (motion.angles[now + time] - motion.angles[now]) * ticks_per_second_squared
+  claim (motion.angle_at(now + time) - motion.angle_at(now)) * ticks_per_second_squared
     <= speed(motion, now) * time * ticks_per_second_squared + half * time * (time - 1)
 
   if time > 0 {
