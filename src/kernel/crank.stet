@@ -4,7 +4,7 @@
 // pass.
 import /src/engine { degrees_per_cycle, steps_per_tooth }
 import /src/plan { Plan, Rpm }
-import ./bands { Bands, period_at }
+import ./bands { Bands, is_version_for, period_at }
 import ./predictor { Motion, Period, is_past, is_within_limit, never_reverses, passes, starts_at }
 import ./scheduler { Job }
 import ./wheel { Mark, has_each_pass_once, is_pass, is_sound }
@@ -18,12 +18,14 @@ pub type Crank {
   tooth: Size = 0,  // This is the tooth that comes next.
   cycle: Size = 0,
   pub readonly last_pulse: Int,
-  period: Period,
+  pub readonly period: Period,
 }
   claim @tooth < @marks.size, @marks.size == 2 * @plan.engine.teeth
   claim every tooth, marks in @marks {
     has_each_pass_once(marks, @plan, tooth) and is_sound(marks, @plan, tooth)
   }
+  claim @bands.size == @plan.tasks.size
+  claim every task, each in @bands { each.is_for(@plan.tasks[task].versions, @plan.engine.teeth) }
 
 pub spec fn Crank.pulses_seen(self) -> Int { @cycle * 2 * @plan.engine.teeth + @tooth }
 
@@ -53,9 +55,17 @@ pub spec fn is_due_before_arrival(job: Job, plan: Plan, motion: Motion) -> Bool 
     }
 }
 
+// The job has its own task's version for this tooth period, and that version's cost.
+pub spec fn has_version_for(job: Job, plan: Plan, period: Int) -> Bool {
+  job.task < plan.tasks.size
+    and is_version_for(job.version, plan.tasks[job.task].versions, plan.engine.teeth, period)
+    and job.cost == plan.tasks[job.task].versions[job.version].cost
+}
+
 // The shaft is just reaching 0 degrees, and has held `rpm` since the tooth before.
 pub fn Crank.new(plan: Plan, rpm: Rpm) -> Crank {
   claim result.plan == plan, result.pulses_seen() == 0, result.last_pulse < 0
+  claim result.period == -result.last_pulse
 
   // So what `on_pulse` claims of its deadlines covers the first pulse too.
   claim every motion: Motion {
@@ -76,6 +86,8 @@ pub fn Crank.new(plan: Plan, rpm: Rpm) -> Crank {
 pub fn Crank.on_pulse(edit self, now: Int, edit released: List<Job>) {
   require now > @last_pulse
   claim @plan == old @plan, @last_pulse == now, @pulses_seen() == (old self).pulses_seen() + 1
+  claim @period == now - old @last_pulse
+  claim every job in released { job.released == now and has_version_for(job, @plan, @period) }
 
   // Each angle that the shaft has passed since the last pulse is released once, and no other is.
   claim every task: Int {
@@ -95,6 +107,7 @@ pub fn Crank.on_pulse(edit self, now: Int, edit released: List<Job>) {
   period = now - @last_pulse
   released.clear()
   for done, mark in @marks[@tooth] {
+    invariant every job in released { job.released == now and has_version_for(job, @plan, period) }
     invariant every task: Int {
       every angle: Int {
         released.count(job => job.task == task and job.angle == angle)
@@ -109,6 +122,12 @@ pub fn Crank.on_pulse(edit self, now: Int, edit released: List<Job>) {
     angle = @cycle * degrees_per_cycle + mark.degree
     if angle < 0 { continue }  // The shaft was already past it at the start.
     version = @bands[mark.task].version_for(period)
+    proof bands.version_suits_period(
+      @bands[mark.task],
+      @plan.tasks[mark.task].versions,
+      @plan.engine.teeth,
+      period,
+    )
     job = Job {
       task: mark.task,
       version,
@@ -140,5 +159,20 @@ pub fn Crank.on_pulse(edit self, now: Int, edit released: List<Job>) {
 // Chooses a version between pulses. An overdue pulse shows that the shaft has slowed, so a stalled
 // engine doesn't still look fast.
 pub fn Crank.version_at(self, task: Size, now: Int) -> Size {
-  @bands[task].version_for(max(@period, now - @last_pulse))
+  require task < @plan.tasks.size
+  claim is_version_for(
+    result,
+    @plan.tasks[task].versions,
+    @plan.engine.teeth,
+    max(@period, now - @last_pulse),
+  )
+
+  period = max(@period, now - @last_pulse)
+  proof bands.version_suits_period(
+    @bands[task],
+    @plan.tasks[task].versions,
+    @plan.engine.teeth,
+    period,
+  )
+  @bands[task].version_for(period)
 }

@@ -1,6 +1,6 @@
 // The timer interrupt, which releases the timed tasks.
 import /src/plan { Plan, Times }
-import ./crank { Crank }
+import ./crank { Crank, has_version_for }
 import ./scheduler { Job }
 
 data Alarm { due: Int, task: Size, times: Times }
@@ -25,6 +25,8 @@ pub fn Timer.next_alarm(self) -> Int? { @alarms.peek()?.due }
 // Releases the job that's due at `next_alarm`, and sets its task's alarm again.
 pub fn Timer.on_alarm(edit self, crank: Crank) -> Job {
   claim never allocates
+  claim result.released == (old self).next_alarm(), result.angle is none
+  claim has_version_for(result, crank.plan, max(crank.period, result.released - crank.last_pulse))
 
   Alarm { due, task, times } = @alarms.peek() else panic("only an alarm that's set can ring")
   @alarms.replace_first(Alarm { due: due + times.period, task, times }, rings_before)
