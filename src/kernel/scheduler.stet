@@ -30,10 +30,18 @@ pub spec fn Scheduler.copies_of(self, job: Job) -> Int {
   @waiting.items().count(each => each.job == job)
 }
 
-pub fn Scheduler.new() -> Scheduler { Scheduler {} }
+pub spec fn Scheduler.work_waiting(self) -> Int { @waiting.items().sum(each => each.work_left) }
+
+pub fn Scheduler.new() -> Scheduler {
+  claim result.now == 0, result.work_waiting() == 0
+  claim every job: Job { result.copies_of(job) == 0 }
+
+  Scheduler {}
+}
 
 pub fn Scheduler.add(edit self, job: Job) {
   require job.released == @now, job.deadline >= @now
+  claim @now == old @now, @work_waiting() == (old self).work_waiting() + job.cost
   claim every other: Job {
     @copies_of(other) == (old self).copies_of(other) + Int(other == job)
   }
@@ -58,11 +66,16 @@ pub fn Scheduler.run(edit self, until: Int) -> Ending? {
       or every other in old @waiting.items() { each.job.deadline <= other.job.deadline }
   }
 
+  // Each tick does a tick's work, unless there's none to do.
+  claim old @now <= @now <= until
+  claim @work_waiting() + (result?.work_left else 0)
+    == (old self).work_waiting() - if (old @waiting).is_empty() { 0 } else { @now - old @now }
+
   // A job is only stopped at its deadline, and none is kept beyond it.
   claim if result is some(ending) {
     ending.time == @now
       and @now <= ending.job.deadline
-      and (ending.work_left == 0 or @now == ending.job.deadline)
+      and (ending.work_left == 0 or (ending.work_left > 0 and @now == ending.job.deadline))
   } else {
     @now == until
   }
@@ -86,6 +99,11 @@ pub fn Scheduler.run(edit self, until: Int) -> Ending? {
 
 // Returns the jobs that haven't ended, with the most urgent first.
 pub fn Scheduler.unfinished(self) -> List<Ending> {
+  claim every job: Job { result.count(ending => ending.job == job) == @copies_of(job) }
+  claim every ending in result {
+    ending.time == @now <= ending.job.deadline and ending.work_left > 0
+  }
+
   var waiting = copy @waiting.unordered()
   waiting.sort_with(runs_before)
   waiting.map(each => Ending { job: each.job, time: @now, work_left: each.work_left })
