@@ -15,13 +15,21 @@ pub data Ramp { start: Micros, end: Micros, from_rpm: Rpm, to_rpm: Rpm, travel: 
 
 pub fn Ramp.followed_by(self, end: Micros, to_rpm: Rpm) -> Ramp {
   require end > @end
+  claim result.follows(self), result.end == end, result.to_rpm == to_rpm
 
   travel = @travel + (@from_rpm + @to_rpm) * @duration()
   Ramp { start: @end, end, from_rpm: @to_rpm, to_rpm, travel }
 }
 
-fn Ramp.duration(self) -> Int { @end - @start }
-fn Ramp.gain(self) -> Int { @to_rpm - @from_rpm }
+// It takes up at the time, the speed and the angle where the other ends.
+pub fn Ramp.follows(self, other: Ramp) -> Bool {
+  @start == other.end
+    and @from_rpm == other.to_rpm
+    and @travel == other.travel + (other.from_rpm + other.to_rpm) * other.duration()
+}
+
+pub fn Ramp.duration(self) -> Int { @end - @start }
+pub fn Ramp.gain(self) -> Int { @to_rpm - @from_rpm }
 
 // This is rounded down.
 pub fn Ramp.rpm_at(self, time: Int) -> Int {

@@ -1,13 +1,16 @@
 // Drives the kernel with the shaft's pulses, and judges each job against the real shaft.
-import ./engine { steps_per_tooth }
+import ./engine { Engine, steps_per_tooth }
 import ./kernel/crank { Crank }
+import ./kernel/predictor { Motion, is_within_limit, never_reverses, speed, starts_at }
 import ./kernel/scheduler { Ending, Job, Scheduler }
 import ./kernel/timer { Timer }
 import ./plan { Plan }
 import ./shaft { Ramp }
 
-// The first ramp starts at time 0, and each of the others follows the one before it.
-pub type Trace = List<Ramp> where it.size > 0
+part trace_motion
+
+pub type Trace = List<Ramp>
+  where it.size > 0 and it[0].start == 0 and every i in 1..it.size { it[i].follows(it[i - 1]) }
 
 pub type Event = released(Job) | ended(Ending, Verdict)
 

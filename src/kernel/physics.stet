@@ -86,7 +86,7 @@ pub proof fn deadline_is_never_late(
   }
 }
 
-proof fn later_is_further(motion: Motion, earlier: Int, later: Int) {
+pub proof fn later_is_further(motion: Motion, earlier: Int, later: Int) {
   require never_reverses(motion), earlier <= later < motion.angles.size
   claim motion.angle_at(earlier) <= motion.angle_at(later)
 

@@ -1,0 +1,278 @@
+// Why the simulated shaft is one of the motions that the kernel's claims are about. Without this,
+// those could be true only because no motion meets their conditions. None of this runs.
+part of simulation
+
+spec fn end_of(ramps: Trace) -> Int { ramps[ramps.size - 1].end }
+
+// No ramp gains more than the limit's rpm in a second.
+spec fn keeps_limit(ramps: Trace, engine: Engine) -> Bool {
+  every ramp in ramps { ramp.gain() * 1_000_000 <= engine.limit * ramp.duration() }
+}
+
+pub proof fn shaft_is_a_motion(ramps: Trace, engine: Engine) {
+  claim is_motion_of(motion_of(ramps, engine), ramps, engine)
+  claim never_reverses(motion_of(ramps, engine))
+  claim if keeps_limit(ramps, engine) { is_within_limit(motion_of(ramps, engine), engine) }
+
+  motion = motion_of(ramps, engine)
+  shaft_never_reverses(motion, ramps, engine)
+  if keeps_limit(ramps, engine) { shaft_keeps_limit(motion, ramps, engine) }
+}
+
+// This is multiplied by the ramp's duration, to keep it whole.
+spec fn travel_at(ramp: Ramp, time: Int) -> Int {
+  elapsed = time - ramp.start
+  (ramp.travel + 2 * ramp.from_rpm * elapsed) * ramp.duration() + ramp.gain() * elapsed * elapsed
+}
+
+spec fn is_on_ramp(motion: Motion, ramp: Ramp, teeth: Int) -> Bool {
+  motion.scale > 0 and ramp.end < motion.angles.size and every tick in ramp.start..ramp.end + 1 {
+    motion.angles[tick] * 1_000_000 * ramp.duration()
+      == travel_at(ramp, tick) * 3 * teeth * motion.scale
+  }
+}
+
+// The motion has the shaft's exact angle at every tick of the first `count` ramps.
+spec fn is_on_ramps(motion: Motion, ramps: Trace, engine: Engine, count: Int) -> Bool {
+  1 <= count <= ramps.size
+    and motion.angles.size == ramps[count - 1].end + 1
+    and starts_at(motion, ramps[0].from_rpm, engine)
+    and every i in 0..count { is_on_ramp(motion, ramps[i], engine.teeth) }
+}
+
+spec fn is_motion_of(motion: Motion, ramps: Trace, engine: Engine) -> Bool {
+  is_on_ramps(motion, ramps, engine, ramps.size)
+}
+
+spec fn motion_of(ramps: Trace, engine: Engine) -> Motion {
+  opaque
+
+  claim is_motion_of(result, ramps, engine)
+
+  proof every_trace_has_a_motion(ramps, engine, ramps.size)
+
+  motion_along(ramps, engine, ramps.size)
+}
+
+spec fn motion_along(ramps: Trace, engine: Engine, count: Int) -> Motion {
+  require 0 <= count <= ramps.size
+
+  if count == 0 {
+    return Motion {
+      angles: [0],
+      scale: 1_000_000,
+      speed_before: ramps[0].from_rpm * 6 * engine.teeth,
+    }
+  }
+
+  extended(motion_along(ramps, engine, count - 1), ramps[count - 1], engine.teeth)
+}
+
+// Each ramp makes the scale finer, so that its own angles are whole too.
+spec fn extended(motion: Motion, ramp: Ramp, teeth: Int) -> Motion {
+  finer = 1_000_000 * ramp.duration()
+  Motion {
+    angles: motion.angles.map(angle => angle * finer)
+      + range_list(ramp.start + 1, ramp.end + 1)
+        .map(tick => travel_at(ramp, tick) * 3 * teeth * motion.scale),
+    scale: motion.scale * finer,
+    speed_before: motion.speed_before * finer,
+  }
+}
+
+proof fn every_trace_has_a_motion(ramps: Trace, engine: Engine, count: Int) {
+  require 1 <= count <= ramps.size
+  claim is_on_ramps(motion_along(ramps, engine, count), ramps, engine, count)
+
+  earlier = motion_along(ramps, engine, count - 1)
+  ramp = ramps[count - 1]
+  if count > 1 {
+    every_trace_has_a_motion(ramps, engine, count - 1)
+    ends_where_next_begins(earlier, ramps[count - 2], ramp, engine.teeth)
+  }
+
+  extension_is_on_new_ramp(earlier, ramp, engine.teeth)
+  extension_keeps_start(earlier, ramp, ramps[0].from_rpm, engine)
+  prove every i in 0..count - 1 {
+    is_on_ramp(extended(earlier, ramp, engine.teeth), ramps[i], engine.teeth)
+  } by {
+    extension_stays_on_ramp(earlier, ramp, ramps[i], engine.teeth)
+  }
+}
+
+spec fn is_at_start_of(motion: Motion, ramp: Ramp, teeth: Int) -> Bool {
+  motion.scale > 0
+    and motion.angles.size == ramp.start + 1
+    and motion.angles[ramp.start] * 1_000_000 == ramp.travel * 3 * teeth * motion.scale
+}
+
+proof fn ends_where_next_begins(motion: Motion, ramp: Ramp, next: Ramp, teeth: Int) {
+  require is_on_ramp(motion, ramp, teeth), next.follows(ramp), motion.angles.size == ramp.end + 1
+  claim is_at_start_of(motion, next, teeth)
+
+  prove travel_at(ramp, ramp.end) == next.travel * ramp.duration()
+}
+
+proof fn extension_is_on_new_ramp(motion: Motion, ramp: Ramp, teeth: Int) {
+  require is_at_start_of(motion, ramp, teeth)
+  claim is_on_ramp(extended(motion, ramp, teeth), ramp, teeth)
+  claim extended(motion, ramp, teeth).angles.size == ramp.end + 1
+}
+
+proof fn extension_keeps_start(motion: Motion, next: Ramp, rpm: Int, engine: Engine) {
+  require starts_at(motion, rpm, engine)
+  claim starts_at(extended(motion, next, engine.teeth), rpm, engine)
+}
+
+proof fn extension_stays_on_ramp(motion: Motion, next: Ramp, ramp: Ramp, teeth: Int) {
+  require is_on_ramp(motion, ramp, teeth)
+  claim is_on_ramp(extended(motion, next, teeth), ramp, teeth)
+}
+
+// Returns the position of the ramp that a tick belongs to, among the first `count`.
+spec fn ramp_of(ramps: Trace, tick: Int, count: Int) -> Int {
+  require 1 <= count <= ramps.size, 0 <= tick < ramps[count - 1].end
+  claim 0 <= result < count and ramps[result].start <= tick < ramps[result].end
+
+  if tick >= ramps[count - 1].start { count - 1 } else { ramp_of(ramps, tick, count - 1) }
+}
+
+// In each tick, the shaft turns at the speed that the trace gives for the middle of that tick.
+proof fn turns_at_trace_speed(motion: Motion, ramp: Ramp, teeth: Int, tick: Int) {
+  require is_on_ramp(motion, ramp, teeth), ramp.start <= tick < ramp.end
+  claim speed(motion, tick) * 1_000_000 * (2 * ramp.duration())
+    == (ramp.from_rpm * (2 * (ramp.end - tick) - 1) + ramp.to_rpm * (2 * (tick - ramp.start) + 1))
+      * 6 * teeth * motion.scale
+}
+
+proof fn shaft_never_reverses(motion: Motion, ramps: Trace, engine: Engine) {
+  require is_motion_of(motion, ramps, engine)
+  claim never_reverses(motion)
+
+  prove motion.speed_before >= 0
+  prove every tick in 0..motion.angles.size - 1 { speed(motion, tick) >= 0 } by {
+    turns_forward(motion, ramps[ramp_of(ramps, tick, ramps.size)], engine.teeth, tick)
+  }
+
+  prove every later in 0..motion.angles.size {
+    every earlier in -1..later { motion.angle_at(earlier) <= motion.angle_at(later) }
+  } by {
+    forward_ticks_add_up(motion, later)
+  }
+}
+
+proof fn turns_forward(motion: Motion, ramp: Ramp, teeth: Int, tick: Int) {
+  require is_on_ramp(motion, ramp, teeth), ramp.start <= tick < ramp.end, teeth > 0
+  claim speed(motion, tick) >= 0
+
+  turns_at_trace_speed(motion, ramp, teeth, tick)
+  rpm = ramp.from_rpm * (2 * (ramp.end - tick) - 1) + ramp.to_rpm * (2 * (tick - ramp.start) + 1)
+  prove rpm >= 0
+  mul_nonnegative(teeth, motion.scale)
+  mul_nonnegative(rpm, teeth * motion.scale)
+}
+
+proof fn forward_ticks_add_up(motion: Motion, later: Int) {
+  require 0 <= later < motion.angles.size
+  require every tick in -1..motion.angles.size - 1 { speed(motion, tick) >= 0 }
+  claim every earlier in -1..later { motion.angle_at(earlier) <= motion.angle_at(later) }
+
+  prove speed(motion, later - 1) >= 0
+
+  if later > 0 { forward_ticks_add_up(motion, later - 1) }
+}
+
+proof fn shaft_keeps_limit(motion: Motion, ramps: Trace, engine: Engine) {
+  require is_motion_of(motion, ramps, engine), keeps_limit(ramps, engine)
+  claim is_within_limit(motion, engine)
+
+  mul_nonnegative(engine.limit * 6 * engine.teeth, motion.scale)
+  prove every tick in -1..motion.angles.size - 1 { gains_little(motion, engine, tick) } by {
+    if tick >= 0 { tick_keeps_limit(motion, ramps, engine, tick) }
+  }
+}
+
+spec fn gains_little(motion: Motion, engine: Engine, tick: Int) -> Bool {
+  require tick < motion.angles.size - 1
+
+  (speed(motion, tick) - speed(motion, tick - 1)) * 1_000_000 * 1_000_000
+    <= engine.limit * 6 * engine.teeth * motion.scale
+}
+
+// Where two ramps meet, each may use half of a tick's gain.
+proof fn tick_keeps_limit(motion: Motion, ramps: Trace, engine: Engine, tick: Int) {
+  require is_motion_of(motion, ramps, engine), keeps_limit(ramps, engine), 0 <= tick < end_of(ramps)
+  claim gains_little(motion, engine, tick)
+
+  at = ramp_of(ramps, tick, ramps.size)
+  if tick > ramps[at].start {
+    inside_of_ramp_keeps_limit(motion, ramps[at], engine, tick)
+  } else {
+    ends_of_ramp_keep_limit(motion, ramps[at], engine)
+    if at > 0 { ends_of_ramp_keep_limit(motion, ramps[at - 1], engine) }
+    mul_nonnegative(engine.limit * 3 * engine.teeth, motion.scale)
+  }
+}
+
+proof fn inside_of_ramp_keeps_limit(motion: Motion, ramp: Ramp, engine: Engine, tick: Int) {
+  require is_on_ramp(motion, ramp, engine.teeth), ramp.start < tick < ramp.end
+  require ramp.gain() * 1_000_000 <= engine.limit * ramp.duration()
+  claim gains_little(motion, engine, tick)
+
+  turns_at_trace_speed(motion, ramp, engine.teeth, tick)
+  turns_at_trace_speed(motion, ramp, engine.teeth, tick - 1)
+  gain_is_limited(
+    speed(motion, tick) - speed(motion, tick - 1),
+    6 * engine.teeth * motion.scale,
+    ramp.gain(),
+    ramp.duration(),
+    engine.limit,
+    1_000_000,
+  )
+}
+
+proof fn ends_of_ramp_keep_limit(motion: Motion, ramp: Ramp, engine: Engine) {
+  require is_on_ramp(motion, ramp, engine.teeth)
+  require ramp.gain() * 1_000_000 <= engine.limit * ramp.duration()
+  claim (speed(motion, ramp.start) * 1_000_000 - ramp.from_rpm * 6 * engine.teeth * motion.scale)
+      * 1_000_000
+    <= engine.limit * 3 * engine.teeth * motion.scale
+  claim (ramp.to_rpm * 6 * engine.teeth * motion.scale - speed(motion, ramp.end - 1) * 1_000_000)
+      * 1_000_000
+    <= engine.limit * 3 * engine.teeth * motion.scale
+
+  unit = 3 * engine.teeth * motion.scale
+  turns_at_trace_speed(motion, ramp, engine.teeth, ramp.start)
+  turns_at_trace_speed(motion, ramp, engine.teeth, ramp.end - 1)
+  gain_is_limited(
+    speed(motion, ramp.start) * 1_000_000 - ramp.from_rpm * 2 * unit,
+    unit,
+    ramp.gain(),
+    ramp.duration(),
+    engine.limit,
+    1,
+  )
+  gain_is_limited(
+    ramp.to_rpm * 2 * unit - speed(motion, ramp.end - 1) * 1_000_000,
+    unit,
+    ramp.gain(),
+    ramp.duration(),
+    engine.limit,
+    1,
+  )
+}
+
+proof fn gain_is_limited(
+  change: Int,
+  unit: Int,
+  gain: Int,
+  duration: Int,
+  limit: Int,
+  factor: Int,
+) {
+  require unit >= 0, duration > 0, change * factor * duration == gain * unit
+  require gain * 1_000_000 <= limit * duration
+  claim change * factor * 1_000_000 <= limit * unit
+
+  mul_monotonic(gain * 1_000_000, limit * duration, unit)
+}
