@@ -1,13 +1,15 @@
 // Drives the kernel with the shaft's pulses, and judges each job against the real shaft.
 import ./engine { Engine, steps_per_tooth }
 import ./kernel/crank { Crank }
-import ./kernel/predictor { Motion, is_within_limit, never_reverses, speed, starts_at }
+import ./kernel/predictor {
+  Motion, is_past, is_within_limit, never_reverses, passes, speed, starts_at,
+}
 import ./kernel/scheduler { Ending, Job, Scheduler }
 import ./kernel/timer { Timer }
 import ./plan { Plan }
 import ./shaft { Ramp }
 
-part trace_motion
+part judging, trace_motion
 
 pub type Trace = List<Ramp>
   where it.size > 0 and it[0].start == 0 and every i in 1..it.size { it[i].follows(it[i - 1]) }
@@ -68,12 +70,20 @@ fn Sensor.next_pulse(edit self, plan: Plan, ramps: Trace) -> Int? {
 }
 
 fn judge(plan: Plan, ramps: Trace, ending: Ending) -> Verdict {
+  claim is_right_verdict(result, ending, plan, ramps)
+
   if plan.tasks[ending.job.task].trigger is :angular(angles) and ending.job.angle is some(angle) {
     teeth = plan.engine.teeth
     due = (angle + angles.deadline) * teeth
-    if ramp_leading_to(ramps, ending.time).is_past(due, teeth, ending.time) {
+    last_ramp = ramp_leading_to(ramps, ending.time)
+    prove due_angle(ending.job, plan) == due
+    proof ramp_sees_shaft(ramps, plan.engine, last_ramp, due, ending.time)
+    if last_ramp.is_past(due, teeth, ending.time) {
       ramp = ramps[ramps.partition_point(each => not each.is_past(due, teeth, each.end))]
       arrival = ramp.passing_time(due, teeth) else panic("this ramp ends past the angle")
+      proof ramp_sees_shaft(ramps, plan.engine, ramp, due, arrival)
+      proof ramp_sees_shaft(ramps, plan.engine, ramp, due, arrival + 1)
+      prove passes(motion_of(ramps, plan.engine), due, arrival)
       return :overtaken(conditions(ramp, arrival))
     }
   }
@@ -86,9 +96,14 @@ fn judge(plan: Plan, ramps: Trace, ending: Ending) -> Verdict {
 // Where two ramps meet, this takes the earlier, since that's the one in which a job ran out of
 // time.
 fn ramp_leading_to(ramps: Trace, time: Int) -> Ramp {
+  require time >= 0
+  claim ramps.has(result), time <= result.end, time > result.start or time == 0 == result.start
+
   ramps[ramps.partition_point(ramp => ramp.end < time)]
 }
 
 fn conditions(ramp: Ramp, time: Int) -> Conditions {
+  claim result.time == time, describes(result, ramp)
+
   Conditions { time, rpm: ramp.rpm_at(time), acceleration: ramp.acceleration() }
 }
