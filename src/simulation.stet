@@ -6,10 +6,11 @@ import ./kernel/predictor {
 }
 import ./kernel/scheduler { Ending, Job, Scheduler }
 import ./kernel/timer { Timer }
+import ./kernel/wheel
 import ./plan { Plan }
 import ./shaft { Ramp }
 
-part judging, trace_motion
+part history, judging, trace_motion
 
 pub type Trace = List<Ramp>
   where it.size > 0 and it[0].start == 0 and every i in 1..it.size { it[i].follows(it[i - 1]) }
@@ -25,44 +26,183 @@ pub type Verdict =
 // What the real shaft was doing at the time of a miss.
 pub data Conditions { time: Int, rpm: Int, acceleration: Int }
 
+// The events that have been observed. Only claims read it, and it's never built.
+pub type History = ProofOnly<List<Event>>
+
 // Events are observed in order of time. Within a tick, jobs end first, then the tooth interrupt
 // runs, and then the timer's.
-pub fn run<E>(plan: Plan, ramps: Trace, observe: fn(Event) fails E) {
+pub fn run<E>(plan: Plan, ramps: Trace, observe: fn(Event) fails E) -> ignorable History {
+  // Each pass of a task's angle is released once, if the shaft gets as far as its tooth.
+  claim if succeeds {
+    every task: Int {
+      every angle: Int {
+        releases_for(result, task, angle) == Int(
+          is_angle_of(plan, task, angle)
+            and is_past(motion_of(ramps, plan.engine), tooth_for(angle, plan), end_of(ramps))
+        )
+      }
+    }
+  }
+
+  // Each job ends once, with the version that it was released with.
+  claim if succeeds {
+    every job: Job { endings_of(result, job) == releases_of(result, job) }
+  }
+
+  // Each verdict is right, and within the limit no deadline is later than the shaft's arrival.
+  claim if succeeds {
+    every event in result { is_right_event(event, plan, ramps) }
+  }
+
   var crank = Crank(plan, ramps[0].from_rpm), timer = Timer(plan), scheduler = Scheduler()
-  var sensor = Sensor {}, released = List<Job>()
+  var sensor = Sensor {}, released = List<Job>(), history: History = proof_only([])
   end = ramps[ramps.size - 1].end
   var pulse = sensor.next_pulse(plan, ramps) else end
+  proof shaft_is_a_motion(ramps, plan.engine)
   loop {
+    invariant crank.plan == plan and is_next_pulse(pulse, sensor, crank, ramps)
+    invariant has_released(history, plan, crank.pulses_seen())
+    invariant accounts_for(history, scheduler, plan, ramps)
+
     now = min(pulse, timer.next_alarm() else end)
-    while scheduler.run(now) is some(ending) { observe(:ended(ending, judge(plan, ramps, ending))) }
+    end_jobs(edit scheduler, now, plan, ramps, observe, edit history)
     if now == end { break }
 
     if now == pulse {
+      spec tooth = crank.pulses_seen()
+      prove if keeps_limit(ramps, plan.engine) {
+        crank.could_be_seeing(motion_of(ramps, plan.engine), now)
+      }
+
       crank.on_pulse(now, edit released)
+      prove every job in released { is_right_job(job, plan, ramps) } by {
+        pulse_releases_right_job(job, plan, ramps, tooth)
+      }
+
       pulse = sensor.next_pulse(plan, ramps) else end
     } else {
       released.clear()
       released.push(timer.on_alarm(crank))
     }
 
-    for job in released {
-      scheduler.add(job)
-      observe(:released(job))
-    }
+    add_jobs(edit scheduler, released, plan, ramps, observe, edit history)
   }
 
-  for ending in scheduler.unfinished() { observe(:ended(ending, judge(plan, ramps, ending))) }
+  proof last_tooth_is_last_passed(crank, ramps)
+  unfinished = scheduler.unfinished()
+  spec before = history
+  for done, ending in unfinished {
+    invariant has_same_releases(history, before)
+    invariant every event in history { is_right_event(event, plan, ramps) }
+    invariant every job: Job {
+      releases_of(history, job) == releases_of(before, job)
+        and endings_of(history, job)
+          == endings_of(before, job) + unfinished[..done].count(each => each.job == job)
+    }
+
+    prove scheduler.copies_of(ending.job) > 0
+    announce_ending(ending, plan, ramps, observe, edit history)
+  }
+
+  history
+}
+
+fn end_jobs<E>(
+  edit scheduler: Scheduler,
+  until: Int,
+  plan: Plan,
+  ramps: Trace,
+  observe: fn(Event) fails E,
+  edit history: History,
+) {
+  proved require accounts_for(history, scheduler, plan, ramps)
+  claim if succeeds {
+    accounts_for(history, scheduler, plan, ramps) and has_same_releases(history, old history)
+  }
+
+  while scheduler.run(until) is some(ending) {
+    invariant accounts_for(history, scheduler, plan, ramps)
+      and has_same_releases(history, old history)
+
+    announce_ending(ending, plan, ramps, observe, edit history)
+  }
+}
+
+fn add_jobs<E>(
+  edit scheduler: Scheduler,
+  jobs: [Job],
+  plan: Plan,
+  ramps: Trace,
+  observe: fn(Event) fails E,
+  edit history: History,
+) {
+  proved require accounts_for(history, scheduler, plan, ramps)
+  proved require every job in jobs { is_right_job(job, plan, ramps) }
+  claim if succeeds { accounts_for(history, scheduler, plan, ramps) }
+  claim if succeeds { adds_releases(history, old history, jobs) }
+
+  for done, job in jobs {
+    invariant accounts_for(history, scheduler, plan, ramps)
+    invariant adds_releases(history, old history, jobs[..done])
+
+    scheduler.add(job)
+    announce(:released(job), observe, edit history)
+  }
+}
+
+fn announce_ending<E>(
+  ending: Ending,
+  plan: Plan,
+  ramps: Trace,
+  observe: fn(Event) fails E,
+  edit history: History,
+) {
+  proved require is_right_job(ending.job, plan, ramps), 0 <= ending.time <= ending.job.deadline
+  claim if succeeds {
+    history.last() is some(event)
+      and history == old history + [event]
+      and is_right_event(event, plan, ramps)
+      and event is :ended(told, _)
+      and told == ending
+  }
+
+  verdict = judge(plan, ramps, ending)
+  proof right_job_ends_rightly(ending, verdict, plan, ramps)
+  announce(:ended(ending, verdict), observe, edit history)
+}
+
+// Every event has to go through here, or the claims won't see it.
+fn announce<E>(event: Event, observe: fn(Event) fails E, edit history: History) {
+  observe(event)
+  history = proof_only(history + [event])
 }
 
 type Sensor { ramp: Size = 0, tooth: Size = 0 }
 
 fn Sensor.next_pulse(edit self, plan: Plan, ramps: Trace) -> Int? {
+  proved require @ramp < ramps.size
+  claim if result is some(time) {
+    passes(motion_of(ramps, plan.engine), old @tooth * steps_per_tooth, time)
+      and time < end_of(ramps)
+      and @tooth == old @tooth + 1
+      and @ramp < ramps.size
+  } else {
+    not is_past(motion_of(ramps, plan.engine), old @tooth * steps_per_tooth, end_of(ramps))
+  }
+
   while ramps.get(@ramp) is some(ramp) {
+    invariant @tooth == old @tooth
+    invariant @ramp < ramps.size
+      or not is_past(motion_of(ramps, plan.engine), @tooth * steps_per_tooth, end_of(ramps))
+
     if ramp.passing_time(@tooth * steps_per_tooth, plan.engine.teeth) is some(time) {
+      proof ramp_sees_shaft(ramps, plan.engine, ramp, @tooth * steps_per_tooth, time)
+      proof ramp_sees_shaft(ramps, plan.engine, ramp, @tooth * steps_per_tooth, time + 1)
       @tooth += 1
       return time
     }
 
+    proof ramp_sees_shaft(ramps, plan.engine, ramp, @tooth * steps_per_tooth, ramp.end)
     @ramp += 1
   }
 

@@ -87,7 +87,10 @@ pub fn Crank.on_pulse(edit self, now: Int, edit released: List<Job>) {
   require now > @last_pulse
   claim @plan == old @plan, @last_pulse == now, @pulses_seen() == (old self).pulses_seen() + 1
   claim @period == now - old @last_pulse
-  claim every job in released { job.released == now and has_version_for(job, @plan, @period) }
+  claim every job in released { has_version_for(job, @plan, @period) }
+  claim every job in released {
+    job.released == now <= job.deadline and job.angle is not none
+  }
 
   // Each angle that the shaft has passed since the last pulse is released once, and no other is.
   claim every task: Int {
@@ -107,7 +110,7 @@ pub fn Crank.on_pulse(edit self, now: Int, edit released: List<Job>) {
   period = now - @last_pulse
   released.clear()
   for done, mark in @marks[@tooth] {
-    invariant every job in released { job.released == now and has_version_for(job, @plan, period) }
+    invariant every job in released { has_version_for(job, @plan, period) }
     invariant every task: Int {
       every angle: Int {
         released.count(job => job.task == task and job.angle == angle)

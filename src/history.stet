@@ -1,0 +1,132 @@
+// What `run` claims of the events that it announces, and its lemmas. None of this runs.
+part of simulation
+
+spec fn releases_for(events: [Event], task: Int, angle: Int) -> Int {
+  events.count(event => event is :released(job) and job.task == task and job.angle == angle)
+}
+
+spec fn releases_of(events: [Event], job: Job) -> Int {
+  events.count(event => event is :released(other) and other == job)
+}
+
+spec fn endings_of(events: [Event], job: Job) -> Int {
+  events.count(event => event is :ended(ending, _) and ending.job == job)
+}
+
+spec fn is_angle_of(plan: Plan, task: Int, angle: Int) -> Bool {
+  0 <= task < plan.tasks.size
+    and plan.tasks[task].trigger is :angular(angles)
+    and angle >= 0
+    and (angle - angles.offset).floor_mod(angles.period) == 0
+}
+
+// Returns the first tooth at or after the angle, in steps.
+spec fn tooth_for(angle: Int, plan: Plan) -> Int { (angle * plan.engine.teeth).ceil_div(360) * 360 }
+
+spec fn is_right_event(event: Event, plan: Plan, ramps: Trace) -> Bool {
+  match event {
+    :released(job) => is_right_job(job, plan, ramps)
+    :ended(ending, verdict) => is_right_verdict(verdict, ending, plan, ramps)
+      and not (verdict is :overtaken(_) and keeps_limit(ramps, plan.engine))
+  }
+}
+
+// An angle task's job is released as the shaft passes its tooth. Within the limit, the shaft is
+// still short of the angle where the job is due at every tick up to its deadline.
+spec fn is_right_job(job: Job, plan: Plan, ramps: Trace) -> Bool {
+  angle = job.angle else return true
+  due = due_angle(job, plan) else return false
+  shaft = motion_of(ramps, plan.engine)
+  passes(shaft, tooth_for(angle, plan), job.released)
+    and if keeps_limit(ramps, plan.engine) {
+      every tick, turned in shaft.angles { tick > job.deadline or turned < due * shaft.scale }
+    } else {
+      true
+    }
+}
+
+// Each event is right, and each job that was released has either ended or is still waiting.
+spec fn accounts_for(events: [Event], scheduler: Scheduler, plan: Plan, ramps: Trace) -> Bool {
+  scheduler.now >= 0
+    and every event in events { is_right_event(event, plan, ramps) }
+    and every job: Job {
+      releases_of(events, job) == endings_of(events, job) + scheduler.copies_of(job)
+        and (scheduler.copies_of(job) <= 0 or is_right_job(job, plan, ramps))
+    }
+}
+
+spec fn has_same_releases(events: [Event], others: [Event]) -> Bool {
+  every task: Int {
+    every angle: Int {
+      releases_for(events, task, angle) == releases_for(others, task, angle)
+    }
+  }
+}
+
+spec fn adds_releases(events: [Event], before: [Event], jobs: [Job]) -> Bool {
+  every task: Int {
+    every angle: Int {
+      releases_for(events, task, angle)
+        == releases_for(before, task, angle)
+          + jobs.count(job => job.task == task and job.angle == angle)
+    }
+  }
+}
+
+// The angles up to the last of this many teeth have each been released once, and no others.
+spec fn has_released(events: [Event], plan: Plan, teeth_passed: Int) -> Bool {
+  every task: Int {
+    every angle: Int {
+      releases_for(events, task, angle) == Int(
+        is_angle_of(plan, task, angle) and angle * plan.engine.teeth <= (teeth_passed - 1) * 360
+      )
+    }
+  }
+}
+
+// `pulse` is the time of the tooth that the crank expects, or else the end of the trace.
+spec fn is_next_pulse(pulse: Int, sensor: Sensor, crank: Crank, ramps: Trace) -> Bool {
+  shaft = motion_of(ramps, crank.plan.engine)
+  tooth = crank.pulses_seen() * steps_per_tooth
+  crank.is_in_step_with(shaft)
+    and if pulse == end_of(ramps) {
+      not is_past(shaft, tooth, pulse)
+    } else {
+      pulse < end_of(ramps)
+        and passes(shaft, tooth, pulse)
+        and sensor.tooth == crank.pulses_seen() + 1
+        and sensor.ramp < ramps.size
+    }
+}
+
+proof fn pulse_releases_right_job(job: Job, plan: Plan, ramps: Trace, tooth: Int) {
+  require job.angle is some(angle) and wheel.is_pass(plan, job.task, angle, tooth)
+  require passes(motion_of(ramps, plan.engine), tooth * steps_per_tooth, job.released)
+  require job.released <= job.deadline
+  require not keeps_limit(ramps, plan.engine)
+    or crank.is_due_before_arrival(job, plan, motion_of(ramps, plan.engine))
+  claim is_right_job(job, plan, ramps)
+
+  shaft_is_a_motion(ramps, plan.engine)
+  shaft = motion_of(ramps, plan.engine)
+  prove every tick in 0..job.released { shaft.angle_at(tick) <= shaft.angle_at(job.released) }
+}
+
+proof fn right_job_ends_rightly(ending: Ending, verdict: Verdict, plan: Plan, ramps: Trace) {
+  require is_right_job(ending.job, plan, ramps), is_right_verdict(verdict, ending, plan, ramps)
+  require 0 <= ending.time <= ending.job.deadline
+  claim is_right_event(:ended(ending, verdict), plan, ramps)
+}
+
+proof fn last_tooth_is_last_passed(crank: Crank, ramps: Trace) {
+  require crank.is_in_step_with(motion_of(ramps, crank.plan.engine))
+  require not is_past(motion_of(ramps, crank.plan.engine), crank.pulses_seen() * 360, end_of(ramps))
+  claim every angle: Int {
+    (angle * crank.plan.engine.teeth <= (crank.pulses_seen() - 1) * 360)
+      == is_past(motion_of(ramps, crank.plan.engine), tooth_for(angle, crank.plan), end_of(ramps))
+  }
+
+  shaft_is_a_motion(ramps, crank.plan.engine)
+  shaft = motion_of(ramps, crank.plan.engine)
+  predictor.later_is_further(shaft, crank.last_pulse + 1, end_of(ramps))
+}
