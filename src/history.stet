@@ -34,7 +34,7 @@ spec fn is_right_event(event: Event, plan: Plan, ramps: Trace) -> Bool {
 // An angle task's job is released as the shaft passes its tooth. Within the limit, the shaft is
 // still short of the angle where the job is due at every tick up to its deadline.
 spec fn is_right_job(job: Job, plan: Plan, ramps: Trace) -> Bool {
-  angle = job.angle else return true
+  angle = job.angle else return is_timed_job(job, plan)
   due = due_angle(job, plan) else return false
   shaft = motion_of(ramps, plan.engine)
   passes(shaft, tooth_for(angle, plan), job.released)

@@ -5,7 +5,7 @@ import ./kernel/predictor {
   Motion, is_past, is_within_limit, never_reverses, passes, speed, starts_at,
 }
 import ./kernel/scheduler { Ending, Job, Scheduler }
-import ./kernel/timer { Timer }
+import ./kernel/timer { Timer, is_timed_job }
 import ./kernel/wheel
 import ./plan { Plan }
 import ./shaft { Ramp }
@@ -60,7 +60,9 @@ pub fn run<E>(plan: Plan, ramps: Trace, observe: fn(Event) fails E) -> ignorable
   var pulse = sensor.next_pulse(plan, ramps) else end
   proof shaft_is_a_motion(ramps, plan.engine)
   loop {
-    invariant crank.plan == plan and is_next_pulse(pulse, sensor, crank, ramps)
+    invariant crank.plan == plan
+      and timer.is_for(plan)
+      and is_next_pulse(pulse, sensor, crank, ramps)
     invariant has_released(history, plan, crank.pulses_seen())
     invariant accounts_for(history, scheduler, plan, ramps)
 
