@@ -20,7 +20,24 @@ data Misses { count: Int = 0, first_time: Int, most_work_left: Int = 0 }
 
 pub type Tally { steps: Steps, by_version: List<List<Counts>>, misses: Map<Region, Misses> = Map() }
 
+spec fn Tally.misses_in(self, region: Region) -> Int { @misses.get(region)?.count else 0 }
+
+spec fn is_miss_in(region: Region, steps: Steps, ending: Ending, verdict: Verdict) -> Bool {
+  :missed(at) | :overtaken(at) = verdict else return false
+  is_in_range(at.rpm, region.rpm, steps.rpm)
+    and is_in_range(at.acceleration, region.acceleration, steps.acceleration)
+    and region.task == ending.job.task
+    and region.version == ending.job.version
+    and region.is_overtaken == (verdict is :overtaken(_))
+}
+
+spec fn is_in_range(value: Int, start: Int, step: Step) -> Bool {
+  start.floor_mod(step) == 0 and start <= value < start + step
+}
+
 pub fn Tally.new(plan: Plan, steps: Steps) -> Tally {
+  claim not result.has_misses(), result.steps == steps
+
   Tally { steps, by_version: plan.tasks.map(task => List.filled(task.versions.size, Counts {})) }
 }
 
@@ -28,6 +45,13 @@ pub fn Tally.has_misses(self) -> Bool { not @misses.is_empty() }
 
 pub fn Tally.add(edit self, ending: Ending, verdict: Verdict) {
   claim @has_misses() == ((old self).has_misses() or verdict is :missed(_) | :overtaken(_))
+
+  // A miss is counted once, in the row for its speed, acceleration, task and version.
+  claim @steps == old @steps
+  claim every region: Region {
+    @misses_in(region)
+      == (old self).misses_in(region) + Int(is_miss_in(region, @steps, ending, verdict))
+  }
 
   edit counts = @by_version[ending.job.task][ending.job.version]
   match verdict {
@@ -59,7 +83,11 @@ fn Tally.add_miss(edit self, ending: Ending, conditions: Conditions, is_overtake
   misses.most_work_left = max(misses.most_work_left, ending.work_left)
 }
 
-fn range_start(value: Int, step: Step) -> Int { value - value.floor_mod(step) }
+fn range_start(value: Int, step: Step) -> Int {
+  claim every start: Int { is_in_range(value, start, step) == (start == result) }
+
+  value - value.floor_mod(step)
+}
 
 pub fn Tally.report(self, plan: Plan, ramps: Trace) -> Text {
   "{@job_table(plan)}\n{limit_summary(plan, ramps)}\n\n{@miss_table(plan)}"
