@@ -7,6 +7,7 @@
 import random { Rng }
 import ./engine { Engine }
 import ./model { Sample }
+import ./model_output { in_ms }
 import ./plan { Angles, Plan, Task, Times, Trigger, Version }
 
 pub data Drive { plan: Plan, samples: List<Sample>, keeps_limit: Bool }
@@ -38,6 +39,27 @@ pub fn Drive.new(seed: u64) -> Drive {
   }
 
   Drive { plan: Plan { engine, tasks }, samples, keeps_limit }
+}
+
+pub fn Drive.task_file(self) -> Text {
+  var text = "teeth {@plan.engine.teeth}\nlimit {@plan.engine.limit}rpm/s\n"
+  for task in @plan.tasks {
+    text.add("task {task.name} every ")
+    text.add(match task.trigger {
+      :timed(times) => "{in_ms(times.period)}ms at {times.offset}us within {times.deadline}us\n"
+      :angular(arcs) => "{arcs.period}deg at {arcs.offset}deg within {arcs.deadline}deg\n"
+    })
+
+    for version in task.versions {
+      text.add("  version {version.name} {version.cost}us from {version.from_rpm}rpm\n")
+    }
+  }
+
+  text
+}
+
+pub fn Drive.trace_file(self) -> Text {
+  "ms,rpm\n" + @samples.map(sample => "{in_ms(sample.time)},{sample.rpm}\n").join("")
 }
 
 fn draw_trigger(edit rng: Rng, engine: Engine) -> Trigger {

@@ -1,5 +1,8 @@
 // These tests run the real main on a simulated machine.
 import server/scenarios { CommandResult, run_command }
+import ./drives { Drive }
+import ./model { simulate_slowly }
+import ./model_output { job_table, limit_summary, log_line, miss_table, squeezed }
 
 const task_file = """
   teeth 60
@@ -88,6 +91,35 @@ test "a jolt beyond the limit is reported, with the job that it overtook" with s
     expect jolted.exit_code == 1
     expect jolted.stdout.contains("14.867 fuel full overtaken at 5.333, 3000 rpm and 0 rpm/s")
     expect jolted.stdout.contains("The trace exceeds the limit of 1000 rpm/s")
+  })
+}
+
+test "the log, the report and the exit code are the model's" (
+  seed: u64,
+  rpm_step: Step,
+  gain_step: Step,
+) with scenarios {
+  set_time_limit(120s)
+  drive = Drive(seed)
+  events = simulate_slowly(drive.plan, drive.samples)
+  blank: List<Text> = [""]
+  expected = events.map(event => log_line(drive.plan, event))
+    + blank
+    + job_table(drive.plan, events)
+    + blank
+    + limit_summary(drive.plan.engine.limit, drive.samples)
+    + blank
+    + miss_table(drive.plan, events, rpm_step, gain_step)
+  has_misses = events.any(event => event is :ended(_, :missed(_) | :overtaken(_)))
+
+  (tasks, speeds) = (drive.task_file(), drive.trace_file())
+  scenarios.run(main, autostart: false, files: [("tasks", tasks), ("trace", speeds)], () => {
+    ran = run_command("tasks trace --log --rpm-step {rpm_step} --acceleration-step {gain_step}")
+    expect ran.stderr == "" and ran.exit_code == Int(has_misses)
+    lines = squeezed(ran.stdout)
+    for index in 0..max(lines.size, expected.size) {
+      expect lines.get(index) == expected.get(index)
+    }
   })
 }
 
