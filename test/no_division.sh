@@ -44,7 +44,7 @@ divisions_in() {
   ' listing
 }
 
-for name in Crank.on_pulse Timer.on_alarm Scheduler.add Scheduler.run; do
+for name in Crank.on_pulse Timer.on_alarm Timer.next_alarm Scheduler.add Scheduler.run; do
   divisions_in "$name" > found
   [ ! -s found ] || { echo "$name: $(cat found)"; exit 1; }
 done

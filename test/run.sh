@@ -31,5 +31,12 @@ expect_text out 'No deadline was missed.'
 expect_exit 2 "$PROGRAM" mended.tasks missing
 expect_text err 'no such file or folder'
 
+# A report that's lost mustn't look like a run with no misses.
+if [ -c /dev/full ]; then
+  to_full_disk() { "$@" > /dev/full; }
+  expect_exit 3 to_full_disk "$PROGRAM" mended.tasks "$examples/hill.csv"
+  expect_text err 'the output is incomplete'
+fi
+
 expect_exit 0 "$PROGRAM" --help
 expect_text out usage

@@ -78,6 +78,8 @@ test "a deadline has to be beyond the tooth that releases the task" {
   expect complaint("{whole}\ntask a every 8deg within 4deg\nversion v 1us")
     == "10: no tooth would release a at 8deg before its deadline"
   expect complaint("{whole}\ntask a every 8deg within 5deg\nversion v 1us") == "accepted"
+  expect complaint("{whole}\ntask a every 720deg at 719deg within 1deg\nversion v 1us")
+    == "10: no tooth would release a at 719deg before its deadline"
 }
 
 test "mistakes in a version" {
