@@ -108,14 +108,6 @@ proof fn pulse_releases_right_job(job: Job, plan: Plan, ramps: Trace, tooth: Int
   claim is_right_job(job, plan, ramps)
 
   shaft_is_a_motion(ramps, plan.engine)
-  shaft = motion_of(ramps, plan.engine)
-  prove every tick in 0..job.released { shaft.angle_at(tick) <= shaft.angle_at(job.released) }
-}
-
-proof fn right_job_ends_rightly(ending: Ending, verdict: Verdict, plan: Plan, ramps: Trace) {
-  require is_right_job(ending.job, plan, ramps), is_right_verdict(verdict, ending, plan, ramps)
-  require 0 <= ending.time <= ending.job.deadline
-  claim is_right_event(:ended(ending, verdict), plan, ramps)
 }
 
 proof fn last_tooth_is_last_passed(crank: Crank, ramps: Trace) {

@@ -169,7 +169,6 @@ fn announce_ending<E>(
   }
 
   verdict = judge(plan, ramps, ending)
-  proof right_job_ends_rightly(ending, verdict, plan, ramps)
   announce(:ended(ending, verdict), observe, edit history)
 }
 
@@ -193,10 +192,6 @@ fn Sensor.next_pulse(edit self, plan: Plan, ramps: Trace) -> Int? {
   }
 
   while ramps.get(@ramp) is some(ramp) {
-    invariant @tooth == old @tooth
-    invariant @ramp < ramps.size
-      or not is_past(motion_of(ramps, plan.engine), @tooth * steps_per_tooth, end_of(ramps))
-
     if ramp.passing_time(@tooth * steps_per_tooth, plan.engine.teeth) is some(time) {
       proof ramp_sees_shaft(ramps, plan.engine, ramp, @tooth * steps_per_tooth, time)
       proof ramp_sees_shaft(ramps, plan.engine, ramp, @tooth * steps_per_tooth, time + 1)

@@ -92,7 +92,6 @@ proof fn every_trace_has_a_motion(ramps: Trace, engine: Engine, count: Int) {
   }
 
   extension_is_on_new_ramp(earlier, ramp, engine.teeth)
-  extension_keeps_start(earlier, ramp, ramps[0].from_rpm, engine)
   prove every i in 0..count - 1 {
     is_on_ramp(extended(earlier, ramp, engine.teeth), ramps[i], engine.teeth)
   } by {
@@ -119,11 +118,6 @@ proof fn extension_is_on_new_ramp(motion: Motion, ramp: Ramp, teeth: Int) {
   claim extended(motion, ramp, teeth).angles.size == ramp.end + 1
 }
 
-proof fn extension_keeps_start(motion: Motion, next: Ramp, rpm: Int, engine: Engine) {
-  require starts_at(motion, rpm, engine)
-  claim starts_at(extended(motion, next, engine.teeth), rpm, engine)
-}
-
 proof fn extension_stays_on_ramp(motion: Motion, next: Ramp, ramp: Ramp, teeth: Int) {
   require is_on_ramp(motion, ramp, teeth)
   claim is_on_ramp(extended(motion, next, teeth), ramp, teeth)
@@ -138,7 +132,7 @@ spec fn ramp_of(ramps: Trace, tick: Int, count: Int) -> Int {
 }
 
 // In each tick, the shaft turns at the speed that the trace gives for the middle of that tick.
-proof fn turns_at_trace_speed(motion: Motion, ramp: Ramp, teeth: Int, tick: Int) {
+pub proof fn turns_at_trace_speed(motion: Motion, ramp: Ramp, teeth: Int, tick: Int) {
   require is_on_ramp(motion, ramp, teeth), ramp.start <= tick < ramp.end
   claim speed(motion, tick) * 1_000_000 * (2 * ramp.duration())
     == (ramp.from_rpm * (2 * (ramp.end - tick) - 1) + ramp.to_rpm * (2 * (tick - ramp.start) + 1))
@@ -149,44 +143,20 @@ proof fn shaft_never_reverses(motion: Motion, ramps: Trace, engine: Engine) {
   require is_motion_of(motion, ramps, engine)
   claim never_reverses(motion)
 
-  prove motion.speed_before >= 0
   prove every tick in 0..motion.angles.size - 1 { speed(motion, tick) >= 0 } by {
     turns_forward(motion, ramps[ramp_of(ramps, tick, ramps.size)], engine.teeth, tick)
-  }
-
-  prove every later in 0..motion.angles.size {
-    every earlier in -1..later { motion.angle_at(earlier) <= motion.angle_at(later) }
-  } by {
-    forward_ticks_add_up(motion, later)
   }
 }
 
 proof fn turns_forward(motion: Motion, ramp: Ramp, teeth: Int, tick: Int) {
   require is_on_ramp(motion, ramp, teeth), ramp.start <= tick < ramp.end, teeth > 0
   claim speed(motion, tick) >= 0
-
-  turns_at_trace_speed(motion, ramp, teeth, tick)
-  rpm = ramp.from_rpm * (2 * (ramp.end - tick) - 1) + ramp.to_rpm * (2 * (tick - ramp.start) + 1)
-  prove rpm >= 0
-  mul_nonnegative(teeth, motion.scale)
-  mul_nonnegative(rpm, teeth * motion.scale)
-}
-
-proof fn forward_ticks_add_up(motion: Motion, later: Int) {
-  require 0 <= later < motion.angles.size
-  require every tick in -1..motion.angles.size - 1 { speed(motion, tick) >= 0 }
-  claim every earlier in -1..later { motion.angle_at(earlier) <= motion.angle_at(later) }
-
-  prove speed(motion, later - 1) >= 0
-
-  if later > 0 { forward_ticks_add_up(motion, later - 1) }
 }
 
 proof fn shaft_keeps_limit(motion: Motion, ramps: Trace, engine: Engine) {
   require is_motion_of(motion, ramps, engine), keeps_limit(ramps, engine)
   claim is_within_limit(motion, engine)
 
-  mul_nonnegative(engine.limit * 6 * engine.teeth, motion.scale)
   prove every tick in -1..motion.angles.size - 1 { gains_little(motion, engine, tick) } by {
     if tick >= 0 { tick_keeps_limit(motion, ramps, engine, tick) }
   }
@@ -219,8 +189,6 @@ proof fn inside_of_ramp_keeps_limit(motion: Motion, ramp: Ramp, engine: Engine, 
   require ramp.gain() * 1_000_000 <= engine.limit * ramp.duration()
   claim gains_little(motion, engine, tick)
 
-  turns_at_trace_speed(motion, ramp, engine.teeth, tick)
-  turns_at_trace_speed(motion, ramp, engine.teeth, tick - 1)
   gain_is_limited(
     speed(motion, tick) - speed(motion, tick - 1),
     6 * engine.teeth * motion.scale,
@@ -242,6 +210,8 @@ proof fn ends_of_ramp_keep_limit(motion: Motion, ramp: Ramp, engine: Engine) {
     <= engine.limit * 3 * engine.teeth * motion.scale
 
   unit = 3 * engine.teeth * motion.scale
+
+  // The middles of the first and last ticks are each half a tick from a sample.
   turns_at_trace_speed(motion, ramp, engine.teeth, ramp.start)
   turns_at_trace_speed(motion, ramp, engine.teeth, ramp.end - 1)
   gain_is_limited(
@@ -273,6 +243,4 @@ proof fn gain_is_limited(
   require unit >= 0, duration > 0, change * factor * duration == gain * unit
   require gain * 1_000_000 <= limit * duration
   claim change * factor * 1_000_000 <= limit * unit
-
-  mul_monotonic(gain * 1_000_000, limit * duration, unit)
 }

@@ -48,23 +48,9 @@ pub proof fn version_suits_period(bands: Bands, versions: Versions, teeth: Teeth
   require bands.is_for(versions, teeth)
   claim is_version_for(bands.version_for(period), versions, teeth, period)
 
-  prove every at, edge in bands.edges {
-    (period <= edge) == may_have_reached(versions[at + 1].from_rpm, teeth, period)
-  } by {
-    edge_is_exact(versions[at + 1].from_rpm, teeth, period)
-  }
-
-  prove every at in 1..bands.edges.size { bands.edges[at - 1] >= bands.edges[at] } by {
-    edge_is_exact(versions[at].from_rpm, teeth, bands.edges[at])
-    edge_is_exact(versions[at + 1].from_rpm, teeth, bands.edges[at])
-  }
+  prove every at in 1..bands.edges.size { bands.edges[at - 1] >= bands.edges[at] }
 
   long_edges_come_first(bands.edges, period)
-}
-
-proof fn edge_is_exact(rpm: Rpm, teeth: Teeth, period: Period) {
-  require rpm > 0
-  claim (period <= period_at(rpm, teeth)) == may_have_reached(rpm, teeth, period)
 }
 
 proof fn long_edges_come_first(edges: [Period], period: Period) {

@@ -110,7 +110,6 @@ pub fn Crank.on_pulse(edit self, now: Int, edit released: List<Job>) {
   period = now - @last_pulse
   released.clear()
   for done, mark in @marks[@tooth] {
-    invariant every job in released { has_version_for(job, @plan, period) }
     invariant every task: Int {
       every angle: Int {
         released.count(job => job.task == task and job.angle == angle)

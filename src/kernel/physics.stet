@@ -74,8 +74,9 @@ pub proof fn deadline_is_never_late(
   ahead = motion.angle_at(tick) - motion.angle_at(now)
 
   // The window lies between the two pulses, so the shaft turned less than a tooth in it.
-  later_is_further(motion, now - period + 1, now - window)
-  prove behind < steps_per_tooth * motion.scale
+  prove behind < steps_per_tooth * motion.scale by {
+    later_is_further(motion, now - period + 1, now - window)
+  }
 
   sooner_is_safe(half, predictor.distance, window, time, predictor.times[bucket])
   least_travel_behind(motion, half * motion.scale, now, window)
@@ -89,13 +90,6 @@ pub proof fn deadline_is_never_late(
 pub proof fn later_is_further(motion: Motion, earlier: Int, later: Int) {
   require never_reverses(motion), earlier <= later < motion.angles.size
   claim motion.angle_at(earlier) <= motion.angle_at(later)
-
-  if earlier < 0 and later >= 0 { prove motion.angle_at(-1) <= motion.angle_at(later) }
-}
-
-proof fn gains_in_one_tick(motion: Motion, limit: Int, tick: Int) {
-  require gains_at_most(motion, limit), tick < motion.angles.size - 1
-  claim (speed(motion, tick) - speed(motion, tick - 1)) * ticks_per_second_squared <= limit
 }
 
 proof fn speed_grows_linearly(motion: Motion, limit: Int, from: Int, ticks: Int) {
@@ -103,10 +97,7 @@ proof fn speed_grows_linearly(motion: Motion, limit: Int, from: Int, ticks: Int)
   claim (speed(motion, from + ticks) - speed(motion, from)) * ticks_per_second_squared
     <= limit * ticks
 
-  if ticks > 0 {
-    speed_grows_linearly(motion, limit, from, ticks - 1)
-    gains_in_one_tick(motion, limit, from + ticks)
-  }
+  if ticks > 0 { speed_grows_linearly(motion, limit, from, ticks - 1) }
 }
 
 // To have its present speed, the shaft must have been turning nearly as fast just before.
