@@ -51,16 +51,33 @@ A CSV file with the columns `ms` and `rpm`, and any others that you like. Times 
 
 ## What's proved
 
-- Each tooth pulse releases exactly one job for each task's angle that the shaft has passed since the pulse before, and no other, however the pulses are timed.
-- Up to such a job's deadline, the shaft can't have reached the angle where it's due. That holds for any motion that gives those pulses, never turns backward and never gains speed faster than the limit (src/kernel/physics.stet).
-- The scheduler loses no job, and hands each back with the version that it was released with. It never runs a job while another has an earlier deadline, and stops one only at its deadline.
-- The simulated shaft's arithmetic can't overflow, and the timer interrupt never allocates.
+Of a whole run, for any tasks and any trace (`run` in src/simulation.stet):
+
+- Each pass of a task's angle is released exactly once, in the tick when the shaft passes the first tooth at or after that angle. Any other job belongs to a timed task, and has one of that task's times and the deadline for it.
+- Each job ends once, with the version and cost that it was released with.
+- If the whole trace stays within the limit, the shaft is short of a job's due angle at every tick up to its deadline, so no job is overtaken. That includes the first pulse's jobs, even from rest.
+- Each job gets the right verdict for when it ended and the work that it had left. A miss has the trace's speed and acceleration at the deadline, or at the shaft's arrival if that overtook it.
+- The shaft in those rules turns at the trace's speed in every tick (src/trace_motion.stet).
+
+Of the parts:
+
+- The tooth interrupt's deadlines are safe for more than traces: for any motion that gives those pulses, never turns backward, never gains speed faster than the limit, and held the starting speed before time 0 (src/kernel/physics.stet).
+- Both interrupts give a job its own task's version for the measured tooth period, and that version's cost.
+- The scheduler never runs a job while another has an earlier deadline, never idles while one waits, and stops one only at its deadline.
+- Each miss that's passed to the report is counted once, in the row for its speed, acceleration, task and version.
+- The arithmetic of the shaft's ramps can't overflow, and the timer interrupt never allocates.
+
+The proofs begin once the files are read, and stop before anything is printed. Apart from the last line, they're about calls that return, so they don't rule out a panic. That the ramps which were read join up is checked on every run.
 
 ## What's only tested
 
-- That the simulator gives the kernel one pulse for each tooth, at the right time, passes every job to the scheduler, and judges it rightly. These and the scheduler's timing are compared with models that go a microsecond at a time.
-- That deadlines aren't needlessly early. A table gives up less than 1% of the time, plus the timer's rounding.
-- That the interrupts and the scheduler never divide, which a script checks in their machine code. It leaves out the allocator, which they call when a queue grows longer than it has been before.
-- The choice of version, the release of timed tasks, reading the files, and the report.
+A model that goes a microsecond at a time (src/model.tests) runs random mixes of angle and timed tasks, for a few milliseconds each. The program has to give just the same events, and the command the same log, report and exit code. That and other tests cover:
+
+- That a timed task is released at every one of its times, and only once.
+- The order of events within a tick, and which of two jobs with equal deadlines runs first.
+- That the version for the first pulse, or for a timed task, comes from the right pulses.
+- Reading the files, passing each event to the log and the report, and printing those. That includes the counts of jobs, a row's first time and most work left, and whether the trace is said to stay within the limit.
+- That deadlines aren't needlessly early. A table gives up less than 1% of the time, plus the timer's rounding. The model uses the program's tables, so those are compared with the textbook formula.
+- That the interrupts and the scheduler never divide, which a script checks in their machine code if objdump is installed. It leaves out the allocator, which they call when a queue grows longer than it has been before.
 
 A ten-hour trace of the example truck, sampled every 10 ms, takes about 3 seconds and 190 MB.
