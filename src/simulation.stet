@@ -109,7 +109,8 @@ pub fn run<E>(plan: Plan, ramps: Trace, observe: fn(Event) fails E) -> ignorable
   history
 }
 
-fn end_jobs<E>(
+// These helpers are inline because calling them adds 5% to the instructions of a run.
+inline fn end_jobs<E>(
   edit scheduler: Scheduler,
   until: Int,
   plan: Plan,
@@ -130,7 +131,7 @@ fn end_jobs<E>(
   }
 }
 
-fn add_jobs<E>(
+inline fn add_jobs<E>(
   edit scheduler: Scheduler,
   jobs: [Job],
   plan: Plan,
@@ -152,7 +153,7 @@ fn add_jobs<E>(
   }
 }
 
-fn announce_ending<E>(
+inline fn announce_ending<E>(
   ending: Ending,
   plan: Plan,
   ramps: Trace,
@@ -173,7 +174,7 @@ fn announce_ending<E>(
 }
 
 // Every event has to go through here, or the claims won't see it.
-fn announce<E>(event: Event, observe: fn(Event) fails E, edit history: History) {
+inline fn announce<E>(event: Event, observe: fn(Event) fails E, edit history: History) {
   observe(event)
   history = proof_only(history + [event])
 }
