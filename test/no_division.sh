@@ -1,6 +1,7 @@
 #!/bin/sh
 # Checks that the machine code of the interrupts and the scheduler has no division or square root.
-# It follows every call, except into the runtime, which they use to panic and to grow a list.
+# It follows every call, even into the runtime. It only leaves out panics, which end the program,
+# and the count of loop passes that a test build adds.
 set -eu
 
 if ! command -v objdump > /dev/null; then
@@ -20,7 +21,7 @@ divisions_in() {
     }
 
     function visit(name,    callees, count, i) {
-      if (seen[name]++ || name ~ /^(rt|runtime)\./) return
+      if (seen[name]++ || name ~ /^(runtime\.panic|rt\.stop_|rt\.count_passes)/) return
       printf "%s", divisions[name]
       count = split(calls[name], callees, " ")
       for (i = 1; i <= count; i++) visit(callees[i])
@@ -44,10 +45,13 @@ divisions_in() {
   ' listing
 }
 
+failed=0
 for name in Crank.on_pulse Timer.on_alarm Timer.next_alarm Scheduler.add Scheduler.run; do
   divisions_in "$name" > found
-  [ ! -s found ] || { echo "$name: $(cat found)"; exit 1; }
+  [ ! -s found ] || { echo "$name: $(head -n 1 found)"; failed=1; }
 done
+
+[ "$failed" = 0 ]
 
 # The simulated shaft does divide, which shows that the search can find a division.
 divisions_in Ramp.passing_time > found
