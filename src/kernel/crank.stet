@@ -85,6 +85,7 @@ pub fn Crank.new(plan: Plan, rpm: Rpm) -> Crank {
 // Replaces the contents of `released` with this tooth's jobs.
 pub fn Crank.on_pulse(edit self, now: Int, edit released: List<Job>) {
   require now > @last_pulse
+  claim never allocates
   claim @plan == old @plan, @last_pulse == now, @pulses_seen() == (old self).pulses_seen() + 1
   claim @period == now - old @last_pulse
   claim every job in released { has_version_for(job, @plan, @period) }

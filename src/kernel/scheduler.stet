@@ -41,6 +41,7 @@ pub fn Scheduler.new() -> Scheduler {
 
 pub fn Scheduler.add(edit self, job: Job) {
   require job.released == @now, job.deadline >= @now
+  claim never allocates
   claim @now == old @now, @work_waiting() == (old self).work_waiting() + job.cost
   claim every other: Job {
     @copies_of(other) == (old self).copies_of(other) + Int(other == job)
@@ -54,6 +55,7 @@ pub fn Scheduler.add(edit self, job: Job) {
 // Returns none if `until` comes first.
 pub fn Scheduler.run(edit self, until: Int) -> Ending? {
   require until >= @now
+  claim never allocates
 
   // A job leaves only by being returned, and just as it was added.
   claim every job: Job {

@@ -43,7 +43,11 @@ pub fn Timer.new(plan: Plan) -> Timer {
 }
 
 // Returns none if there are no timed tasks.
-pub fn Timer.next_alarm(self) -> Int? { @alarms.peek()?.due }
+pub fn Timer.next_alarm(self) -> Int? {
+  claim never allocates
+
+  @alarms.peek()?.due
+}
 
 // Releases the job that's due at `next_alarm`, and sets its task's alarm again.
 pub fn Timer.on_alarm(edit self, crank: Crank) -> Job {
