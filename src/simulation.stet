@@ -55,7 +55,7 @@ pub fn run<E>(plan: Plan, ramps: Trace, observe: fn(Event) fails E) -> ignorable
   }
 
   var crank = Crank(plan, ramps[0].from_rpm), timer = Timer(plan), scheduler = Scheduler()
-  var sensor = Sensor {}, released = List<Job>(), history: History = proof_only([])
+  var sensor = Sensor {}, released = crank.job_buffer(), history: History = proof_only([])
   end = ramps[ramps.size - 1].end
   var pulse = sensor.next_pulse(plan, ramps) else end
   proof shaft_is_a_motion(ramps, plan.engine)
@@ -63,6 +63,7 @@ pub fn run<E>(plan: Plan, ramps: Trace, observe: fn(Event) fails E) -> ignorable
     invariant crank.plan == plan
       and timer.is_for(plan)
       and is_next_pulse(pulse, sensor, crank, ramps)
+    invariant crank.fits_in(released) and released.capacity() >= 1
     invariant has_released(history, plan, crank.pulses_seen())
     invariant accounts_for(history, scheduler, plan, ramps)
 
@@ -77,7 +78,7 @@ pub fn run<E>(plan: Plan, ramps: Trace, observe: fn(Event) fails E) -> ignorable
       }
 
       crank.on_pulse(now, edit released)
-      prove every job in released { is_right_job(job, plan, ramps) } by {
+      prove every job in released.items() { is_right_job(job, plan, ramps) } by {
         pulse_releases_right_job(job, plan, ramps, tooth)
       }
 
@@ -87,7 +88,7 @@ pub fn run<E>(plan: Plan, ramps: Trace, observe: fn(Event) fails E) -> ignorable
       released.push(timer.on_alarm(crank))
     }
 
-    add_jobs(edit scheduler, released, plan, ramps, observe, edit history)
+    add_jobs(edit scheduler, released.items(), plan, ramps, observe, edit history)
   }
 
   proof last_tooth_is_last_passed(crank, ramps)

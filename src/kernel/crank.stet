@@ -5,8 +5,9 @@
 import /src/engine { degrees_per_cycle, steps_per_tooth }
 import /src/plan { Plan, Rpm }
 import ./bands { Bands, is_version_for, period_at }
+import ./buffer { Buffer }
 import ./predictor { Motion, Period, is_past, is_within_limit, never_reverses, passes, starts_at }
-import ./scheduler { Job }
+import ./scheduler { Job, blank_job }
 import ./wheel { Mark, has_each_pass_once, is_pass, is_sound }
 
 part crank_proofs
@@ -82,27 +83,42 @@ pub fn Crank.new(plan: Plan, rpm: Rpm) -> Crank {
   }
 }
 
+// Returns a buffer that's large enough for either interrupt's jobs.
+pub fn Crank.job_buffer(self) -> Buffer<Job> {
+  claim @fits_in(result), result.capacity() >= 1
+
+  var most: Size = 1
+  for marks in @marks { most = max(most, marks.size) }
+  Buffer(most, blank_job)
+}
+
+pub spec fn Crank.fits_in(self, buffer: Buffer<Job>) -> Bool {
+  every marks in @marks { marks.size <= buffer.capacity() }
+}
+
 // Replaces the contents of `released` with this tooth's jobs.
-pub fn Crank.on_pulse(edit self, now: Int, edit released: List<Job>) {
+pub fn Crank.on_pulse(edit self, now: Int, edit released: Buffer<Job>) {
+  proved require @fits_in(released)
   require now > @last_pulse
   claim never allocates
+  claim @fits_in(released), released.capacity() == (old released).capacity()
   claim @plan == old @plan, @last_pulse == now, @pulses_seen() == (old self).pulses_seen() + 1
   claim @period == now - old @last_pulse
-  claim every job in released { has_version_for(job, @plan, @period) }
-  claim every job in released {
+  claim every job in released.items() { has_version_for(job, @plan, @period) }
+  claim every job in released.items() {
     job.released == now <= job.deadline and job.angle is not none
   }
 
   // Each angle that the shaft has passed since the last pulse is released once, and no other is.
   claim every task: Int {
     every angle: Int {
-      released.count(job => job.task == task and job.angle == angle)
+      released.items().count(job => job.task == task and job.angle == angle)
         == Int(angle >= 0 and is_pass(@plan, task, angle, (old self).pulses_seen()))
     }
   }
 
   // No deadline is later than the shaft's arrival, however it moves within the limit.
-  claim every job in released {
+  claim every job in released.items() {
     every motion: Motion {
       if (old self).could_be_seeing(motion, now) { is_due_before_arrival(job, @plan, motion) }
     }
@@ -113,7 +129,7 @@ pub fn Crank.on_pulse(edit self, now: Int, edit released: List<Job>) {
   for done, mark in @marks[@tooth] {
     invariant every task: Int {
       every angle: Int {
-        released.count(job => job.task == task and job.angle == angle)
+        released.items().count(job => job.task == task and job.angle == angle)
           == if angle < 0 {
             0
           } else {

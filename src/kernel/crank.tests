@@ -6,12 +6,14 @@ type FewTeeth = Int where 1 <= it <= 13
 
 // Returns all that's released by pulses with these periods, after a first one at time 0.
 fn jobs_for(plan: Plan, periods: [Int]) -> List<Job> {
-  var crank = Crank(plan, 1000), jobs = List<Job>(), released = List<Job>(), now = 0
-  crank.on_pulse(0, edit jobs)
+  var crank = Crank(plan, 1000), jobs = List<Job>(), now = 0
+  var released = crank.job_buffer()
+  crank.on_pulse(0, edit released)
+  jobs.extend(released.items())
   for period in periods {
     now += period
     crank.on_pulse(now, edit released)
-    jobs.extend(released)
+    jobs.extend(released.items())
   }
 
   jobs
@@ -36,13 +38,12 @@ test "an angle at the end of the cycle isn't released before its first pass" {
 
 test "the first pulse's deadline is safe, from a crawl to the top speed" {
   plan = Plan { engine: Engine { teeth: 60, limit: 1500 }, tasks: [angle_task(720, 0, 90)] }
-  var released = List<Job>()
   for rpm in [1, 650, 9000, 17_777, 20_000] {
-    var crank = Crank(plan, rpm)
+    var crank = Crank(plan, rpm), released = crank.job_buffer()
     crank.on_pulse(0, edit released)
 
     // At a steady 1 rpm, a quarter turn takes 15 seconds.
-    expect released[0].deadline * rpm < 15_000_000
+    expect released.items()[0].deadline * rpm < 15_000_000
   }
 }
 
@@ -53,7 +54,7 @@ test "the version follows the latest period" {
 
 test "silence counts as a long period" {
   var crank = Crank(Plan { engine: truck, tasks: [angle_task(720, 0, 90)] }, 2000)
-  var released = List<Job>()
+  var released = crank.job_buffer()
   crank.on_pulse(0, edit released)
   expect crank.version_at(0, each(0, 667)) == 1 and crank.version_at(0, 668) == 0
 }

@@ -11,6 +11,9 @@ pub data Job {
   angle: Int? = none,  // This is the pass that released it, in degrees since the start.
 }
 
+// This fills the slots that no job is using.
+pub const blank_job = Job { task: 0, version: 0, cost: 1, released: 0, deadline: 0 }
+
 // A job ends with work left if it was stopped.
 pub data Ending { job: Job, time: Int, work_left: Int }
 

@@ -2,7 +2,9 @@ import /src/samples { angle_task, timed_task, truck }
 
 fn first_jobs(plan: Plan, count: Size) -> List<Job> {
   var crank = Crank(plan, 2000), timer = Timer(plan), jobs = List<Job>()
-  crank.on_pulse(0, edit jobs)
+  var released = crank.job_buffer()
+  crank.on_pulse(0, edit released)
+  jobs.extend(released.items())
   for _ in 0..count { jobs.push(timer.on_alarm(crank)) }
   jobs
 }
