@@ -71,6 +71,7 @@ pub fn run<E>(plan: Plan, ramps: Trace, observe: fn(Event) fails E) -> ignorable
     end_jobs(edit scheduler, now, plan, ramps, observe, edit history)
     if now == end { break }
 
+    scheduler.make_room(released.capacity())
     if now == pulse {
       spec tooth = crank.pulses_seen()
       prove if keeps_limit(ramps, plan.engine) {
@@ -141,12 +142,14 @@ inline fn add_jobs<E>(
   edit history: History,
 ) {
   proved require accounts_for(history, scheduler, plan, ramps)
+  proved require scheduler.room() >= jobs.size
   proved require every job in jobs { is_right_job(job, plan, ramps) }
   claim if succeeds { accounts_for(history, scheduler, plan, ramps) }
   claim if succeeds { adds_releases(history, old history, jobs) }
 
   for done, job in jobs {
     invariant accounts_for(history, scheduler, plan, ramps)
+    invariant scheduler.room() >= jobs.size - done
     invariant adds_releases(history, old history, jobs[..done])
 
     scheduler.add(job)

@@ -1,5 +1,6 @@
 // One processor, which always runs the job with the earliest deadline.
 import /src/plan { Interval }
+import ./ready_queue { ReadyQueue, Waiting, runs_before }
 
 // A job is settled at its release. The scheduler never learns the engine's speed.
 pub data Job {
@@ -17,15 +18,7 @@ pub const blank_job = Job { task: 0, version: 0, cost: 1, released: 0, deadline:
 // A job ends with work left if it was stopped.
 pub data Ending { job: Job, time: Int, work_left: Int }
 
-data Waiting { job: Job, turn: Int, work_left: Interval }
-
-// Equal deadlines are served in order of release, so a tie never preempts.
-fn runs_before(a: Waiting, b: Waiting) -> Bool {
-  a.job.deadline < b.job.deadline or (a.job.deadline == b.job.deadline and a.turn < b.turn)
-}
-
-pub type Scheduler { pub readonly now: Int = 0, waiting: Heap<Waiting> = Heap(), turns: Int = 0 }
-  claim is_heap(@waiting.items(), runs_before)
+pub type Scheduler { pub readonly now: Int = 0, waiting: ReadyQueue = ReadyQueue(), turns: Int = 0 }
   claim every each in @waiting.items() { each.job.deadline >= @now }
 
 // Counts the jobs that match in every way, including their version and cost.
@@ -35,6 +28,8 @@ pub spec fn Scheduler.copies_of(self, job: Job) -> Int {
 
 pub spec fn Scheduler.work_waiting(self) -> Int { @waiting.items().sum(each => each.work_left) }
 
+pub spec fn Scheduler.room(self) -> Int { @waiting.room() }
+
 pub fn Scheduler.new() -> Scheduler {
   claim result.now == 0, result.work_waiting() == 0
   claim every job: Job { result.copies_of(job) == 0 }
@@ -42,15 +37,25 @@ pub fn Scheduler.new() -> Scheduler {
   Scheduler {}
 }
 
+// This allocates, so it has to come before the interrupt that adds the jobs.
+pub fn Scheduler.make_room(edit self, jobs: Size) {
+  claim @room() >= jobs, @now == old @now, @work_waiting() == (old self).work_waiting()
+  claim every job: Job { @copies_of(job) == (old self).copies_of(job) }
+
+  @waiting.make_room(jobs)
+}
+
 pub fn Scheduler.add(edit self, job: Job) {
+  proved require @room() >= 1
   require job.released == @now, job.deadline >= @now
   claim never allocates
+  claim @room() == (old self).room() - 1
   claim @now == old @now, @work_waiting() == (old self).work_waiting() + job.cost
   claim every other: Job {
     @copies_of(other) == (old self).copies_of(other) + Int(other == job)
   }
 
-  @waiting.push(Waiting { job, turn: @turns, work_left: job.cost }, runs_before)
+  @waiting.push(Waiting { job, turn: @turns, work_left: job.cost })
   @turns += 1
 }
 
@@ -74,7 +79,8 @@ pub fn Scheduler.run(edit self, until: Int) -> Ending? {
   // Each tick does a tick's work, unless there's none to do.
   claim old @now <= @now <= until
   claim @work_waiting() + (result?.work_left else 0)
-    == (old self).work_waiting() - if (old @waiting).is_empty() { 0 } else { @now - old @now }
+    == (old self).work_waiting()
+      - if (old @waiting).items().is_empty() { 0 } else { @now - old @now }
 
   // A job is only stopped at its deadline, and none is kept beyond it.
   claim if result is some(ending) {
@@ -85,7 +91,7 @@ pub fn Scheduler.run(edit self, until: Int) -> Ending? {
     @now == until
   }
 
-  first = @waiting.peek() else {
+  first = @waiting.first() else {
     @now = until
     return none
   }
@@ -94,11 +100,11 @@ pub fn Scheduler.run(edit self, until: Int) -> Ending? {
   work_left = first.work_left - (stop - @now)
   @now = stop
   if work_left > 0 and stop < first.job.deadline {
-    @waiting.replace_first(Waiting { ..first, work_left }, runs_before)
+    @waiting.set_work_left_of_first(work_left)
     return none
   }
 
-  @waiting.pop(runs_before)
+  @waiting.remove_first()
   Ending { job: first.job, time: stop, work_left }
 }
 
@@ -109,7 +115,7 @@ pub fn Scheduler.unfinished(self) -> List<Ending> {
     ending.time == @now <= ending.job.deadline and ending.work_left > 0
   }
 
-  var waiting = copy @waiting.unordered()
+  var waiting = copy @waiting.items()
   waiting.sort_with(runs_before)
   waiting.map(each => Ending { job: each.job, time: @now, work_left: each.work_left })
 }

@@ -10,6 +10,7 @@ fn schedule(jobs: [Job], end: Int) -> List<Ending> {
   var scheduler = Scheduler(), endings = List<Ending>()
   for next in jobs {
     while scheduler.run(next.released) is some(ending) { endings.push(ending) }
+    scheduler.make_room(1)
     scheduler.add(next)
   }
 
