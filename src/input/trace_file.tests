@@ -16,6 +16,10 @@ test "samples become ramps, which carry the angle on" {
     ]
 }
 
+test "other columns may share a name" {
+  expect complaint("ms,rpm,temp,temp\n0,600,80,91\n10,700,80,92\n") == "accepted"
+}
+
 test "mistakes in the times" {
   expect complaint(each("", "ms,rpm", "ms,rpm\n0,5")) == "0: it needs at least two samples"
   expect complaint("ms,rpm\n1,5\n2,5") == "2: the first sample must be at 0 ms"
