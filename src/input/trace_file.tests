@@ -20,6 +20,46 @@ test "other columns may share a name" {
   expect complaint("ms,rpm,temp,temp\n0,600,80,91\n10,700,80,92\n") == "accepted"
 }
 
+table Other | heading: Str | cell: Str {
+  temp      | "temp"       | "80"
+  spaced    | " temp "     | " 91.5"
+  unnamed   | ""           | ""
+  lookalike | "RPM"        | "-1"
+  note      | `"ms, rpm"`  | "\"up, \"\"steep\"\"\n\n5,5\""
+}
+
+test "other columns change nothing, whatever they're called and wherever they are" (
+  before: List<Other>,
+  between: List<Other>,
+  after: List<Other>,
+  ends_in_cr: Bool,
+) {
+  var text = ""
+  for row, (ms, rpm) in [("ms", "rpm"), ("0", "600"), ("1.5", "700")] {
+    (time, speed): (List<Text>, List<Text>) = ([ms], [rpm])
+    cells = cells_of(before, row) + time + cells_of(between, row) + speed + cells_of(after, row)
+    text.add(cells.join(",") + if ends_in_cr { "\r\n" } else { "\n" })
+  }
+
+  expect parse(text) == [Ramp { start: 0, end: 1500, from_rpm: 600, to_rpm: 700 }]
+}
+
+fn cells_of(others: [Other], row: Int) -> List<Text> {
+  others.map(other => "{if row == 0 { other.heading } else { other.cell }}")
+}
+
+test "a second column of times or speeds is refused" {
+  expect complaint("ms,rpm,{each("ms", " ms", "rpm", "rpm ")}\n0,5,0\n1,5,1")
+    == "1: two columns have the same name"
+}
+
+test "mistakes in the rows are placed by line" {
+  start = "ms,rpm,note\n\n0,5,\"a\nb\"\n"
+  expect complaint(start + "0,5,") == "5: each sample must be later than the one before"
+  expect complaint(start + "1,5,\"c\n2,5,") == "5: a quote isn't closed"
+  expect complaint(start + "1,5,c\r2,5,") == "5: a CR isn't followed by an LF"
+}
+
 test "mistakes in the times" {
   expect complaint(each("", "ms,rpm", "ms,rpm\n0,5")) == "0: it needs at least two samples"
   expect complaint("ms,rpm\n1,5\n2,5") == "2: the first sample must be at 0 ms"
