@@ -1,5 +1,6 @@
 // Reads a speed trace, which is a CSV file with the columns `ms` and `rpm`.
 import csv
+import system
 import /src/plan { Micros, Rpm }
 import /src/shaft { Ramp }
 import /src/simulation { Trace }
@@ -18,7 +19,7 @@ pub fn parse(text: Str) -> Trace {
       csv.ParseError(error) => fail Mistake { line: error.line, message: "{error.kind.message()}" }
       csv.RecordError(error) => fail Mistake {
         line: error.line,
-        message: "{error.column}: {error.message}",
+        message: "{error.column.trim()}: {error.message}",
       }
     }
   }
@@ -31,28 +32,62 @@ pub fn parse(text: Str) -> Trace {
 }
 
 fn read_ramps(text: Str) -> List<Ramp> {
-  var reader = csv.named_reader(text, ','), ramps = List<Ramp>()
-  reader.rename_columns(name => name.trim())
-  (start, from_rpm) = next_sample(edit reader) else return ramps
-  if start != 0 {
-    fail Mistake { line: reader.line, message: "the first sample must be at 0 ms" }
-  }
+  var first_rpm: Rpm? = none, ramps = List<Ramp>()
+  each_sample(text, (line, end, to_rpm) => {
+    from_rpm = first_rpm else {
+      if end != 0 {
+        fail Mistake { line, message: "the first sample must be at 0 ms" }
+      }
 
-  while next_sample(edit reader) is some((end, to_rpm)) {
-    if end <= (ramps.last()?.end else start) {
-      fail Mistake { line: reader.line, message: "each sample must be later than the one before" }
+      first_rpm = to_rpm
+      return
     }
 
-    ramps.push(ramps.last()?.followed_by(end, to_rpm) else Ramp { start, end, from_rpm, to_rpm })
-  }
+    if end <= (ramps.last()?.end else 0) {
+      fail Mistake { line, message: "each sample must be later than the one before" }
+    }
+
+    ramps.push(ramps.last()?.followed_by(end, to_rpm) else Ramp { start: 0, end, from_rpm, to_rpm })
+  })
 
   ramps
 }
 
-fn next_sample(edit reader: csv.Reader) -> (Micros, Rpm)? {
-  if not reader.next() { return none }
-  sample = reader.decode<Sample>(csv.RecordOptions { trim_cells: true })
-  time = Micros.of(sample.ms.units)
-    else fail Mistake { line: reader.line, message: "a time must be from 0 to ten million seconds" }
-  (time, sample.rpm)
+// Passes on each sample's line, time and speed.
+fn each_sample(text: Str, handle: fn(Int, Micros, Rpm) fails Mistake) {
+  // Only a reader of lines can let the other columns share a name.
+  var reader = csv.named_line_reader_with(csv.Options {
+    header_rules: csv.HeaderRules { duplicate_names: :first },
+    max_row_bytes: system.no_limit,
+  })
+
+  var has_header = false
+  for line in text.split('\n') {
+    match reader.add_line(line.trim_suffix("\r")) {
+      :invalid(kind) => fail csv.ParseError { line: reader.error_line(), kind }
+      :need_input => if not has_header and not reader.names.is_empty() {
+        has_header = true
+        check_header(reader)
+      }
+      :row => {
+        sample = reader.decode<Sample>(csv.RecordOptions { trim_cells: true })
+        time = Micros.of(sample.ms.units) else fail Mistake {
+          line: reader.line,
+          message: "a time must be from 0 to ten million seconds",
+        }
+
+        handle(reader.line, time, sample.rpm)
+      }
+    }
+  }
+
+  if reader.end() is :invalid(kind) { fail csv.ParseError { line: reader.error_line(), kind } }
+}
+
+fn check_header(reader: csv.LineReader) {
+  for column in csv.column_names<Sample>() {
+    if reader.names.count(name => name.trim() == column) > 1 {
+      fail csv.ParseError { line: reader.line, kind: :duplicate_column }
+    }
+  }
 }

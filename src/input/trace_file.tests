@@ -73,6 +73,7 @@ test "mistakes in the times" {
 
 test "mistakes in the cells" {
   expect complaint("ms,rpm\n0,{each(-1, 20_001)}") == "2: rpm: must be 0 to 20000"
+  expect complaint("ms, rpm\n0, x") == "2: rpm: must be a whole number"
   expect complaint("ms,speed\n0,5") == "2: rpm: there's no column with this name"
   expect complaint("ms,rpm\n0,5,5") == "2: a row has a different number of cells than the header"
 }
