@@ -10,7 +10,7 @@ import ./model { Sample }
 import ./model_output { in_ms }
 import ./plan { Angles, Plan, Task, Times, Trigger, Version }
 
-pub data Drive { plan: Plan, samples: List<Sample>, keeps_limit: Bool }
+pub data Drive { plan: Plan, samples: List<Sample> }
 
 pub fn Drive.new(seed: u64) -> Drive {
   var rng = random.new(seed)
@@ -38,7 +38,7 @@ pub fn Drive.new(seed: u64) -> Drive {
     samples.push(last)
   }
 
-  Drive { plan: Plan { engine, tasks }, samples, keeps_limit }
+  Drive { plan: Plan { engine, tasks }, samples }
 }
 
 pub fn Drive.task_file(self) -> Text {

@@ -183,14 +183,28 @@ test "angle and timed tasks together give just the events of a tick-by-tick mode
   }
 
   // The model takes its predictions from the program, so those are checked against the shaft.
-  if not drive.keeps_limit { return }
   shaft = SlowShaft(drive.samples)
   for event in events {
     :released(job) = event else continue
     :angular(angles) = drive.plan.tasks[job.task].trigger else continue
     angle = job.angle else panic("an angle task's job has its angle")
-    expect not shaft.has_reached(angle + angles.deadline, job.deadline)
+    if keeps_limit_around(drive, shaft, angle, job.deadline) {
+      expect not shaft.has_reached(angle + angles.deadline, job.deadline)
+    }
   }
+}
+
+// The shaft keeps the limit from a tooth before the angle up to the deadline, whatever it does at
+// other times.
+fn keeps_limit_around(drive: Drive, shaft: SlowShaft, angle: Int, deadline: Int) -> Bool {
+  Engine { teeth, limit } = drive.plan.engine
+  for leg in 1..drive.samples.size {
+    (from, to) = (drive.samples[leg - 1], drive.samples[leg])
+    is_near = from.time < deadline and shaft.has_reached(angle - 360 / teeth - 1, to.time)
+    if is_near and (to.rpm - from.rpm) * 1_000_000 > limit * (to.time - from.time) { return false }
+  }
+
+  true
 }
 
 test "a few random drives reach every verdict, and a tooth and the timer in one tick" {
