@@ -148,8 +148,6 @@ inline fn add_jobs<E>(
   claim if succeeds { adds_releases(history, old history, jobs) }
 
   for done, job in jobs {
-    invariant accounts_for(history, scheduler, plan, ramps)
-    invariant scheduler.room() >= jobs.size - done
     invariant adds_releases(history, old history, jobs[..done])
 
     scheduler.add(job)

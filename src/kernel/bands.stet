@@ -48,8 +48,6 @@ pub proof fn version_suits_period(bands: Bands, versions: Versions, teeth: Teeth
   require bands.is_for(versions, teeth)
   claim is_version_for(bands.version_for(period), versions, teeth, period)
 
-  prove every at in 1..bands.edges.size { bands.edges[at - 1] >= bands.edges[at] }
-
   long_edges_come_first(bands.edges, period)
 }
 

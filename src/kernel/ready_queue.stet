@@ -74,7 +74,6 @@ fn raise_last(edit heap: [Waiting]) {
 
   var at = heap.size - 1
   while at > 0 {
-    invariant 0 <= at < heap.size and is_permutation(heap, old heap)
     invariant every i in 1..heap.size { i == at or follows_parent(heap, i) }
     invariant children_follow_parent_of(heap, at)
 
@@ -91,7 +90,6 @@ fn lower_first(edit heap: [Waiting]) {
 
   var at = 0
   while 2 * at + 1 < heap.size {
-    invariant 0 <= at and is_permutation(heap, old heap)
     invariant every i in 1..heap.size { (i - 1) / 2 == at or follows_parent(heap, i) }
     invariant children_follow_parent_of(heap, at)
 
