@@ -100,7 +100,15 @@ test "the log, the report and the exit code are the model's" (
   gain_step: Step,
 ) with scenarios {
   set_time_limit(120s)
-  drive = Drive(seed)
+  compare_with_model(Drive(seed), rpm_step, gain_step)
+}
+
+test "a drive with over a thousand misses is reported as the model says" with scenarios {
+  set_time_limit(120s)
+  compare_with_model(Drive(1_722_021), 1, 1)
+}
+
+fn compare_with_model(drive: Drive, rpm_step: Step, gain_step: Step) {
   events = simulate_slowly(drive.plan, drive.samples)
   blank: List<Text> = [""]
   expected = events.map(event => log_line(drive.plan, event))

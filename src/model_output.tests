@@ -97,7 +97,7 @@ pub fn miss_table(plan: Plan, events: [Event], rpm_step: Int, gain_step: Int) ->
     if misses.size == 1 {
       "1 deadline was missed:"
     } else {
-      "{misses.size} deadlines were missed:"
+      "{misses.size.with_commas()} deadlines were missed:"
     },
     "rpm rpm/s task version misses first at ms most work left",
   ]
