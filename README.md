@@ -38,7 +38,7 @@ So triple injection is kept to too high a speed. Change `from 1800rpm` to `from 
 
 ## The trace
 
-A CSV file with the columns `ms` and `rpm`, and any others that you like. Times rise from 0 to at most ten million seconds, with up to three decimals. Speeds are whole numbers up to 20,000, and change evenly from one sample to the next.
+A CSV file in UTF-8, with the columns `ms` and `rpm`, and any others that you like. Times rise from 0 to at most ten million seconds, with up to three decimals. Speeds are whole numbers up to 20,000, and change evenly from one sample to the next.
 
 ## How a job ends
 
@@ -53,7 +53,7 @@ A CSV file with the columns `ms` and `rpm`, and any others that you like. Times 
 
 Of a whole run, for any tasks and any trace (`run` in src/simulation.stet):
 
-- Each pass of a task's angle is released exactly once, in the tick when the shaft passes the first tooth at or after that angle. Any other job belongs to a timed task, and has one of that task's times and the deadline for it.
+- Each pass of a task's angle is released exactly once, in the tick when the shaft passes the first tooth at or after that angle. If it never gets past that tooth, the pass isn't released. Any other job belongs to a timed task, and has one of that task's times and the deadline for it.
 - Each job ends once, with the version and cost that it was released with.
 - If the whole trace stays within the limit, the shaft is short of a job's due angle at every tick up to its deadline, so no job is overtaken. That includes the first pulse's jobs, even from rest.
 - Each job gets the right verdict for when it ended and the work that it had left. A miss has the trace's speed and acceleration at the deadline, or at the shaft's arrival if that overtook it.
@@ -65,7 +65,8 @@ Of the parts:
 - Both interrupts give a job its own task's version for the measured tooth period, and that version's cost.
 - The scheduler never runs a job while another has an earlier deadline, never idles while one waits, and stops one only at its deadline.
 - Each miss that's passed to the report is counted once, in the row for its speed, acceleration, task and version.
-- The arithmetic of the shaft's ramps can't overflow, and the timer interrupt never allocates.
+- The interrupts never allocate, and nor does adding or running a job. The simulation always makes enough room beforehand.
+- The arithmetic of the shaft's ramps can't overflow.
 
 The proofs begin once the files are read, and stop before anything is printed. Apart from the last line, they're about calls that return, so they don't rule out a panic. That the ramps which were read join up is checked on every run.
 
@@ -77,7 +78,8 @@ A model that goes a microsecond at a time (src/model.tests) runs random mixes of
 - The order of events within a tick, and which of two jobs with equal deadlines runs first.
 - That the version for the first pulse, or for a timed task, comes from the right pulses.
 - Reading the files, passing each event to the log and the report, and printing those. That includes the counts of jobs, a row's first time and most work left, and whether the trace is said to stay within the limit.
-- That deadlines aren't needlessly early. A table gives up less than 1% of the time, plus the timer's rounding. The model uses the program's tables, so those are compared with the textbook formula.
-- That the interrupts and the scheduler never divide, which a script checks in their machine code if objdump is installed. It leaves out the allocator, which they call when a queue grows longer than it has been before.
+- That a job's deadline is safe in a trace that exceeds the limit, so long as it keeps it from the tooth before the job's release up to that deadline.
+- That deadlines aren't needlessly early. Each assumes that the engine gains speed at the limit. Of the time that leaves, a table gives up less than 1%, and the timer's rounding up to a microsecond for each tooth. The model uses the program's tables, so those are compared with the textbook formula.
+- That the interrupts and the scheduler never divide, which a script checks in their machine code if objdump is installed.
 
 A ten-hour trace of the example truck, sampled every 10 ms, takes about 3 seconds and 190 MB.
