@@ -145,3 +145,37 @@ test "bad input is refused, with its file and line" with scenarios {
     expect run_command("tasks slow --rpm-step 0").exit_code == 2
   })
 }
+
+fn expect_run(tasks: Str, speeds: Str, expected: CommandResult) {
+  scenarios.run(main, autostart: false, files: [("tasks", tasks), ("trace", speeds)], () => {
+    expect run_command("tasks trace") == expected
+  })
+}
+
+const steady = "ms,rpm\n0,1000\n100,1000\n"
+
+test "a task is run after a comment that ends in a lone CR" with scenarios {
+  tasks = "teeth 60\nlimit 1500rpm/s\ntask a every 10ms\n  version only 1ms\n"
+    + "# heavy\rtask b every 10ms\r  version only 20ms\r"
+  stdout = """
+    task  version  released  met  missed  overtaken  unfinished
+    a     only           10   10       0          0           0
+    b     only           10    0      10          0           0
+
+    The trace stays within the limit of 1500 rpm/s.
+
+    10 deadlines were missed:
+             rpm    rpm/s  task  version  misses  first at ms  most work left
+    1000 to 1099  0 to 99  b     only         10       10.000        11000 us
+
+    """
+  expect_run(tasks, steady, CommandResult { exit_code: 1, stdout })
+}
+
+test "each kind of line end counts as one line" with scenarios {
+  expect_run(
+    "teeth 60\r\nlimit 1500rpm/s # on a hill\r\rtask a every 10ms\n  version only 0ms\r",
+    steady,
+    refusal("tasks:5: a period, a deadline or a cost can't be 0ms"),
+  )
+}
