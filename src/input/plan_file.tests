@@ -39,6 +39,42 @@ test "every part of the format is read" {
   }
 }
 
+table LineEnd | text: Str {
+  lf          | "\n"
+  cr_lf       | "\r\n"
+  cr          | "\r"
+}
+
+table Filler | text: Str {
+  empty      | ""
+  spaces     | " \t"
+  comment    | "# task x every 1us"
+}
+
+// A line, and any lines after it that say nothing.
+data Layout { tail: Filler, end: LineEnd, fillers: List<(Filler, LineEnd)> }
+
+test "any mix of line ends gives the same tasks, and the same line for a mistake" (
+  layouts: [Layout; 9],
+) {
+  var text = "", line_count = 0
+  for index, written in whole.lines() {
+    layout = layouts[index]
+    add_line(edit text, written + layout.tail.text, layout.end)
+    for (filler, end) in layout.fillers { add_line(edit text, filler.text, end) }
+    line_count += 1 + layout.fillers.size
+  }
+
+  expect parse(text) == parse(whole)
+  expect complaint(text + "teeth 6") == "{line_count + 1}: the teeth were already given"
+}
+
+fn add_line(edit text: Text, line: Str, end: LineEnd) {
+  // With nothing between them, a CR and an LF would be one line end.
+  would_join = text.ends_with("\r") and line.is_empty() and end is :lf
+  text.add(if would_join { " \n" } else { line + end.text })
+}
+
 test "the offset defaults to 0, and the deadline to the period" {
   expect trigger_of("every 90deg") == :angular(Angles { period: 90, offset: 0, deadline: 90 })
   expect trigger_of("every 9us at 2us") == :timed(Times { period: 9, offset: 2, deadline: 9 })
