@@ -16,6 +16,7 @@
 4. The job with the earliest deadline is the one that runs.
 5. No miss goes unreported, and each is reported with the speed and acceleration where it happened.
 6. Interrupts never divide. So they never allocate either, since the allocator divides.
+7. Which of the three line ends a file of tasks uses never changes the answer.
 
 ## Other rules
 - The shaft starts at 0 degrees with the kernel already synchronized, and is taken to have held the first sample's speed before that. It never turns backward.
@@ -23,7 +24,7 @@
 - Nothing is released at the trace's last instant.
 - An angle's offset repeats both ways, so `every 120deg at 150deg` is first released at 30 degrees. A timed task waits for its offset.
 - The queue of jobs has no limit, unlike a real kernel's. It grows between interrupts.
-- Lines end in LF or CR LF. In the file of tasks, a CR on its own doesn't end a line, or a comment.
+- A trace's lines end in LF or CR LF. A CR on its own is refused there, unless it's in quotes or ends the file.
 - The limit is only on gaining speed, since braking can't make a deadline late.
 - A version is chosen from the latest tooth period, with no hysteresis. Where the timer's rounding leaves the band in doubt, the faster band wins. For a timed task, an overdue pulse counts as a longer period.
 - A job misses at its assigned deadline, even if the shaft then arrives later than predicted. Finishing exactly on the deadline meets it.

@@ -35,6 +35,7 @@ So triple injection is kept to too high a speed. Change `from 1800rpm` to `from 
 - `every` is a time, in `ms` or `us`, or a whole angle that divides the 720 degree cycle.
 - `at` is the offset, and defaults to 0. `within` is the deadline, measured from the task's own angle or time, and defaults to the period. An angle deadline is at most 720 degrees, and has to lie beyond the tooth that releases the task.
 - Each `version` has a name, a cost and the speed where its band begins. List them from the slowest band up.
+- The file is UTF-8. A line, and any `#` comment on it, ends at an LF, a CR LF or a CR on its own, in any mix.
 
 ## The trace
 

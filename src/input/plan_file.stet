@@ -14,7 +14,7 @@ data Draft { line: Int, name: Text, trigger: Trigger, versions: List<Version> = 
 pub fn parse(text: Str) -> Plan {
   var teeth: Teeth? = none, limit: AccelerationLimit? = none
   var drafts = List<Draft>(), names = Set<Text>()
-  for index, written in text.trim_prefix("\u{feff}").lines() {
+  for index, written in with_lf_ends(text.trim_prefix("\u{feff}")).lines() {
     line = Line { number: index + 1, words: written.cut('#').0.words().list() }
     match line.words {
       [] => {}
@@ -57,6 +57,9 @@ pub fn parse(text: Str) -> Plan {
   if drafts.is_empty() { fail Mistake { line: none, message: "it has no tasks" } }
   Plan { engine, tasks: drafts.map(draft => draft.finish(engine.teeth)) }
 }
+
+// A CR on its own ends a line here, but not in `Str.lines`.
+fn with_lf_ends(text: Str) -> Text { text.replace("\r\n", "\n").replace("\r", "\n") }
 
 const task_usage = "expected: task NAME every PERIOD [at OFFSET] [within DEADLINE]"
 
