@@ -146,9 +146,9 @@ test "bad input is refused, with its file and line" with scenarios {
   })
 }
 
-fn expect_run(tasks: Str, speeds: Str, expected: CommandResult) {
+fn expect_run(tasks: Str, speeds: Str, expected: CommandResult, options: Str = "") {
   scenarios.run(main, autostart: false, files: [("tasks", tasks), ("trace", speeds)], () => {
-    expect run_command("tasks trace") == expected
+    expect run_command("tasks trace {options}") == expected
   })
 }
 
@@ -177,5 +177,94 @@ test "each kind of line end counts as one line" with scenarios {
     "teeth 60\r\nlimit 1500rpm/s # on a hill\r\rtask a every 10ms\n  version only 0ms\r",
     steady,
     refusal("tasks:5: a period, a deadline or a cost can't be 0ms"),
+  )
+}
+
+fn injection(teeth: Int, angles: Str, cost: Str) -> Text {
+  "teeth {teeth}\nlimit 1500rpm/s\ntask inj every 720deg {angles}\n  version only {cost}\n"
+}
+
+test "an overtaken job is blamed on the jolt, though that's over" with scenarios {
+  stdout = """
+    0.000 inj only released for 0 deg, deadline 19.675
+    15.000 inj only overtaken at 11.500, 2000 rpm and 500000 rpm/s (job of 0.000)
+
+    task  version  released  met  missed  overtaken  unfinished
+    inj   only            1    0       0          1           0
+
+    The trace exceeds the limit of 1500 rpm/s, so the shaft may arrive before a deadline.
+    It first does at 2.000 ms, and is steepest at 2.000 ms, with at least 500000 rpm/s.
+
+    1 deadline was missed:
+             rpm             rpm/s  task  version  misses  first at ms  most work left
+    2000 to 2099  500000 to 500099  inj   only          1       11.500       overtaken
+
+    """
+  expect_run(
+    injection(60, "at 0deg within 120deg", "15ms"),
+    "ms,rpm\n0,1000\n2,1000\n4,2000\n30,2000\n",
+    CommandResult { exit_code: 1, stdout },
+    options: "--log",
+  )
+}
+
+test "an overtaken job isn't blamed on the braking after a jolt" with scenarios {
+  stdout = """
+    task  version  released  met  missed  overtaken  unfinished
+    inj   only            1    0       0          1           0
+
+    The trace exceeds the limit of 1500 rpm/s, so the shaft may arrive before a deadline.
+    It first does at 13.000 ms, and is steepest at 13.000 ms, with at least 1000000 rpm/s.
+
+    1 deadline was missed:
+             rpm               rpm/s  task  version  misses  first at ms  most work left
+    1900 to 1999  1000000 to 1000099  inj   only          1       21.906       overtaken
+
+    """
+  expect_run(
+    injection(4, "at 90deg within 90deg", "12ms"),
+    "ms,rpm\n0,1000\n13,1000\n14,2000\n34,1800\n",
+    CommandResult { exit_code: 1, stdout },
+  )
+}
+
+// In these two, the pulse before the release is at 15 ms, and the shaft arrives at 19.529 ms.
+test "a stretch that ends at the earlier pulse's tick isn't blamed" with scenarios {
+  stdout = """
+    task  version  released  met  missed  overtaken  unfinished
+    inj   only            1    0       0          1           0
+
+    The trace exceeds the limit of 1500 rpm/s, so the shaft may arrive before a deadline.
+    It first does at 0.000 ms, and is steepest at 19.530 ms, with at least 1000000 rpm/s.
+
+    1 deadline was missed:
+             rpm             rpm/s  task  version  misses  first at ms  most work left
+    3400 to 3499  200000 to 200099  inj   only          1       19.529       overtaken
+
+    """
+  expect_run(
+    injection(4, "at 180deg within 90deg", "4.8ms"),
+    "ms,rpm\n0,0\n10,3000\n15,3000\n17,3400\n19.53,3400\n19.63,3500\n25,3500\n",
+    CommandResult { exit_code: 1, stdout },
+  )
+}
+
+test "a stretch that starts at the arrival's tick is blamed" with scenarios {
+  stdout = """
+    task  version  released  met  missed  overtaken  unfinished
+    inj   only            1    0       0          1           0
+
+    The trace exceeds the limit of 1500 rpm/s, so the shaft may arrive before a deadline.
+    It first does at 0.000 ms, and is steepest at 19.529 ms, with at least 1000000 rpm/s.
+
+    1 deadline was missed:
+             rpm               rpm/s  task  version  misses  first at ms  most work left
+    3400 to 3499  1000000 to 1000099  inj   only          1       19.529       overtaken
+
+    """
+  expect_run(
+    injection(4, "at 180deg within 90deg", "4.8ms"),
+    "ms,rpm\n0,0\n10,3000\n15,3000\n17,3400\n19.529,3400\n19.629,3500\n25,3500\n",
+    CommandResult { exit_code: 1, stdout },
   )
 }
