@@ -28,6 +28,7 @@ spec fn is_right_event(event: Event, plan: Plan, ramps: Trace) -> Bool {
     :released(job) => is_right_job(job, plan, ramps)
     :ended(ending, verdict) => is_right_verdict(verdict, ending, plan, ramps)
       and not (verdict is :overtaken(_) and keeps_limit(ramps, plan.engine))
+      and not (verdict is :overtaken(at) and at.acceleration < plan.engine.limit)
   }
 }
 

@@ -23,24 +23,53 @@ spec fn is_right_verdict(verdict: Verdict, ending: Ending, plan: Plan, ramps: Tr
     :missed(at) => is_cut_short
       and at.time == ending.time >= ending.job.deadline
       and any ramp in ramps {
-        describes(at, ramp) and (at.time > ramp.start or at.time == 0)
+        has_speed_of(at, ramp)
+          and has_acceleration_of(at, ramp)
+          and (at.time > ramp.start or at.time == 0)
       }
 
+    // An overtaken job takes the highest acceleration in the run-up to the shaft's arrival.
     :overtaken(at) => is_late(ending, plan, shaft)
       and due_angle(ending.job, plan) is some(due)
       and passes(shaft, due, at.time)
-      and any ramp in ramps { describes(at, ramp) and at.time < ramp.end }
+      and any ramp in ramps { has_speed_of(at, ramp) and at.time < ramp.end }
+      and ending.job.angle is some(angle)
+      and has_highest_acceleration(at, ramps, shaft, tooth_before(angle, plan))
   }
 }
 
-// These are the ramp's speed and acceleration at that time, rounded down.
-spec fn describes(at: Conditions, ramp: Ramp) -> Bool {
+// Returns the tooth before the one that releases this angle, in steps.
+spec fn tooth_before(angle: Int, plan: Plan) -> Int { tooth_for(angle, plan) - 360 }
+
+spec fn has_highest_acceleration(at: Conditions, ramps: Trace, shaft: Motion, tooth: Int) -> Bool {
+  any ramp in ramps {
+    is_in_run_up(ramp, shaft, tooth, at.time) and has_acceleration_of(at, ramp)
+  }
+    and every ramp in ramps {
+      if is_in_run_up(ramp, shaft, tooth, at.time) { gains_less_than(ramp, at.acceleration + 1) }
+    }
+}
+
+// The ramp has a tick from that of the tooth's pulse to `last_tick`, both included. The shaft is
+// past the tooth before the first from the start, so that run-up begins at 0.
+spec fn is_in_run_up(ramp: Ramp, shaft: Motion, tooth: Int, last_tick: Int) -> Bool {
+  is_past(shaft, tooth, ramp.end) and ramp.start <= last_tick
+}
+
+// This is the ramp's speed at that time, rounded down.
+spec fn has_speed_of(at: Conditions, ramp: Ramp) -> Bool {
   duration = ramp.end - ramp.start
   rpm = ramp.from_rpm * (ramp.end - at.time) + ramp.to_rpm * (at.time - ramp.start)
-  gain = (ramp.to_rpm - ramp.from_rpm) * 1_000_000
-  ramp.start <= at.time <= ramp.end
-    and at.rpm * duration <= rpm < (at.rpm + 1) * duration
-    and at.acceleration * duration <= gain < (at.acceleration + 1) * duration
+  ramp.start <= at.time <= ramp.end and at.rpm * duration <= rpm < (at.rpm + 1) * duration
+}
+
+// This is the ramp's acceleration, rounded down.
+spec fn has_acceleration_of(at: Conditions, ramp: Ramp) -> Bool {
+  gains_less_than(ramp, at.acceleration + 1) and not gains_less_than(ramp, at.acceleration)
+}
+
+spec fn gains_less_than(ramp: Ramp, acceleration: Int) -> Bool {
+  (ramp.to_rpm - ramp.from_rpm) * 1_000_000 < acceleration * (ramp.end - ramp.start)
 }
 
 // A ramp's own arithmetic agrees with the shaft's motion.

@@ -46,7 +46,10 @@ pub fn SlowShaft.has_reached(self, degree: Int, time: Int) -> Bool {
   time > 0 and @ticks[min(time, @ticks.size) - 1].turned_by_end * 360 >= @revolution * degree
 }
 
-data OpenJob { job: Job, work_left: Int, due_degree: Int?, arrival: Conditions? = none }
+// Where an angle task's job is due, and the tick of the pulse before the one that released it.
+data Pass { due_degree: Int, earlier_pulse: Int }
+
+data OpenJob { job: Job, work_left: Int, pass: Pass?, arrival: Conditions? = none }
 
 type Model {
   plan: Plan,
@@ -83,6 +86,7 @@ pub fn simulate_slowly(plan: Plan, samples: [Sample]) -> List<Event> {
 
 fn Model.release_angle_tasks(edit self, now: Int) {
   teeth = @plan.engine.teeth
+  earlier_pulse = if @tooth == 0 { 0 } else { @last_pulse }
   @period = now - @last_pulse
   @last_pulse = now
   first_degree = @degree
@@ -94,7 +98,7 @@ fn Model.release_angle_tasks(edit self, now: Int) {
       due = angle + angles.deadline
       allowed = @predict(due * teeth - @tooth * 360)
       job = @job(task, now, @period, allowed)
-      @release(Job { ..job, angle }, due)
+      @release(Job { ..job, angle }, Pass { due_degree: due, earlier_pulse })
     }
   }
 
@@ -127,18 +131,20 @@ fn Model.job(self, task: Size, now: Int, period: Int, allowed: Int) -> Job {
 }
 
 // The open jobs are kept by deadline, and then in order of release.
-fn Model.release(edit self, job: Job, due_degree: Int?) {
+fn Model.release(edit self, job: Job, pass: Pass?) {
   place = @open.count(other => other.job.deadline <= job.deadline)
-  @open.insert(place, OpenJob { job, work_left: job.cost, due_degree })
+  @open.insert(place, OpenJob { job, work_left: job.cost, pass })
   @events.push(:released(job))
 }
 
 fn Model.spend_tick(edit self, now: Int) {
   if not @open.is_empty() { @open[0].work_left -= 1 }
   for edit each in @open {
-    degree = each.due_degree else continue
-    if each.arrival is none and @shaft.is_past_after(now, degree, 360) {
-      each.arrival = @shaft.ticks[now].start
+    pass = each.pass else continue
+    if each.arrival is none and @shaft.is_past_after(now, pass.due_degree, 360) {
+      gains = @shaft.ticks[pass.earlier_pulse..now + 1].map(tick => tick.start.acceleration)
+      acceleration = gains.max() else panic("there's this tick at least")
+      each.arrival = Conditions { ..@shaft.ticks[now].start, acceleration }
     }
   }
 }

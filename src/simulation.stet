@@ -49,7 +49,8 @@ pub fn run<E>(plan: Plan, ramps: Trace, observe: fn(Event) fails E) -> ignorable
     every job: Job { endings_of(result, job) == releases_of(result, job) }
   }
 
-  // Each verdict is right, and within the limit no deadline is later than the shaft's arrival.
+  // Each verdict is right, and within the limit no deadline is later than the shaft's arrival. No
+  // overtaken job is blamed on an acceleration below the limit.
   claim if succeeds {
     every event in result { is_right_event(event, plan, ramps) }
   }
@@ -243,7 +244,7 @@ fn ramp_leading_to(ramps: Trace, time: Int) -> Ramp {
 }
 
 fn conditions(ramp: Ramp, time: Int) -> Conditions {
-  claim result.time == time, describes(result, ramp)
+  claim result.time == time, has_speed_of(result, ramp), has_acceleration_of(result, ramp)
 
   Conditions { time, rpm: ramp.rpm_at(time), acceleration: ramp.acceleration() }
 }
