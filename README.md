@@ -50,6 +50,8 @@ A CSV file in UTF-8, with the columns `ms` and `rpm`, and any others that you li
 | overtaken | The shaft arrived before the job finished and before its deadline, which takes more acceleration than the limit. This counts as a miss. |
 | unfinished | The trace ended first. |
 
+A missed job is reported with the trace's speed and acceleration at its deadline. An overtaken one has the time and speed of the shaft's arrival, and the trace's highest acceleration from the tick of the pulse before the one that released it to the tick of the arrival, both included. For the first pulse's jobs, that begins at 0 ms. Highest is by sign, so braking never beats a gain. Speeds and accelerations are rounded down.
+
 ## What's proved
 
 Of a whole run, for any tasks and any trace (`run` in src/simulation.stet):

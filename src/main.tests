@@ -89,7 +89,7 @@ test "a jolt beyond the limit is reported, with the job that it overtook" with s
   with_tool(() => {
     jolted = run_command("tasks jolt --log")
     expect jolted.exit_code == 1
-    expect jolted.stdout.contains("14.867 fuel full overtaken at 5.333, 3000 rpm and 0 rpm/s")
+    expect jolted.stdout.contains("14.867 fuel full overtaken at 5.333, 3000 rpm and 2000000 rpm/s")
     expect jolted.stdout.contains("The trace exceeds the limit of 1000 rpm/s")
   })
 }

@@ -220,18 +220,31 @@ fn judge(plan: Plan, ramps: Trace, ending: Ending) -> Verdict {
     prove due_angle(ending.job, plan) == due
     proof ramp_sees_shaft(ramps, plan.engine, last_ramp, due, ending.time)
     if last_ramp.is_past(due, teeth, ending.time) {
-      ramp = ramps[ramps.partition_point(each => not each.is_past(due, teeth, each.end))]
+      last = ramp_passing(ramps, plan.engine, due)
+      ramp = ramps[last]
       arrival = ramp.passing_time(due, teeth) else panic("this ramp ends past the angle")
       proof ramp_sees_shaft(ramps, plan.engine, ramp, due, arrival)
       proof ramp_sees_shaft(ramps, plan.engine, ramp, due, arrival + 1)
       prove passes(motion_of(ramps, plan.engine), due, arrival)
-      return :overtaken(conditions(ramp, arrival))
+
+      // The deadline was predicted from the tooth period before the release, so the jolt that beat
+      // it can be as early as that period's start.
+      earlier_tooth = (angle * teeth).round_up(steps_per_tooth) - steps_per_tooth
+      first = ramp_passing(ramps, plan.engine, earlier_tooth)
+      var acceleration = ramp.acceleration()
+      for each in ramps[first..last] { acceleration = max(acceleration, each.acceleration()) }
+      return :overtaken(Conditions { ..conditions(ramp, arrival), acceleration })
     }
   }
 
   if ending.work_left == 0 { return :met }
   if ending.time < ending.job.deadline { return :unfinished }
   :missed(conditions(ramp_leading_to(ramps, ending.time), ending.time))
+}
+
+// Returns the position of the first ramp that ends with the shaft past the angle.
+fn ramp_passing(ramps: Trace, engine: Engine, angle: Int) -> Size {
+  ramps.partition_point(ramp => not ramp.is_past(angle, engine.teeth, ramp.end))
 }
 
 // Where two ramps meet, this takes the earlier, since that's the one in which a job ran out of

@@ -54,14 +54,14 @@ test "beyond the limit, the shaft can overtake a job, whether or not that goes o
   ramps = trace_of(1000, [(1000, 3000), (5500, 3000), (each(6000, 20_000), 2900)])
   expect verdicts(angle_task(720, 0, 90), 5333, ramps) == [:met]
   expect verdicts(angle_task(720, 0, 90), each(5334, 9000, 15_000), ramps)
-    == [:overtaken(Conditions { time: 5333, rpm: 3000, acceleration: 0 })]
+    == [:overtaken(Conditions { time: 5333, rpm: 3000, acceleration: 2_000_000 })]
 }
 
-test "an overtaken job has the speed and acceleration at the arrival, partway through a ramp" {
+test "an overtaken job has the arrival's speed, partway through a ramp, and an earlier, higher gain" {
   // The shaft turns 12 degrees in the first millisecond, and the other 78 in 3,290.07 us.
   ramps = trace_of(1000, [(1000, 3000), (6000, 5890), (20_000, 0)])
   expect verdicts(angle_task(720, 0, 90), each(4500, 9000, 15_000), ramps)[0]
-    == :overtaken(Conditions { time: 4290, rpm: 4901, acceleration: 578_000 })
+    == :overtaken(Conditions { time: 4290, rpm: 4901, acceleration: 2_000_000 })
 }
 
 test "within a tick, jobs end, then the tooth releases its tasks, and then the timer does" {
