@@ -7,6 +7,7 @@ import ./kernel/predictor {
 import ./kernel/scheduler { Ending, Job, Scheduler }
 import ./kernel/timer { Timer, is_timed_job }
 import ./kernel/wheel
+import ./peaks { Peaks }
 import ./plan { Plan }
 import ./shaft { Ramp }
 
@@ -57,6 +58,7 @@ pub fn run<E>(plan: Plan, ramps: Trace, observe: fn(Event) fails E) -> ignorable
 
   var crank = Crank(plan, ramps[0].from_rpm), timer = Timer(plan), scheduler = Scheduler()
   var sensor = Sensor {}, released = crank.job_buffer(), history: History = proof_only([])
+  peaks = Peaks(ramps)
   end = ramps[ramps.size - 1].end
   var pulse = sensor.next_pulse(plan, ramps) else end
   proof shaft_is_a_motion(ramps, plan.engine)
@@ -69,7 +71,7 @@ pub fn run<E>(plan: Plan, ramps: Trace, observe: fn(Event) fails E) -> ignorable
     invariant accounts_for(history, scheduler, plan, ramps)
 
     now = min(pulse, timer.next_alarm() else end)
-    end_jobs(edit scheduler, now, plan, ramps, observe, edit history)
+    end_jobs(edit scheduler, now, plan, ramps, peaks, observe, edit history)
     if now == end { break }
 
     scheduler.make_room(released.capacity())
@@ -106,7 +108,7 @@ pub fn run<E>(plan: Plan, ramps: Trace, observe: fn(Event) fails E) -> ignorable
     }
 
     prove scheduler.copies_of(ending.job) > 0
-    announce_ending(ending, plan, ramps, observe, edit history)
+    announce_ending(ending, plan, ramps, peaks, observe, edit history)
   }
 
   history
@@ -118,9 +120,11 @@ inline fn end_jobs<E>(
   until: Int,
   plan: Plan,
   ramps: Trace,
+  peaks: Peaks,
   observe: fn(Event) fails E,
   edit history: History,
 ) {
+  proved require peaks.is_for(ramps)
   proved require accounts_for(history, scheduler, plan, ramps)
   claim if succeeds {
     accounts_for(history, scheduler, plan, ramps) and has_same_releases(history, old history)
@@ -130,7 +134,7 @@ inline fn end_jobs<E>(
     invariant accounts_for(history, scheduler, plan, ramps)
       and has_same_releases(history, old history)
 
-    announce_ending(ending, plan, ramps, observe, edit history)
+    announce_ending(ending, plan, ramps, peaks, observe, edit history)
   }
 }
 
@@ -160,9 +164,11 @@ inline fn announce_ending<E>(
   ending: Ending,
   plan: Plan,
   ramps: Trace,
+  peaks: Peaks,
   observe: fn(Event) fails E,
   edit history: History,
 ) {
+  proved require peaks.is_for(ramps)
   proved require is_right_job(ending.job, plan, ramps), 0 <= ending.time <= ending.job.deadline
   claim if succeeds {
     history.last() is some(event)
@@ -172,7 +178,7 @@ inline fn announce_ending<E>(
       and told == ending
   }
 
-  verdict = judge(plan, ramps, ending)
+  verdict = judge(plan, ramps, peaks, ending)
   announce(:ended(ending, verdict), observe, edit history)
 }
 
@@ -210,7 +216,8 @@ fn Sensor.next_pulse(edit self, plan: Plan, ramps: Trace) -> Int? {
   none
 }
 
-fn judge(plan: Plan, ramps: Trace, ending: Ending) -> Verdict {
+fn judge(plan: Plan, ramps: Trace, peaks: Peaks, ending: Ending) -> Verdict {
+  proved require peaks.is_for(ramps)
   claim is_right_verdict(result, ending, plan, ramps)
 
   if plan.tasks[ending.job.task].trigger is :angular(angles) and ending.job.angle is some(angle) {
@@ -231,8 +238,7 @@ fn judge(plan: Plan, ramps: Trace, ending: Ending) -> Verdict {
       // it can be as early as that period's start.
       earlier_tooth = (angle * teeth).round_up(steps_per_tooth) - steps_per_tooth
       first = ramp_passing(ramps, plan.engine, earlier_tooth)
-      var acceleration = ramp.acceleration()
-      for each in ramps[first..last] { acceleration = max(acceleration, each.acceleration()) }
+      acceleration = peaks.highest(ramps, first, last + 1)
       return :overtaken(Conditions { ..conditions(ramp, arrival), acceleration })
     }
   }

@@ -52,3 +52,20 @@ END
 printf 'ms,rpm\n0,0\n0.001,20000\n3000,20000\n3000.001,0\n' > trace
 simulate tasks trace
 expect_releases degree 360000
+
+# The shaft stalls for an hour between two pulses. Then a jolt overtakes thousands of jobs, each of
+# which looks back over the whole stall, to a steeper one.
+{
+  printf 'teeth 1\nlimit 1500rpm/s\n'
+  for task in $(seq 20); do
+    printf 'task t%s every 1deg within 720deg\n  version only 10000ms\n' "$task"
+  done
+} > tasks
+awk 'BEGIN {
+  print "ms,rpm\n0,0\n0.001,100"
+  for (i = 1; i <= 360000; i++) print i * 10 ",0"
+  print "3600001,3000\n3600100,3000"
+}' > trace
+simulate tasks trace
+expect_releases t20 1441
+grep -Eq '100000000 to 100000099 +t20 +only +360 ' out
