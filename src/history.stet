@@ -32,18 +32,17 @@ spec fn is_right_event(event: Event, plan: Plan, ramps: Trace) -> Bool {
   }
 }
 
-// An angle task's job is released as the shaft passes its tooth. Within the limit, the shaft is
-// still short of the angle where the job is due at every tick up to its deadline.
+// An angle task's job is released as the shaft passes its tooth. At every tick up to its deadline,
+// the shaft is still short of where it's due, if it has kept the limit since the tooth before.
 spec fn is_right_job(job: Job, plan: Plan, ramps: Trace) -> Bool {
   angle = job.angle else return is_timed_job(job, plan)
   due = due_angle(job, plan) else return false
   shaft = motion_of(ramps, plan.engine)
-  passes(shaft, tooth_for(angle, plan), job.released)
-    and if keeps_limit(ramps, plan.engine) {
-      every tick, turned in shaft.angles { tick > job.deadline or turned < due * shaft.scale }
-    } else {
-      true
+  passes(shaft, tooth_for(angle, plan), job.released) and every tick, turned in shaft.angles {
+    if keeps_limit_since(ramps, plan.engine, tooth_before(angle, plan), tick) {
+      tick > job.deadline or turned < due * shaft.scale
     }
+  }
 }
 
 // Each event is right, and each job that was released has either ended or is still waiting.
@@ -104,11 +103,31 @@ proof fn pulse_releases_right_job(job: Job, plan: Plan, ramps: Trace, tooth: Int
   require job.angle is some(angle) and wheel.is_pass(plan, job.task, angle, tooth)
   require passes(motion_of(ramps, plan.engine), tooth * steps_per_tooth, job.released)
   require job.released <= job.deadline
-  require not keeps_limit(ramps, plan.engine)
-    or crank.is_due_before_arrival(job, plan, motion_of(ramps, plan.engine))
+  require crank.is_due_before_arrival(job, plan, motion_of(ramps, plan.engine), tooth)
   claim is_right_job(job, plan, ramps)
 
+  shaft = motion_of(ramps, plan.engine)
+  earlier = (tooth - 1) * steps_per_tooth
+  prove job.angle is some(pass) and tooth_before(pass, plan) == earlier
+  prove every tick in 0..shaft.angles.size {
+    if keeps_limit_since(ramps, plan.engine, earlier, tick) {
+      is_within_limit(shaft, plan.engine, earlier, tick)
+    }
+  } by {
+    shaft_keeps_limit(ramps, plan.engine, earlier, tick)
+  }
+}
+
+// The shaft arrived by the deadline, so some ramp in the run-up exceeded the limit.
+proof fn overtaking_takes_a_jolt(at: Conditions, ending: Ending, plan: Plan, ramps: Trace) {
+  require is_right_job(ending.job, plan, ramps), 0 <= ending.time <= ending.job.deadline
+  require is_right_verdict(:overtaken(at), ending, plan, ramps)
+  claim at.acceleration >= plan.engine.limit, not keeps_limit(ramps, plan.engine)
+
   shaft_is_a_motion(ramps, plan.engine)
+  prove 0 <= at.time < ending.time
+  angle = ending.job.angle else return
+  prove not keeps_limit_since(ramps, plan.engine, tooth_before(angle, plan), at.time + 1)
 }
 
 proof fn last_tooth_is_last_passed(crank: Crank, ramps: Trace) {

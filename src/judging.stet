@@ -72,6 +72,32 @@ spec fn gains_less_than(ramp: Ramp, acceleration: Int) -> Bool {
   (ramp.to_rpm - ramp.from_rpm) * 1_000_000 < acceleration * (ramp.end - ramp.start)
 }
 
+// The run-up is just the ramps from `first` to `last`.
+proof fn peak_is_of_run_up(
+  at: Conditions,
+  ramps: Trace,
+  shaft: Motion,
+  tooth: Int,
+  first: Int,
+  last: Int,
+) {
+  require is_highest(at.acceleration, ramps, first, last + 1)
+  require every index, ramp in ramps { is_past(shaft, tooth, ramp.end) == (index >= first) }
+  require ramps[last].start <= at.time < ramps[last].end
+  claim has_highest_acceleration(at, ramps, shaft, tooth)
+
+  ramps_are_in_order(ramps)
+  prove every index, ramp in ramps {
+    is_in_run_up(ramp, shaft, tooth, at.time) == (first <= index <= last)
+  }
+}
+
+proof fn ramps_are_in_order(ramps: Trace) {
+  claim every later in 0..ramps.size {
+    every earlier in 0..later { ramps[earlier].end <= ramps[later].start }
+  }
+}
+
 // A ramp's own arithmetic agrees with the shaft's motion.
 proof fn ramp_sees_shaft(ramps: Trace, engine: Engine, ramp: Ramp, angle: Int, time: Int) {
   require ramps.has(ramp), ramp.start <= time <= ramp.end

@@ -2,12 +2,12 @@
 import ./engine { Engine, steps_per_tooth }
 import ./kernel/crank { Crank }
 import ./kernel/predictor {
-  Motion, is_past, is_within_limit, never_reverses, passes, speed, starts_at,
+  Motion, gains_little, is_past, is_within_limit, never_reverses, passes, speed, starts_at,
 }
 import ./kernel/scheduler { Ending, Job, Scheduler }
 import ./kernel/timer { Timer, is_timed_job }
 import ./kernel/wheel
-import ./peaks { Peaks }
+import ./peaks { Peaks, is_highest }
 import ./plan { Plan }
 import ./shaft { Ramp }
 
@@ -77,10 +77,7 @@ pub fn run<E>(plan: Plan, ramps: Trace, observe: fn(Event) fails E) -> ignorable
     scheduler.make_room(released.capacity())
     if now == pulse {
       spec tooth = crank.pulses_seen()
-      prove if keeps_limit(ramps, plan.engine) {
-        crank.could_be_seeing(motion_of(ramps, plan.engine), now)
-      }
-
+      prove crank.could_be_seeing(motion_of(ramps, plan.engine), now)
       crank.on_pulse(now, edit released)
       prove every job in released.items() { is_right_job(job, plan, ramps) } by {
         pulse_releases_right_job(job, plan, ramps, tooth)
@@ -179,6 +176,7 @@ inline fn announce_ending<E>(
   }
 
   verdict = judge(plan, ramps, peaks, ending)
+  proof if verdict is :overtaken(at) { overtaking_takes_a_jolt(at, ending, plan, ramps) }
   announce(:ended(ending, verdict), observe, edit history)
 }
 
@@ -239,7 +237,10 @@ fn judge(plan: Plan, ramps: Trace, peaks: Peaks, ending: Ending) -> Verdict {
       earlier_tooth = (angle * teeth).round_up(steps_per_tooth) - steps_per_tooth
       first = ramp_passing(ramps, plan.engine, earlier_tooth)
       acceleration = peaks.highest(ramps, first, last + 1)
-      return :overtaken(Conditions { ..conditions(ramp, arrival), acceleration })
+      at = Conditions { ..conditions(ramp, arrival), acceleration }
+      prove earlier_tooth == tooth_before(angle, plan)
+      proof peak_is_of_run_up(at, ramps, motion_of(ramps, plan.engine), earlier_tooth, first, last)
+      return :overtaken(at)
     }
   }
 
@@ -250,7 +251,19 @@ fn judge(plan: Plan, ramps: Trace, peaks: Peaks, ending: Ending) -> Verdict {
 
 // Returns the position of the first ramp that ends with the shaft past the angle.
 fn ramp_passing(ramps: Trace, engine: Engine, angle: Int) -> Size {
-  ramps.partition_point(ramp => not ramp.is_past(angle, engine.teeth, ramp.end))
+  claim every at, ramp in ramps {
+    is_past(motion_of(ramps, engine), angle, ramp.end) == (at >= result)
+  }
+
+  proof shaft_is_a_motion(ramps, engine)
+  proof ramps_are_in_order(ramps)
+  found = ramps.partition_point(ramp => not ramp.is_past(angle, engine.teeth, ramp.end))
+  proof if ramps.get(found - 1) is some(ramp) {
+    ramp_sees_shaft(ramps, engine, ramp, angle, ramp.end)
+  }
+
+  proof if ramps.get(found) is some(ramp) { ramp_sees_shaft(ramps, engine, ramp, angle, ramp.end) }
+  found
 }
 
 // Where two ramps meet, this takes the earlier, since that's the one in which a job ran out of

@@ -9,14 +9,20 @@ spec fn keeps_limit(ramps: Trace, engine: Engine) -> Bool {
   every ramp in ramps { ramp.gain() * 1_000_000 <= engine.limit * ramp.duration() }
 }
 
+// The same, from the tick of the tooth's pulse up to the time `end`.
+spec fn keeps_limit_since(ramps: Trace, engine: Engine, tooth: Int, end: Int) -> Bool {
+  every ramp in ramps {
+    if is_in_run_up(ramp, motion_of(ramps, engine), tooth, end - 1) {
+      ramp.gain() * 1_000_000 <= engine.limit * ramp.duration()
+    }
+  }
+}
+
 pub proof fn shaft_is_a_motion(ramps: Trace, engine: Engine) {
   claim is_motion_of(motion_of(ramps, engine), ramps, engine)
   claim never_reverses(motion_of(ramps, engine))
-  claim if keeps_limit(ramps, engine) { is_within_limit(motion_of(ramps, engine), engine) }
 
-  motion = motion_of(ramps, engine)
-  shaft_never_reverses(motion, ramps, engine)
-  if keeps_limit(ramps, engine) { shaft_keeps_limit(motion, ramps, engine) }
+  shaft_never_reverses(motion_of(ramps, engine), ramps, engine)
 }
 
 // This is multiplied by the ramp's duration, to keep it whole.
@@ -153,28 +159,28 @@ proof fn turns_forward(motion: Motion, ramp: Ramp, teeth: Int, tick: Int) {
   claim speed(motion, tick) >= 0
 }
 
-proof fn shaft_keeps_limit(motion: Motion, ramps: Trace, engine: Engine) {
-  require is_motion_of(motion, ramps, engine), keeps_limit(ramps, engine)
-  claim is_within_limit(motion, engine)
+proof fn shaft_keeps_limit(ramps: Trace, engine: Engine, tooth: Int, end: Int) {
+  require keeps_limit_since(ramps, engine, tooth, end), end <= end_of(ramps)
+  claim is_within_limit(motion_of(ramps, engine), engine, tooth, end)
 
-  prove every tick in -1..motion.angles.size - 1 { gains_little(motion, engine, tick) } by {
-    if tick >= 0 { tick_keeps_limit(motion, ramps, engine, tick) }
+  motion = motion_of(ramps, engine)
+  prove every tick in -1..end {
+    if is_past(motion, tooth, tick) { gains_little(motion, engine, tick) }
+  } by {
+    if tick >= 0 { tick_keeps_limit(ramps, engine, tooth, tick) }
   }
 }
 
-spec fn gains_little(motion: Motion, engine: Engine, tick: Int) -> Bool {
-  require tick < motion.angles.size - 1
-
-  (speed(motion, tick) - speed(motion, tick - 1)) * 1_000_000 * 1_000_000
-    <= engine.limit * 6 * engine.teeth * motion.scale
-}
-
 // Where two ramps meet, each may use half of a tick's gain.
-proof fn tick_keeps_limit(motion: Motion, ramps: Trace, engine: Engine, tick: Int) {
-  require is_motion_of(motion, ramps, engine), keeps_limit(ramps, engine), 0 <= tick < end_of(ramps)
-  claim gains_little(motion, engine, tick)
+proof fn tick_keeps_limit(ramps: Trace, engine: Engine, tooth: Int, tick: Int) {
+  require keeps_limit_since(ramps, engine, tooth, tick + 1), 0 <= tick < end_of(ramps)
+  require is_past(motion_of(ramps, engine), tooth, tick)
+  claim gains_little(motion_of(ramps, engine), engine, tick)
 
+  shaft_is_a_motion(ramps, engine)
+  motion = motion_of(ramps, engine)
   at = ramp_of(ramps, tick, ramps.size)
+  prove is_in_run_up(ramps[at], motion, tooth, tick)
   if tick > ramps[at].start {
     inside_of_ramp_keeps_limit(motion, ramps[at], engine, tick)
   } else {

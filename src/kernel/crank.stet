@@ -36,21 +36,21 @@ pub spec fn Crank.is_in_step_with(self, motion: Motion) -> Bool {
   is_past(motion, (@pulses_seen() - 1) * steps_per_tooth, @last_pulse + 1)
 }
 
-// The motion keeps within the limit, agrees with the last pulse, and gives the next one at `now`.
+// The motion never turns backward, agrees with the last pulse, and gives the next one at `now`.
 pub spec fn Crank.could_be_seeing(self, motion: Motion, now: Int) -> Bool {
   never_reverses(motion)
-    and is_within_limit(motion, @plan.engine)
     and @is_in_step_with(motion)
     and passes(motion, @pulses_seen() * steps_per_tooth, now)
 }
 
-// From the job's release up to its deadline, the shaft is short of the angle where it's due.
-pub spec fn is_due_before_arrival(job: Job, plan: Plan, motion: Motion) -> Bool {
+// Up to its deadline, the shaft is short of the angle where this tooth's job is due, for as long as
+// it has kept the limit since the tooth before.
+pub spec fn is_due_before_arrival(job: Job, plan: Plan, motion: Motion, tooth: Int) -> Bool {
   job.task < plan.tasks.size
     and plan.tasks[job.task].trigger is :angular(angles)
     and job.angle is some(angle)
-    and every tick in job.released..motion.angles.size {
-      if tick <= job.deadline {
+    and every tick in 0..min(job.deadline + 1, motion.angles.size) {
+      if is_within_limit(motion, plan.engine, (tooth - 1) * steps_per_tooth, tick) {
         motion.angle_at(tick) < (angle + angles.deadline) * plan.engine.teeth * motion.scale
       }
     }
@@ -120,7 +120,9 @@ pub fn Crank.on_pulse(edit self, now: Int, edit released: Buffer<Job>) {
   // No deadline is later than the shaft's arrival, however it moves within the limit.
   claim every job in released.items() {
     every motion: Motion {
-      if (old self).could_be_seeing(motion, now) { is_due_before_arrival(job, @plan, motion) }
+      if (old self).could_be_seeing(motion, now) {
+        is_due_before_arrival(job, @plan, motion, (old self).pulses_seen())
+      }
     }
   }
 
@@ -157,7 +159,7 @@ pub fn Crank.on_pulse(edit self, now: Int, edit released: Buffer<Job>) {
     }
 
     prove every motion: Motion {
-      if @could_be_seeing(motion, now) { is_due_before_arrival(job, @plan, motion) }
+      if @could_be_seeing(motion, now) { is_due_before_arrival(job, @plan, motion, @pulses_seen()) }
     } by {
       job_is_due_before_arrival(self, mark, period, job, motion)
     }

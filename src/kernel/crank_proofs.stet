@@ -25,11 +25,11 @@ proof fn job_is_due_before_arrival(
   require crank.could_be_seeing(motion, job.released), period == job.released - crank.last_pulse
   require job.task == mark.task, job.deadline == job.released + mark.predictor.safe_time(period)
   require job.angle is some(angle) and angle == crank.cycle * degrees_per_cycle + mark.degree
-  claim is_due_before_arrival(job, crank.plan, motion)
+  claim is_due_before_arrival(job, crank.plan, motion, crank.pulses_seen())
 
   tooth = crank.pulses_seen() * steps_per_tooth
-  prove every tick in job.released..motion.angles.size {
-    if tick <= job.deadline {
+  prove every tick in 0..min(job.deadline + 1, motion.angles.size) {
+    if is_within_limit(motion, crank.plan.engine, tooth - steps_per_tooth, tick) {
       motion.angle_at(tick) < (tooth + mark.predictor.distance) * motion.scale
     }
   } by {

@@ -31,14 +31,24 @@ pub spec fn starts_at(motion: Motion, rpm: Int, engine: Engine) -> Bool {
     and motion.speed_before * 1_000_000 == rpm * 6 * engine.teeth * motion.scale
 }
 
-// The shaft never gains speed faster than the limit. It may lose speed as abruptly as it likes.
-// An rpm is 6 degrees a second, a degree is `teeth` steps, and a second is a million ticks.
-pub spec fn is_within_limit(motion: Motion, engine: Engine) -> Bool {
-  motion.scale > 0 and gains_at_most(motion, engine.limit * 6 * engine.teeth * motion.scale)
+// From when it passes the angle up to the time `end`, the shaft never gains speed faster than the
+// limit. It may lose speed as abruptly as it likes.
+pub spec fn is_within_limit(motion: Motion, engine: Engine, angle: Int, end: Int) -> Bool {
+  motion.scale > 0 and end < motion.angles.size and every tick in -1..end {
+    if is_past(motion, angle, tick) { gains_little(motion, engine, tick) }
+  }
 }
 
-spec fn gains_at_most(motion: Motion, limit: Int) -> Bool {
-  limit >= 0 and every tick in -1..motion.angles.size - 1 {
+// An rpm is 6 degrees a second, a degree is `teeth` steps, and a second is a million ticks.
+pub spec fn gains_little(motion: Motion, engine: Engine, tick: Int) -> Bool {
+  require tick < motion.angles.size - 1
+
+  (speed(motion, tick) - speed(motion, tick - 1)) * 1_000_000 * 1_000_000
+    <= engine.limit * 6 * engine.teeth * motion.scale
+}
+
+spec fn gains_at_most(motion: Motion, limit: Int, start: Int, end: Int) -> Bool {
+  limit >= 0 and end < motion.angles.size and every tick in start + 1..end {
     (speed(motion, tick) - speed(motion, tick - 1)) * 1_000_000 * 1_000_000 <= limit
   }
 }
@@ -52,7 +62,8 @@ pub spec fn passes(motion: Motion, angle: Int, tick: Int) -> Bool {
   not is_past(motion, angle, tick) and is_past(motion, angle, tick + 1)
 }
 
-// Whatever the shaft does within the limit, it doesn't arrive at any tick up to the deadline.
+// At any tick up to the deadline, the shaft hasn't arrived if it has kept the limit since the tooth
+// before.
 pub proof fn deadline_is_never_late(
   predictor: Predictor,
   motion: Motion,
@@ -61,10 +72,16 @@ pub proof fn deadline_is_never_late(
   now: Int,
   tick: Int,
 ) {
-  require never_reverses(motion), is_within_limit(motion, predictor.engine)
+  require never_reverses(motion)
+  require is_within_limit(motion, predictor.engine, tooth - steps_per_tooth, tick)
   require is_past(motion, tooth - steps_per_tooth, now - period + 1), passes(motion, tooth, now)
-  require now <= tick <= now + predictor.safe_time(period), tick < motion.angles.size
+  require tick <= now + predictor.safe_time(period), tick < motion.angles.size
   claim motion.angle_at(tick) < (tooth + predictor.distance) * motion.scale
+
+  if tick <= now {
+    later_is_further(motion, tick, now)
+    return
+  }
 
   bucket = bucket_of(min(period, longest_time))
   window = window_of(predictor.engine, bucket)
@@ -78,13 +95,16 @@ pub proof fn deadline_is_never_late(
     later_is_further(motion, now - period + 1, now - window)
   }
 
+  prove every each in now - window + 1..tick { is_past(motion, tooth - steps_per_tooth, each) } by {
+    later_is_further(motion, now - period + 1, each)
+  }
+
+  prove gains_at_most(motion, 2 * half * motion.scale, now - window, tick)
   sooner_is_safe(half, predictor.distance, window, time, predictor.times[bucket])
   least_travel_behind(motion, half * motion.scale, now, window)
   most_travel_ahead(motion, half * motion.scale, now, time)
   speed_cancels(half * motion.scale, speed(motion, now), window, time, behind, ahead)
-  if time > 0 {
-    falls_short(half, motion.scale, predictor.distance, window, time, behind, ahead)
-  }
+  falls_short(half, motion.scale, predictor.distance, window, time, behind, ahead)
 }
 
 pub proof fn later_is_further(motion: Motion, earlier: Int, later: Int) {
@@ -93,7 +113,7 @@ pub proof fn later_is_further(motion: Motion, earlier: Int, later: Int) {
 }
 
 proof fn speed_grows_linearly(motion: Motion, limit: Int, from: Int, ticks: Int) {
-  require gains_at_most(motion, limit), 0 <= ticks, from + ticks < motion.angles.size - 1
+  require gains_at_most(motion, limit, from, from + ticks + 1), 0 <= ticks
   claim (speed(motion, from + ticks) - speed(motion, from)) * ticks_per_second_squared
     <= limit * ticks
 
@@ -102,7 +122,7 @@ proof fn speed_grows_linearly(motion: Motion, limit: Int, from: Int, ticks: Int)
 
 // To have its present speed, the shaft must have been turning nearly as fast just before.
 proof fn least_travel_behind(motion: Motion, half: Int, now: Int, window: Int) {
-  require gains_at_most(motion, 2 * half), 0 <= window, now < motion.angles.size - 1
+  require gains_at_most(motion, 2 * half, now - window, now + 1), 0 <= window
   claim (motion.angle_at(now) - motion.angle_at(now - window)) * ticks_per_second_squared
     >= speed(motion, now) * window * ticks_per_second_squared - half * window * (window + 1)
 
@@ -113,8 +133,7 @@ proof fn least_travel_behind(motion: Motion, half: Int, now: Int, window: Int) {
 }
 
 proof fn most_travel_ahead(motion: Motion, half: Int, now: Int, time: Int) {
-  require gains_at_most(motion, 2 * half), now < motion.angles.size - 1
-  require 0 <= time < motion.angles.size - now
+  require gains_at_most(motion, 2 * half, now, now + time), now < motion.angles.size - 1, 0 <= time
   claim (motion.angle_at(now + time) - motion.angle_at(now)) * ticks_per_second_squared
     <= speed(motion, now) * time * ticks_per_second_squared + half * time * (time - 1)
 
