@@ -1,5 +1,5 @@
 // These tests run the real main on a simulated machine.
-import server/scenarios { CommandResult, run_command }
+import server/scenarios { CommandResult, run_command, write_file }
 import ./drives { Drive }
 import ./model { simulate_slowly }
 import ./model_output { job_table, limit_summary, log_line, miss_table, squeezed }
@@ -267,4 +267,28 @@ test "a stretch that starts at the arrival's tick is blamed" with scenarios {
     "ms,rpm\n0,0\n10,3000\n15,3000\n17,3400\n19.529,3400\n19.629,3500\n25,3500\n",
     CommandResult { exit_code: 1, stdout },
   )
+}
+
+const degree_sign: [u8] = [0xb0]  // This is Latin-1.
+
+test "a trace runs the same with a column whose heading isn't UTF-8" with scenarios {
+  with_tool(() => {
+    write_file("plain", steady)
+    write_file("logged", concat(["ms,rpm,coolant ", degree_sign, "C\n0,1000,80\n100,1000,80\n"]))
+    plain = run_command("tasks plain --log")
+    expect plain.stderr == ""
+    expect run_command("tasks logged --log") == plain
+  })
+}
+
+test "a byte that isn't UTF-8 is refused in a speed, a time or the file of tasks" with scenarios {
+  with_tool(() => {
+    write_file("bad", concat(["ms,rpm\n0,1000\n100,10", degree_sign, "00\n"]))
+    expect run_command("tasks bad") == refusal("bad:3: rpm: must be a whole number")
+    write_file("bad", concat(["ms,rpm\n0,1000\n10", degree_sign, "00,1000\n"]))
+    expect run_command("tasks bad")
+      == refusal("bad:3: ms: must be a number with at most 3 decimal places")
+    write_file("bad", concat([task_file, "\n# 80 ", degree_sign, "C\n"]))
+    expect run_command("bad slow") == refusal("bad: it isn't UTF-8 text")
+  })
 }
