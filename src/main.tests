@@ -292,3 +292,48 @@ test "a byte that isn't UTF-8 is refused in a speed, a time or the file of tasks
     expect run_command("bad slow") == refusal("bad: it isn't UTF-8 text")
   })
 }
+
+type Accented = u8 where it >= 128
+
+// Text in a column that isn't read, by its codes in Latin-1.
+data Note { codes: List<Accented>, is_quoted: Bool }
+
+fn Note.written(self, is_utf8: Bool) -> List<u8> {
+  var letters = List<u8>()
+  for code in @codes {
+    if is_utf8 { letters.extend("{Char(code)}") } else { letters.push(code) }
+  }
+
+  if @is_quoted { concat(["\"", letters, ",\n", letters, "\""]) } else { letters }
+}
+
+test "other columns change nothing, whether they're in UTF-8 or Latin-1" (notes: [[Note; 3]; 3])
+    with scenarios {
+  set_time_limit(120s)
+  with_tool(() => {
+    for is_utf8 in [true, false] {
+      var file = List<u8>()
+      for row, (ms, rpm) in [("ms", "rpm"), ("0", "1000"), ("65", "1000")] {
+        cells = notes[row].map(note => note.written(is_utf8))
+        file += concat([cells[0], ",{ms},", cells[1], ",{rpm},", cells[2], "\n"])
+      }
+
+      write_file("noted", file)
+      expect run_command("tasks noted") == CommandResult { exit_code: 1, stdout: slow_report }
+    }
+  })
+}
+
+test "a stray byte is refused with its line, wherever it is in a time or a speed" with scenarios {
+  set_time_limit(120s)
+  row = "6.5,10"
+  at = each(0..=row.size)
+  with_tool(() => {
+    for code in 128..256 {
+      write_file("bad", concat(["ms,rpm\n0,10\n", row[..at], [u8(code)], row[at..], "\n9,10\n"]))
+      ran = run_command("tasks bad")
+      expect ran.exit_code == 2 and ran.stdout == ""
+      expect ran.stderr.starts_with("crank: bad:3: {if at <= 3 { "ms" } else { "rpm" }}: must be")
+    }
+  })
+}
