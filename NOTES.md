@@ -17,6 +17,7 @@
 6. Interrupts never divide. So they never allocate either, since the allocator divides.
 7. Which of the three line ends a file of tasks uses never changes the answer.
 8. An overtaken job is never reported at an acceleration below the declared limit.
+9. The encoding of the text in a trace's other columns, whether UTF-8 or Latin-1, never changes the answer.
 
 ## Other rules
 - The shaft starts at 0 degrees with the kernel already synchronized, and is taken to have held the first sample's speed before that. It never turns backward.

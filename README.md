@@ -39,7 +39,7 @@ So triple injection is kept to too high a speed. Change `from 1800rpm` to `from 
 
 ## The trace
 
-A CSV file in UTF-8, with the columns `ms` and `rpm`, and any others that you like. Times rise from 0 to at most ten million seconds, with up to three decimals. Speeds are whole numbers up to 20,000, and change evenly from one sample to the next.
+A CSV file with the columns `ms` and `rpm`, and any others that you like. The others may hold UTF-8, Latin-1 or other bytes that aren't UTF-8, but such a byte in a time or a speed is bad input. Times rise from 0 to at most ten million seconds, with up to three decimals. Speeds are whole numbers up to 20,000, and change evenly from one sample to the next.
 
 ## How a job ends
 

@@ -23,13 +23,21 @@ Options is cli.Cli { tasks as "TASKS", speeds as "TRACE" }
 
 type BadInput { message: Text }
 
-fn load<T: Owned>(file: cli.File, parse: fn(Str) -> T fails Mistake) -> T {
-  text = io.read_text(file.path()) catch e { fail BadInput { message: "{e.unquoted()}" } }
+fn load<T: Owned>(
+  file: cli.File,
+  read_text: fn(Path) -> Text fails io.Error,
+  parse: fn(Str) -> T fails Mistake,
+) -> T {
+  text = read_text(file.path()) catch e { fail BadInput { message: "{e.unquoted()}" } }
   parse(text) catch mistake {
     place = if mistake.line is some(line) { "{file.text()}:{line}" } else { "{file.text()}" }
     fail BadInput { message: "{place}: {mistake.message}" }
   }
 }
+
+// A byte that isn't UTF-8 becomes U+FFFD. That's harmless in a column that isn't read, and is
+// refused in a number.
+fn read_trace(path: Path) -> Text { io.read(path).into_text_lossy() }
 
 // Returns true if any deadline was missed.
 fn simulate_and_print(plan: Plan, ramps: Trace, options: Options) -> Bool {
@@ -53,8 +61,14 @@ fn complain(exit_code: u8, message: Str) -> u8 {
 
 fn main() -> u8 {
   options = cli.read<Options>("crank") catch e { return cli.report(e) }
-  plan = load(options.tasks, plan_file.parse) catch e { return complain(2, e.message) }
-  ramps = load(options.speeds, trace_file.parse) catch e { return complain(2, e.message) }
+  plan = load(options.tasks, path => io.read_text(path), plan_file.parse) catch e {
+    return complain(2, e.message)
+  }
+
+  ramps = load(options.speeds, read_trace, trace_file.parse) catch e {
+    return complain(2, e.message)
+  }
+
   has_misses = simulate_and_print(plan, ramps, options) catch e {
     return complain(3, "the output is incomplete: {e}")
   }
