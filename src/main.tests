@@ -269,6 +269,24 @@ test "a stretch that starts at the arrival's tick is blamed" with scenarios {
   )
 }
 
+test "neither a hopeless job that's cut short nor exceeding the limit fails a run" with scenarios {
+  stdout = """
+    task  version  released  met  missed  overtaken  unfinished
+    a     only            1    0       0          0           1
+
+    The trace exceeds the limit of 1500 rpm/s, so the shaft may arrive before a deadline.
+    It first does at 0.000 ms, and is steepest at 0.000 ms, with at least 100000 rpm/s.
+
+    No deadline was missed.
+
+    """
+  expect_run(
+    "teeth 60\nlimit 1500rpm/s\ntask a every 200ms\n  version only 300ms\n",
+    "ms,rpm\n0,1000\n10,2000\n100,2000\n",
+    CommandResult { stdout },
+  )
+}
+
 const degree_sign: [u8] = [0xb0]  // This is Latin-1.
 
 test "a trace runs the same with a column whose heading isn't UTF-8" with scenarios {
