@@ -58,13 +58,14 @@ Of a whole run, for any tasks and any trace (`run` in src/simulation.stet):
 
 - Each pass of a task's angle is released exactly once, in the tick when the shaft passes the first tooth at or after that angle. If it never gets past that tooth, the pass isn't released. Any other job belongs to a timed task, and has one of that task's times and the deadline for it.
 - Each job ends once, with the version and cost that it was released with.
-- If the whole trace stays within the limit, the shaft is short of a job's due angle at every tick up to its deadline, so no job is overtaken. That includes the first pulse's jobs, even from rest.
-- Each job gets the right verdict for when it ended and the work that it had left. A miss has the trace's speed and acceleration at the deadline, or at the shaft's arrival if that overtook it.
+- If the trace stays within the limit from the pulse before a job's release, the shaft is short of that job's due angle at every tick up to its deadline. So a trace that's all within the limit overtakes no job. That includes the first pulse's jobs, even from rest.
+- Each job gets the right verdict for when it ended and the work that it had left. A missed or overtaken job has the time, speed and acceleration that are described above.
+- An overtaken job's acceleration is never below the limit. The range that it's grouped into may begin lower.
 - The shaft in those rules turns at the trace's speed in every tick (src/trace_motion.stet).
 
 Of the parts:
 
-- The tooth interrupt's deadlines are safe for more than traces: for any motion that gives those pulses, never turns backward, never gains speed faster than the limit, and held the starting speed before time 0 (src/kernel/physics.stet).
+- The tooth interrupt's deadlines are safe for more than traces: for any motion that gives those pulses, never turns backward, keeps the limit from the pulse before the release, and held the starting speed before time 0 (src/kernel/physics.stet).
 - Both interrupts give a job its own task's version for the measured tooth period, and that version's cost.
 - The scheduler never runs a job while another has an earlier deadline, never idles while one waits, and stops one only at its deadline.
 - Each miss that's passed to the report is counted once, in the row for its speed, acceleration, task and version.
@@ -81,7 +82,7 @@ A model that goes a microsecond at a time (src/model.tests) runs random mixes of
 - The order of events within a tick, and which of two jobs with equal deadlines runs first.
 - That the version for the first pulse, or for a timed task, comes from the right pulses.
 - Reading the files, passing each event to the log and the report, and printing those. That includes the counts of jobs, a row's first time and most work left, and whether the trace is said to stay within the limit.
-- That a job's deadline is safe in a trace that exceeds the limit, so long as it keeps it from the tooth before the job's release up to that deadline.
+- That neither the line ends in the file of tasks nor the encoding of a trace's other columns changes the answer.
 - That deadlines aren't needlessly early. Each assumes that the engine gains speed at the limit. Of the time that leaves, a table gives up less than 1%, and the timer's rounding up to a microsecond for each tooth. The model uses the program's tables, so those are compared with the textbook formula.
 - That the interrupts and the scheduler never divide, which a script checks in their machine code if objdump is installed.
 
