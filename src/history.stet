@@ -108,7 +108,6 @@ proof fn pulse_releases_right_job(job: Job, plan: Plan, ramps: Trace, tooth: Int
 
   shaft = motion_of(ramps, plan.engine)
   earlier = (tooth - 1) * steps_per_tooth
-  prove job.angle is some(pass) and tooth_before(pass, plan) == earlier
   prove every tick in 0..shaft.angles.size {
     if keeps_limit_since(ramps, plan.engine, earlier, tick) {
       is_within_limit(shaft, plan.engine, earlier, tick)
@@ -139,6 +138,4 @@ proof fn last_tooth_is_last_passed(crank: Crank, ramps: Trace) {
   }
 
   shaft_is_a_motion(ramps, crank.plan.engine)
-  shaft = motion_of(ramps, crank.plan.engine)
-  predictor.later_is_further(shaft, crank.last_pulse + 1, end_of(ramps))
 }

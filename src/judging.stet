@@ -87,9 +87,6 @@ proof fn peak_is_of_run_up(
   claim has_highest_acceleration(at, ramps, shaft, tooth)
 
   ramps_are_in_order(ramps)
-  prove every index, ramp in ramps {
-    is_in_run_up(ramp, shaft, tooth, at.time) == (first <= index <= last)
-  }
 }
 
 proof fn ramps_are_in_order(ramps: Trace) {

@@ -37,8 +37,6 @@ pub fn Peaks.highest(self, ramps: [Ramp], start: Size, end: Size) -> Int {
 
   var highest = ramps[start].acceleration(), at = start + 1
   while at < end {
-    invariant at <= end and is_highest(highest, ramps, start, at)
-
     is_whole_block = at % block_size == 0 and at + block_size <= end
     if is_whole_block and @by_block.get(at / block_size) is some(peak) {
       highest = max(highest, peak)

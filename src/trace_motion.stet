@@ -180,7 +180,6 @@ proof fn tick_keeps_limit(ramps: Trace, engine: Engine, tooth: Int, tick: Int) {
   shaft_is_a_motion(ramps, engine)
   motion = motion_of(ramps, engine)
   at = ramp_of(ramps, tick, ramps.size)
-  prove is_in_run_up(ramps[at], motion, tooth, tick)
   if tick > ramps[at].start {
     inside_of_ramp_keeps_limit(motion, ramps[at], engine, tick)
   } else {

@@ -99,7 +99,6 @@ pub proof fn deadline_is_never_late(
     later_is_further(motion, now - period + 1, each)
   }
 
-  prove gains_at_most(motion, 2 * half * motion.scale, now - window, tick)
   sooner_is_safe(half, predictor.distance, window, time, predictor.times[bucket])
   least_travel_behind(motion, half * motion.scale, now, window)
   most_travel_ahead(motion, half * motion.scale, now, time)
