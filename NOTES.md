@@ -1,7 +1,7 @@
 # Notes
 
 ## Open questions
-None.
+- **May an overtaken job's row begin below the limit?** Yes, since rule 8 is taken to be about the job's own acceleration, which the log gives. With a limit of 1550 rpm/s, a job at 1560 is in the row `1500 to 1599`. The alternative is to begin that row at the limit.
 
 ## Rules that must always hold
 1. Each angle task is released exactly once per pass of its angle, however the speed changes.
