@@ -1,8 +1,10 @@
 // The engine's fixed facts, and the units that the whole program counts in.
 //
 // Time is in microseconds, which are the ticks of the kernel's timer. Angles are in *steps*, of
-// which there are 360 from one tooth to the next. A degree is then as many steps as the wheel has
-// teeth, so teeth and degrees both fall on whole steps, whatever the wheel.
+// which there are 360 from one tooth's *place* to the next. A degree is then as many steps as the
+// wheel has places, so places and degrees both fall on whole steps, whatever the wheel.
+//
+// Places are numbered from 0 at the start of the run, and on through every turn.
 
 pub const steps_per_tooth = 360
 pub const degrees_per_cycle = 720  // A four-stroke engine repeats every two turns.
@@ -11,7 +13,72 @@ pub const degrees_per_cycle = 720  // A four-stroke engine repeats every two tur
 pub type Teeth = Int where 1 <= it <= 1000
 pub type AccelerationLimit = Int where 1 <= it <= 1_000_000
 
+// The number of places from one real tooth to the next.
+pub type Span = Int where 1 <= it <= 1000
+
 pub data Engine {
-  teeth: Teeth,              // These are evenly spaced, and one is at 0 degrees.
-  limit: AccelerationLimit,  // This is the most rpm that the engine should gain in a second.
+  teeth: Teeth,                 // This counts evenly spaced places, with or without a tooth.
+  limit: AccelerationLimit,     // This is the most rpm that the engine should gain in a second.
+  is_missing: List<Bool> = [],  // This goes by place, as far as the last gap in a turn.
+} where is_missing.size <= teeth and is_missing.first() != true  // There's a tooth at 0 degrees.
+
+pub fn Engine.has_gap(self) -> Bool { @is_missing.has(true) }
+
+// Returns the first place at or after an angle, which is in steps.
+pub fn place_for(angle: Int) -> Int { angle.ceil_div(steps_per_tooth) }
+
+pub fn Engine.has_tooth(self, place: Int) -> Bool { @places_to_tooth(place) == 0 }
+
+// Returns how far it is to the first tooth at or after this place.
+pub fn Engine.places_to_tooth(self, place: Int) -> Size {
+  claim place + result == first_tooth_from(self, place)
+
+  if @is_missing.is_empty() { return 0 }  // This saves a whole wheel a division for each pulse.
+  start = place.floor_mod(@teeth)
+  var at = start
+  while @is_missing.get(at) == true {
+    invariant start <= at <= @teeth
+    invariant first_tooth_from(self, place + at - start) == first_tooth_from(self, place)
+
+    at += 1
+  }
+
+  at - start
+}
+
+// Returns the number of places since the tooth before this place.
+pub fn Engine.span_at(self, place: Int) -> Span {
+  claim place - result == last_tooth_before(self, place), result <= @teeth
+
+  start = (place.floor_mod(@teeth) - 1).floor_mod(@teeth)
+  var at = start
+  while @is_missing.get(at) == true {
+    invariant 0 <= at <= start
+    invariant last_tooth_before(self, place + at - start) == last_tooth_before(self, place)
+
+    at -= 1
+  }
+
+  start - at + 1
+}
+
+pub spec fn is_tooth(engine: Engine, place: Int) -> Bool {
+  in_turn = place.floor_mod(engine.teeth)
+  not (in_turn < engine.is_missing.size and engine.is_missing[in_turn])
+}
+
+pub spec fn first_tooth_from(engine: Engine, place: Int) -> Int {
+  decreases (-place).floor_mod(engine.teeth)
+  claim place <= result, is_tooth(engine, result)
+  claim every skipped in place..result { not is_tooth(engine, skipped) }
+
+  if is_tooth(engine, place) { place } else { first_tooth_from(engine, place + 1) }
+}
+
+pub spec fn last_tooth_before(engine: Engine, place: Int) -> Int {
+  decreases (place - 1).floor_mod(engine.teeth)
+  claim result < place, is_tooth(engine, result)
+  claim every skipped in result + 1..place { not is_tooth(engine, skipped) }
+
+  if is_tooth(engine, place - 1) { place - 1 } else { last_tooth_before(engine, place - 1) }
 }

@@ -4,6 +4,11 @@ import ./plan { Angles, Arc, Degree, Interval, Micros, Task, Times, Version, Ver
 
 pub const truck = Engine { teeth: 60, limit: 1000 }
 
+pub fn without_teeth(engine: Engine, places: [Int]) -> Engine {
+  last = places.max() else return engine
+  Engine { ..engine, is_missing: List.filled_by(last + 1, place => places.has(place)) }
+}
+
 pub fn two_versions() -> Versions {
   [
     Version { name: "full", cost: 900, from_rpm: 0 },

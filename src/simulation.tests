@@ -197,7 +197,7 @@ test "angle and timed tasks together give just the events of a tick-by-tick mode
 // The shaft keeps the limit from a tooth before the angle up to the deadline, whatever it does at
 // other times.
 fn keeps_limit_around(drive: Drive, shaft: SlowShaft, angle: Int, deadline: Int) -> Bool {
-  Engine { teeth, limit } = drive.plan.engine
+  Engine { teeth, limit, is_missing: _ } = drive.plan.engine
   for leg in 1..drive.samples.size {
     (from, to) = (drive.samples[leg - 1], drive.samples[leg])
     is_near = from.time < deadline and shaft.has_reached(angle - 360 / teeth - 1, to.time)
