@@ -106,7 +106,7 @@ fn Model.release_angle_tasks(edit self, now: Int) {
 }
 
 fn Model.predict(edit self, distance: Int) -> Int {
-  if not @predictors.has(distance) { @predictors[distance] = Predictor(@plan.engine, distance) }
+  if not @predictors.has(distance) { @predictors[distance] = Predictor(@plan.engine, 1, distance) }
   @predictors[distance].safe_time(@period)
 }
 

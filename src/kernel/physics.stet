@@ -73,8 +73,9 @@ pub proof fn deadline_is_never_late(
   tick: Int,
 ) {
   require never_reverses(motion)
-  require is_within_limit(motion, predictor.engine, tooth - steps_per_tooth, tick)
-  require is_past(motion, tooth - steps_per_tooth, now - period + 1), passes(motion, tooth, now)
+  require is_within_limit(motion, predictor.engine, tooth - predictor.span * steps_per_tooth, tick)
+  require is_past(motion, tooth - predictor.span * steps_per_tooth, now - period + 1)
+  require passes(motion, tooth, now)
   require tick <= now + predictor.safe_time(period), tick < motion.angles.size
   claim motion.angle_at(tick) < (tooth + predictor.distance) * motion.scale
 
@@ -84,26 +85,27 @@ pub proof fn deadline_is_never_late(
   }
 
   bucket = bucket_of(min(period, longest_time))
-  window = window_of(predictor.engine, bucket)
+  window = window_of(predictor.engine, predictor.span, bucket)
+  spanned = predictor.span * steps_per_tooth
   time = tick - now
   half = half_limit(predictor.engine)
   behind = motion.angle_at(now) - motion.angle_at(now - window)
   ahead = motion.angle_at(tick) - motion.angle_at(now)
 
-  // The window lies between the two pulses, so the shaft turned less than a tooth in it.
-  prove behind < steps_per_tooth * motion.scale by {
+  // The window lies between the two pulses, so the shaft turned less than the span in it.
+  prove behind < spanned * motion.scale by {
     later_is_further(motion, now - period + 1, now - window)
   }
 
-  prove every each in now - window + 1..tick { is_past(motion, tooth - steps_per_tooth, each) } by {
+  prove every each in now - window + 1..tick { is_past(motion, tooth - spanned, each) } by {
     later_is_further(motion, now - period + 1, each)
   }
 
-  sooner_is_safe(half, predictor.distance, window, time, predictor.times[bucket])
+  sooner_is_safe(half, spanned, predictor.distance, window, time, predictor.times[bucket])
   least_travel_behind(motion, half * motion.scale, now, window)
   most_travel_ahead(motion, half * motion.scale, now, time)
   speed_cancels(half * motion.scale, speed(motion, now), window, time, behind, ahead)
-  falls_short(half, motion.scale, predictor.distance, window, time, behind, ahead)
+  falls_short(half, motion.scale, spanned, predictor.distance, window, time, behind, ahead)
 }
 
 pub proof fn later_is_further(motion: Motion, earlier: Int, later: Int) {
@@ -156,27 +158,36 @@ proof fn speed_cancels(half: Int, present: Int, window: Int, time: Int, behind: 
   mul_monotonic(present * window * unit - half * window * (window + 1), behind * unit, time)
 }
 
-spec fn fits(half: Int, distance: Int, window: Int, time: Int) -> Bool {
+spec fn fits(half: Int, spanned: Int, distance: Int, window: Int, time: Int) -> Bool {
   half * window * time * (window + time)
-    <= (distance * window - steps_per_tooth * time) * ticks_per_second_squared
+    <= (distance * window - spanned * time) * ticks_per_second_squared
 }
 
-proof fn sooner_is_safe(half: Int, distance: Int, window: Int, sooner: Int, time: Int) {
-  require half >= 0, window >= 0, 0 <= sooner <= time, fits(half, distance, window, time)
-  claim fits(half, distance, window, sooner)
+proof fn sooner_is_safe(
+  half: Int,
+  spanned: Int,
+  distance: Int,
+  window: Int,
+  sooner: Int,
+  time: Int,
+) {
+  require half >= 0, spanned >= 0, window >= 0, 0 <= sooner <= time
+  require fits(half, spanned, distance, window, time)
+  claim fits(half, spanned, distance, window, sooner)
 }
 
 proof fn falls_short(
   half: Int,
   scale: Int,
+  spanned: Int,
   distance: Int,
   window: Int,
   time: Int,
   behind: Int,
   ahead: Int,
 ) {
-  require scale > 0, window >= 0, time > 0, behind < steps_per_tooth * scale
-  require fits(half, distance, window, time)
+  require scale > 0, window >= 0, time > 0, behind < spanned * scale
+  require fits(half, spanned, distance, window, time)
   require (ahead * window - behind * time) * ticks_per_second_squared
     <= half * scale * window * time * (window + time)
   claim ahead < distance * scale

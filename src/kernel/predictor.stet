@@ -1,8 +1,9 @@
-// Predicts how soon the shaft could cover a distance, from the time between the last two pulses.
+// Predicts how soon the shaft could cover a distance, from the time between the last two pulses
+// and the number of places between their teeth.
 //
 // The exact answer needs a division and a square root, so it's tabulated before the engine starts.
 // An interrupt finds its entry with a count of leading zeros and two shifts.
-import /src/engine { Engine, degrees_per_cycle, steps_per_tooth }
+import /src/engine { Engine, Span, degrees_per_cycle, steps_per_tooth }
 
 part physics
 
@@ -23,25 +24,26 @@ pub type Distance = Int where 1 <= it <= 720_000  // This is in steps.
 
 pub type Predictor {
   pub readonly engine: Engine,
+  pub readonly span: Span,
   pub readonly distance: Distance,
   times: List<u32>,
 }
   claim @times.size == bucket_count
   claim every bucket in 0..bucket_count {
     @times[bucket] <= longest_time
-      and is_safe(@engine, @distance, window_of(@engine, bucket), @times[bucket])
+      and is_safe(@engine, @span, @distance, window_of(@engine, @span, bucket), @times[bucket])
   }
 
-pub fn Predictor.new(engine: Engine, distance: Distance) -> Predictor {
+pub fn Predictor.new(engine: Engine, span: Span, distance: Distance) -> Predictor {
   require distance <= degrees_per_cycle * engine.teeth
-  claim result.engine == engine, result.distance == distance
+  claim result.engine == engine, result.span == span, result.distance == distance
 
   var times = List<u32>()
   for bucket in 0..bucket_count {
-    times.push(u32(longest_safe_time(engine, distance, window_of(engine, bucket))))
+    times.push(u32(longest_safe_time(engine, span, distance, window_of(engine, span, bucket))))
   }
 
-  Predictor { engine, distance, times }
+  Predictor { engine, span, distance, times }
 }
 
 // Returns a time after the latest pulse at which the shaft can't yet have covered the distance.
@@ -61,13 +63,13 @@ fn shortest_period(bucket: Bucket) -> Time {
   (bucket - (shift << fraction_bits)) << shift
 }
 
-// Returns a time before the latest pulse in which the shaft surely turned less than one tooth.
+// Returns a time before the latest pulse in which the shaft surely turned less than the span.
 // Timestamps are rounded down, so that's a tick less than the period.
 //
-// It's no longer than a standing start takes to cover a tooth. A longer period says nothing more,
+// It's no longer than a standing start takes to cover the span. A longer period says nothing more,
 // since the shaft may have stood still for the rest of it.
-fn window_of(engine: Engine, bucket: Bucket) -> Time {
-  standing_start = (steps_per_tooth * ticks_per_second_squared / half_limit(engine)).isqrt()
+fn window_of(engine: Engine, span: Span, bucket: Bucket) -> Time {
+  standing_start = (span * steps_per_tooth * ticks_per_second_squared / half_limit(engine)).isqrt()
   min(max(shortest_period(bucket) - 1, 0), standing_start)
 }
 
@@ -76,22 +78,22 @@ const ticks_per_second_squared = 1_000_000_000_000
 // Returns half of the acceleration limit, in steps a second squared. An rpm is 6 degrees a second.
 fn half_limit(engine: Engine) -> Int { 3 * engine.limit * engine.teeth }
 
-// With an acceleration of at most a, a shaft that turned less than a tooth in the window is now
-// slower than v = tooth / window + a * window / 2. This tests v * time + a * time^2 / 2 <=
+// With an acceleration of at most a, a shaft that turned less than the span in the window is now
+// slower than v = span / window + a * window / 2. This tests v * time + a * time^2 / 2 <=
 // distance, with the fractions multiplied out.
-fn is_safe(engine: Engine, distance: Distance, window: Time, time: Time) -> Bool {
-  spare = i128(distance) * window - steps_per_tooth * time
+fn is_safe(engine: Engine, span: Span, distance: Distance, window: Time, time: Time) -> Bool {
+  spare = i128(distance) * window - span * steps_per_tooth * time
   i128(half_limit(engine)) * window * time * (window + time) <= spare * ticks_per_second_squared
 }
 
-fn longest_safe_time(engine: Engine, distance: Distance, window: Time) -> Time {
-  claim is_safe(engine, distance, window, result)
-  claim result == longest_time or not is_safe(engine, distance, window, result + 1)
+fn longest_safe_time(engine: Engine, span: Span, distance: Distance, window: Time) -> Time {
+  claim is_safe(engine, span, distance, window, result)
+  claim result == longest_time or not is_safe(engine, span, distance, window, result + 1)
 
   var safe: Time = 0, too_long = longest_time + 1
   while too_long - safe > 1 {
     middle = (safe + too_long) / 2
-    if is_safe(engine, distance, window, middle) { safe = middle } else { too_long = middle }
+    if is_safe(engine, span, distance, window, middle) { safe = middle } else { too_long = middle }
   }
 
   safe

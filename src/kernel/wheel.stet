@@ -115,7 +115,7 @@ fn Predictors.for_distance(edit self, distance: Distance) -> Frozen<Predictor> {
   claim @engine == old @engine, result.engine == @engine, result.distance == distance
 
   if @by_distance.get(distance) is some(known) { return known }
-  predictor = Frozen.of(Predictor(@engine, distance))
+  predictor = Frozen.of(Predictor(@engine, 1, distance))
   @by_distance[distance] = predictor
   predictor
 }
