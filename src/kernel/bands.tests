@@ -1,4 +1,4 @@
-import /src/plan { Version }
+import /src/plan { Version, longest_run }
 
 fn bands_from(speeds: [Rpm], teeth: Teeth) -> Bands {
   Bands(speeds.map(from_rpm => Version { name: "v", cost: 1, from_rpm }), teeth)
@@ -6,25 +6,42 @@ fn bands_from(speeds: [Rpm], teeth: Teeth) -> Bands {
 
 test "each band begins at its own speed" {
   bands = bands_from([0, 1000, 2000], 60)
-  expect [1001, 1000, 501, 500, 1].map(period => bands.version_for(period)) == [0, 1, 1, 2, 2]
+  expect [1001, 1000, 501, 500, 1].map(period => bands.version_for(Timing { period, span: 1 }))
+    == [0, 1, 1, 2, 2]
 }
 
 test "an engine at rest gets the first version" {
-  expect bands_from([0, 1], 1).version_for(period_at(0, 1)) == 0
+  span = each(1, 1000)
+  expect bands_from([0, 1], span).version_for(Timing { period: period_at(0, span, span), span })
+    == 0
 }
 
 test "a steady speed on a band's edge doesn't flicker between versions" {
   // A tooth takes 555.6 us at 1,800 rpm, so the timer reads either neighbor.
-  expect bands_from([0, 1800], 60).version_for(each(555, 556)) == 1
+  expect bands_from([0, 1800], 60).version_for(Timing { period: each(555, 556), span: 1 }) == 1
+}
+
+test "an edge is rounded once for a whole span, and not for each place" {
+  // Three places take 1,666.7 us at 1,800 rpm.
+  bands = bands_from([0, 1800], 60)
+  expect [1667, 1668].map(period => bands.version_for(Timing { period, span: 3 })) == [1, 0]
+}
+
+test "the longest stall gets the first version, on the finest wheel" {
+  expect bands_from([0, 20_000], 1000).version_for(Timing { period: longest_run, span: 1000 }) == 0
 }
 
 test "the version is the fastest one whose speed the engine may have reached" (
   edges: List<Rpm>,
   teeth: Teeth,
   ticks: u16,
+  long_span: Span,
 ) {
   var speeds = (edges + [0]).sorted()
   speeds.dedup()
-  expected = speeds.find_last_where(rpm => rpm * teeth * ticks < 60_000_000)
-  expect bands_from(speeds, teeth).version_for(Int(ticks) + 1) == expected
+  for span in [1, long_span] {
+    expected = speeds.find_last_where(rpm => rpm * teeth * ticks < 60_000_000 * span)
+    expect bands_from(speeds, teeth).version_for(Timing { period: Int(ticks) + 1, span })
+      == expected
+  }
 }

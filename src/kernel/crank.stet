@@ -4,7 +4,7 @@
 // pass.
 import /src/engine { degrees_per_cycle, steps_per_tooth }
 import /src/plan { Plan, Rpm }
-import ./bands { Bands, is_version_for, period_at }
+import ./bands { Bands, Timing, is_version_for, period_at }
 import ./buffer { Buffer }
 import ./predictor { Motion, Period, is_past, is_within_limit, never_reverses, passes, starts_at }
 import ./scheduler { Job, blank_job }
@@ -19,7 +19,7 @@ pub type Crank {
   tooth: Size = 0,  // This is the tooth that comes next.
   cycle: Size = 0,
   pub readonly last_pulse: Int,
-  pub readonly period: Period,
+  pub readonly timing: Timing,  // This is the latest pulse's.
 }
   claim @tooth < @marks.size, @marks.size == 2 * @plan.engine.teeth
   claim every tooth, marks in @marks {
@@ -56,30 +56,30 @@ pub spec fn is_due_before_arrival(job: Job, plan: Plan, motion: Motion, tooth: I
     }
 }
 
-// The job has its own task's version for this tooth period, and that version's cost.
-pub spec fn has_version_for(job: Job, plan: Plan, period: Int) -> Bool {
+// The job has its own task's version for these timings, and that version's cost.
+pub spec fn has_version_for(job: Job, plan: Plan, timings: [Timing]) -> Bool {
   job.task < plan.tasks.size
-    and is_version_for(job.version, plan.tasks[job.task].versions, plan.engine.teeth, period)
+    and is_version_for(job.version, plan.tasks[job.task].versions, plan.engine.teeth, timings)
     and job.cost == plan.tasks[job.task].versions[job.version].cost
 }
 
 // The shaft is just reaching 0 degrees, and has held `rpm` since the tooth before.
 pub fn Crank.new(plan: Plan, rpm: Rpm) -> Crank {
   claim result.plan == plan, result.pulses_seen() == 0, result.last_pulse < 0
-  claim result.period == -result.last_pulse
+  claim result.timing.period == -result.last_pulse
 
   // So what `on_pulse` claims of its deadlines covers the first pulse too.
   claim every motion: Motion {
     if starts_at(motion, rpm, plan.engine) { result.is_in_step_with(motion) }
   }
 
-  period = period_at(rpm, plan.engine.teeth)
+  period = period_at(rpm, plan.engine.teeth, 1)
   Crank {
     plan,
     marks: wheel.marks_by_tooth(plan),
     bands: plan.tasks.map(task => Bands(task.versions, plan.engine.teeth)),
     last_pulse: -period,
-    period,
+    timing: Timing { period, span: 1 },
   }
 }
 
@@ -103,8 +103,8 @@ pub fn Crank.on_pulse(edit self, now: Int, edit released: Buffer<Job>) {
   claim never allocates
   claim @fits_in(released), released.capacity() == (old released).capacity()
   claim @plan == old @plan, @last_pulse == now, @pulses_seen() == (old self).pulses_seen() + 1
-  claim @period == now - old @last_pulse
-  claim every job in released.items() { has_version_for(job, @plan, @period) }
+  claim @timing.period == now - old @last_pulse
+  claim every job in released.items() { has_version_for(job, @plan, [@timing]) }
   claim every job in released.items() {
     job.released == now <= job.deadline and job.angle is not none
   }
@@ -127,6 +127,7 @@ pub fn Crank.on_pulse(edit self, now: Int, edit released: Buffer<Job>) {
   }
 
   period = now - @last_pulse
+  timing = Timing { period, span: 1 }
   released.clear()
   for done, mark in @marks[@tooth] {
     invariant every task: Int {
@@ -142,12 +143,12 @@ pub fn Crank.on_pulse(edit self, now: Int, edit released: Buffer<Job>) {
 
     angle = @cycle * degrees_per_cycle + mark.degree
     if angle < 0 { continue }  // The shaft was already past it at the start.
-    version = @bands[mark.task].version_for(period)
-    proof bands.version_suits_period(
+    version = @bands[mark.task].version_for(timing)
+    proof bands.version_suits_timing(
       @bands[mark.task],
       @plan.tasks[mark.task].versions,
       @plan.engine.teeth,
-      period,
+      timing,
     )
     job = Job {
       task: mark.task,
@@ -168,7 +169,7 @@ pub fn Crank.on_pulse(edit self, now: Int, edit released: Buffer<Job>) {
   }
 
   proof table_serves_every_cycle(self)
-  @period = period
+  @timing = timing
   @last_pulse = now
   @tooth += 1
   if @tooth == @marks.size {
@@ -177,23 +178,21 @@ pub fn Crank.on_pulse(edit self, now: Int, edit released: Buffer<Job>) {
   }
 }
 
+// Returns how long the next pulse has been coming.
+pub fn Crank.wait_at(self, now: Int) -> Timing { Timing { period: now - @last_pulse, span: 1 } }
+
 // Chooses a version between pulses. An overdue pulse shows that the shaft has slowed, so a stalled
 // engine doesn't still look fast.
 pub fn Crank.version_at(self, task: Size, now: Int) -> Size {
   require task < @plan.tasks.size
-  claim is_version_for(
-    result,
-    @plan.tasks[task].versions,
-    @plan.engine.teeth,
-    max(@period, now - @last_pulse),
-  )
+  claim is_version_for(result, @plan.tasks[task].versions, @plan.engine.teeth, [
+    @timing,
+    @wait_at(now),
+  ])
 
-  period = max(@period, now - @last_pulse)
-  proof bands.version_suits_period(
-    @bands[task],
-    @plan.tasks[task].versions,
-    @plan.engine.teeth,
-    period,
-  )
-  @bands[task].version_for(period)
+  wait = @wait_at(now)
+  spec versions = @plan.tasks[task].versions
+  proof bands.version_suits_timing(@bands[task], versions, @plan.engine.teeth, @timing)
+  proof bands.version_suits_timing(@bands[task], versions, @plan.engine.teeth, wait)
+  min(@bands[task].version_for(@timing), @bands[task].version_for(wait))
 }

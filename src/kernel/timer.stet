@@ -53,7 +53,7 @@ pub fn Timer.next_alarm(self) -> Int? {
 pub fn Timer.on_alarm(edit self, crank: Crank) -> Job {
   claim never allocates
   claim result.released == (old self).next_alarm(), result.angle is none
-  claim has_version_for(result, crank.plan, max(crank.period, result.released - crank.last_pulse))
+  claim has_version_for(result, crank.plan, [crank.timing, crank.wait_at(result.released)])
   claim if (old self).is_for(crank.plan) {
     @is_for(crank.plan) and is_timed_job(result, crank.plan)
   }
