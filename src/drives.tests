@@ -9,6 +9,7 @@ import ./engine { Engine }
 import ./model { Sample }
 import ./model_output { in_ms }
 import ./plan { Angles, Plan, Task, Times, Trigger, Version }
+import ./samples { without_teeth }
 
 pub data Drive { plan: Plan, samples: List<Sample> }
 
@@ -39,6 +40,29 @@ pub fn Drive.new(seed: u64) -> Drive {
   }
 
   Drive { plan: Plan { engine, tasks }, samples }
+}
+
+// The same drive, on a wheel that lacks teeth unless it has only one. Most gaps are near 0 degrees,
+// where a short drive meets them.
+pub fn Drive.with_gaps(seed: u64) -> Drive {
+  var drive = Drive(seed), rng = random.new(~seed), missing = List<Int>()
+  teeth = drive.plan.engine.teeth
+  for _ in 0..1 + rng.below(4) {
+    count = 1 + rng.below(one_of(edit rng, [1, 3, 3, 12]))
+    first = one_of(edit rng, [1, 1 + rng.below(teeth / 8 + 1), 1 + rng.below(teeth), teeth - count])
+    for place in max(first, 1)..min(first + count, teeth) { missing.push_unique(place) }
+  }
+
+  drive.plan.engine = without_teeth(drive.plan.engine, missing)
+
+  // Each deadline stays beyond its tooth, even if the gaps all touch.
+  for edit task in drive.plan.tasks {
+    :angular(angles) = task.trigger else continue
+    deadline = angles.deadline + (missing.size * 360).ceil_div(teeth)
+    task.trigger = :angular(Angles { ..angles, deadline })
+  }
+
+  drive
 }
 
 pub fn Drive.task_file(self) -> Text {

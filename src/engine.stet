@@ -31,7 +31,7 @@ pub fn Engine.has_tooth(self, place: Int) -> Bool { @places_to_tooth(place) == 0
 
 // Returns how far it is to the first tooth at or after this place.
 pub fn Engine.places_to_tooth(self, place: Int) -> Size {
-  claim place + result == first_tooth_from(self, place)
+  claim place + result == first_tooth_from(self, place), result < @teeth
 
   if @is_missing.is_empty() { return 0 }  // This saves a whole wheel a division for each pulse.
   start = place.floor_mod(@teeth)

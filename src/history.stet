@@ -20,8 +20,10 @@ spec fn is_angle_of(plan: Plan, task: Int, angle: Int) -> Bool {
     and (angle - angles.offset).floor_mod(angles.period) == 0
 }
 
-// Returns the first tooth at or after the angle, in steps.
-spec fn tooth_for(angle: Int, plan: Plan) -> Int { (angle * plan.engine.teeth).ceil_div(360) * 360 }
+// Returns the first real tooth at or after the angle, in steps.
+spec fn tooth_for(angle: Int, plan: Plan) -> Int {
+  first_tooth_from(plan.engine, (angle * plan.engine.teeth).ceil_div(360)) * 360
+}
 
 spec fn is_right_event(event: Event, plan: Plan, ramps: Trace) -> Bool {
   match event {
@@ -73,12 +75,13 @@ spec fn adds_releases(events: [Event], before: [Event], jobs: [Job]) -> Bool {
   }
 }
 
-// The angles up to the last of this many teeth have each been released once, and no others.
-spec fn has_released(events: [Event], plan: Plan, teeth_passed: Int) -> Bool {
+// The angles up to the tooth before this one have each been released once, and no others.
+spec fn has_released(events: [Event], plan: Plan, next_tooth: Int) -> Bool {
   every task: Int {
     every angle: Int {
       releases_for(events, task, angle) == Int(
-        is_angle_of(plan, task, angle) and angle * plan.engine.teeth <= (teeth_passed - 1) * 360
+        is_angle_of(plan, task, angle)
+          and angle * plan.engine.teeth <= last_tooth_before(plan.engine, next_tooth) * 360
       )
     }
   }
@@ -87,14 +90,14 @@ spec fn has_released(events: [Event], plan: Plan, teeth_passed: Int) -> Bool {
 // `pulse` is the time of the tooth that the crank expects, or else the end of the trace.
 spec fn is_next_pulse(pulse: Int, sensor: Sensor, crank: Crank, ramps: Trace) -> Bool {
   shaft = motion_of(ramps, crank.plan.engine)
-  tooth = crank.pulses_seen() * steps_per_tooth
+  tooth = crank.next_tooth() * steps_per_tooth
   crank.is_in_step_with(shaft)
     and if pulse == end_of(ramps) {
       not is_past(shaft, tooth, pulse)
     } else {
       pulse < end_of(ramps)
         and passes(shaft, tooth, pulse)
-        and sensor.tooth == crank.pulses_seen() + 1
+        and sensor.tooth == first_tooth_from(crank.plan.engine, crank.next_tooth() + 1)
         and sensor.ramp < ramps.size
     }
 }
@@ -107,7 +110,7 @@ proof fn pulse_releases_right_job(job: Job, plan: Plan, ramps: Trace, tooth: Int
   claim is_right_job(job, plan, ramps)
 
   shaft = motion_of(ramps, plan.engine)
-  earlier = (tooth - 1) * steps_per_tooth
+  earlier = last_tooth_before(plan.engine, tooth) * steps_per_tooth
   prove every tick in 0..shaft.angles.size {
     if keeps_limit_since(ramps, plan.engine, earlier, tick) {
       is_within_limit(shaft, plan.engine, earlier, tick)
@@ -131,9 +134,9 @@ proof fn overtaking_takes_a_jolt(at: Conditions, ending: Ending, plan: Plan, ram
 
 proof fn last_tooth_is_last_passed(crank: Crank, ramps: Trace) {
   require crank.is_in_step_with(motion_of(ramps, crank.plan.engine))
-  require not is_past(motion_of(ramps, crank.plan.engine), crank.pulses_seen() * 360, end_of(ramps))
+  require not is_past(motion_of(ramps, crank.plan.engine), crank.next_tooth() * 360, end_of(ramps))
   claim every angle: Int {
-    (angle * crank.plan.engine.teeth <= (crank.pulses_seen() - 1) * 360)
+    (angle * crank.plan.engine.teeth <= crank.last_tooth() * 360)
       == is_past(motion_of(ramps, crank.plan.engine), tooth_for(angle, crank.plan), end_of(ramps))
   }
 

@@ -38,8 +38,10 @@ spec fn is_right_verdict(verdict: Verdict, ending: Ending, plan: Plan, ramps: Tr
   }
 }
 
-// Returns the tooth before the one that releases this angle, in steps.
-spec fn tooth_before(angle: Int, plan: Plan) -> Int { tooth_for(angle, plan) - 360 }
+// Returns the real tooth before the one that releases this angle, in steps.
+spec fn tooth_before(angle: Int, plan: Plan) -> Int {
+  last_tooth_before(plan.engine, tooth_for(angle, plan) / 360) * 360
+}
 
 spec fn has_highest_acceleration(at: Conditions, ramps: Trace, shaft: Motion, tooth: Int) -> Bool {
   any ramp in ramps {

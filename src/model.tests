@@ -56,18 +56,35 @@ type Model {
   shaft: SlowShaft,
   last_pulse: Int,
   period: Int,
-  tooth: Int = 0,
+  span: Int,
+  tooth: Int = 0,   // This is the place of the next real one.
   degree: Int = 0,  // This is the first that no pulse has covered.
   open: List<OpenJob> = [],
   events: List<Event> = [],
-  predictors: Map<Int, Predictor> = Map(),
+  predictors: Map<(Int, Int), Predictor> = Map(),
+}
+
+pub fn is_gap(plan: Plan, place: Int) -> Bool {
+  plan.engine.is_missing.get((place + plan.engine.teeth) % plan.engine.teeth) == true
+}
+
+fn span_of(plan: Plan, tooth: Int) -> Int {
+  var span = 1
+  while is_gap(plan, tooth - span) { span += 1 }
+  span
 }
 
 pub fn simulate_slowly(plan: Plan, samples: [Sample]) -> List<Event> {
   // Before the start, the shaft held its speed. If it was at rest, its last pulse was ages ago.
   teeth_per_minute = samples[0].rpm * plan.engine.teeth
-  period = if teeth_per_minute == 0 { 1 << 40 } else { 60_000_000.ceil_div(teeth_per_minute) }
-  var model = Model { plan, shaft: SlowShaft(samples), last_pulse: -period, period }
+  span = span_of(plan, 0)
+  period = if teeth_per_minute == 0 {
+    1 << 40
+  } else {
+    (60_000_000 * span).ceil_div(teeth_per_minute)
+  }
+
+  var model = Model { plan, shaft: SlowShaft(samples), last_pulse: -period, period, span }
   end = samples[samples.size - 1].time
   for now in 0..end {
     if model.shaft.is_past_after(now, model.tooth, plan.engine.teeth) {
@@ -88,6 +105,7 @@ fn Model.release_angle_tasks(edit self, now: Int) {
   teeth = @plan.engine.teeth
   earlier_pulse = if @tooth == 0 { 0 } else { @last_pulse }
   @period = now - @last_pulse
+  @span = span_of(@plan, @tooth)
   @last_pulse = now
   first_degree = @degree
   while @degree * teeth <= @tooth * 360 { @degree += 1 }
@@ -97,37 +115,42 @@ fn Model.release_angle_tasks(edit self, now: Int) {
       if angle % angles.period != angles.offset % angles.period { continue }
       due = angle + angles.deadline
       allowed = @predict(due * teeth - @tooth * 360)
-      job = @job(task, now, @period, allowed)
+      job = @job(task, now, @band(task, @period, @span), allowed)
       @release(Job { ..job, angle }, Pass { due_degree: due, earlier_pulse })
     }
   }
 
   @tooth += 1
+  while is_gap(@plan, @tooth) { @tooth += 1 }
 }
 
 fn Model.predict(edit self, distance: Int) -> Int {
-  if not @predictors.has(distance) { @predictors[distance] = Predictor(@plan.engine, 1, distance) }
-  @predictors[distance].safe_time(@period)
+  key = (@span, distance)
+  if not @predictors.has(key) { @predictors[key] = Predictor(@plan.engine, @span, distance) }
+  @predictors[key].safe_time(@period)
 }
 
 fn Model.release_timed_tasks(edit self, now: Int) {
   for task in 0..@plan.tasks.size {
     :timed(times) = @plan.tasks[task].trigger else continue
     if now >= times.offset and (now - times.offset) % times.period == 0 {
-      @release(@job(task, now, max(@period, now - @last_pulse), times.deadline), none)
+      latest = @band(task, @period, @span)
+      coming = @band(task, now - @last_pulse, span_of(@plan, @tooth))
+      @release(@job(task, now, min(latest, coming), times.deadline), none)
     }
   }
 }
 
-// Takes the fastest band that the engine may have reached, if a tooth took just over a tick less
-// than the timer read.
-fn Model.job(self, task: Size, now: Int, period: Int, allowed: Int) -> Job {
-  versions = @plan.tasks[task].versions
-  version = versions.find_last_where(each => {
-    i128(each.from_rpm) * @plan.engine.teeth * (period - 1) < 60_000_000
+// Returns the fastest band that the period reaches.
+fn Model.band(self, task: Size, period: Int, span: Int) -> Size {
+  @plan.tasks[task].versions.find_last_where(each => {
+    each.from_rpm == 0 or period <= (60_000_000 * span).ceil_div(each.from_rpm * @plan.engine.teeth)
   }) else panic("the first band begins at rest")
+}
 
-  Job { task, version, cost: versions[version].cost, released: now, deadline: now + allowed }
+fn Model.job(self, task: Size, now: Int, version: Size, allowed: Int) -> Job {
+  cost = @plan.tasks[task].versions[version].cost
+  Job { task, version, cost, released: now, deadline: now + allowed }
 }
 
 // The open jobs are kept by deadline, and then in order of release.

@@ -1,5 +1,5 @@
 // What the developers ask the kernel to run.
-import ./engine { Engine, Teeth, degrees_per_cycle, steps_per_tooth }
+import ./engine { Engine, degrees_per_cycle, place_for, steps_per_tooth }
 
 pub type Rpm = Int where 0 <= it <= 20_000
 
@@ -31,10 +31,12 @@ pub fn Angles.has(self, degree: Int) -> Bool { (i128(degree) - @offset).floor_mo
 
 // Finds an angle that the wheel can't serve, because its deadline is no further than the next
 // tooth.
-pub fn Angles.blind_angle(self, teeth: Teeth) -> Degree? {
+pub fn Angles.blind_angle(self, engine: Engine) -> Degree? {
   for degree in 0..degrees_per_cycle {
-    next_tooth = (degree * teeth).round_up(steps_per_tooth)
-    if @has(degree) and (degree + @deadline) * teeth <= next_tooth { return degree }
+    if not @has(degree) { continue }
+    place = place_for(degree * engine.teeth)
+    tooth = place + engine.places_to_tooth(place)
+    if (degree + @deadline) * engine.teeth <= tooth * steps_per_tooth { return degree }
   }
 
   none

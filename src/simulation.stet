@@ -1,5 +1,5 @@
 // Drives the kernel with the shaft's pulses, and judges each job against the real shaft.
-import ./engine { Engine, steps_per_tooth }
+import ./engine { Engine, first_tooth_from, last_tooth_before, place_for, steps_per_tooth }
 import ./kernel/crank { Crank }
 import ./kernel/predictor {
   Motion, gains_little, is_past, is_within_limit, never_reverses, passes, speed, starts_at,
@@ -67,7 +67,7 @@ pub fn run<E>(plan: Plan, ramps: Trace, observe: fn(Event) fails E) -> ignorable
       and timer.is_for(plan)
       and is_next_pulse(pulse, sensor, crank, ramps)
     invariant crank.fits_in(released) and released.capacity() >= 1
-    invariant has_released(history, plan, crank.pulses_seen())
+    invariant has_released(history, plan, crank.next_tooth())
     invariant accounts_for(history, scheduler, plan, ramps)
 
     now = min(pulse, timer.next_alarm() else end)
@@ -76,7 +76,7 @@ pub fn run<E>(plan: Plan, ramps: Trace, observe: fn(Event) fails E) -> ignorable
 
     scheduler.make_room(released.capacity())
     if now == pulse {
-      spec tooth = crank.pulses_seen()
+      spec tooth = crank.next_tooth()
       prove crank.could_be_seeing(motion_of(ramps, plan.engine), now)
       crank.on_pulse(now, edit released)
       prove every job in released.items() { is_right_job(job, plan, ramps) } by {
@@ -193,7 +193,7 @@ fn Sensor.next_pulse(edit self, plan: Plan, ramps: Trace) -> Int? {
   claim if result is some(time) {
     passes(motion_of(ramps, plan.engine), old @tooth * steps_per_tooth, time)
       and time < end_of(ramps)
-      and @tooth == old @tooth + 1
+      and @tooth == first_tooth_from(plan.engine, old @tooth + 1)
       and @ramp < ramps.size
   } else {
     not is_past(motion_of(ramps, plan.engine), old @tooth * steps_per_tooth, end_of(ramps))
@@ -203,7 +203,7 @@ fn Sensor.next_pulse(edit self, plan: Plan, ramps: Trace) -> Int? {
     if ramp.passing_time(@tooth * steps_per_tooth, plan.engine.teeth) is some(time) {
       proof ramp_sees_shaft(ramps, plan.engine, ramp, @tooth * steps_per_tooth, time)
       proof ramp_sees_shaft(ramps, plan.engine, ramp, @tooth * steps_per_tooth, time + 1)
-      @tooth += 1
+      @tooth += 1 + plan.engine.places_to_tooth(@tooth + 1)
       return time
     }
 
@@ -234,7 +234,8 @@ fn judge(plan: Plan, ramps: Trace, peaks: Peaks, ending: Ending) -> Verdict {
 
       // The deadline was predicted from the tooth period before the release, so the jolt that beat
       // it can be as early as that period's start.
-      earlier_tooth = (angle * teeth).round_up(steps_per_tooth) - steps_per_tooth
+      place = place_for(angle * teeth)
+      earlier_tooth = (place - plan.engine.span_at(place)) * steps_per_tooth
       first = ramp_passing(ramps, plan.engine, earlier_tooth)
       acceleration = peaks.highest(ramps, first, last + 1)
       at = Conditions { ..conditions(ramp, arrival), acceleration }

@@ -1,6 +1,6 @@
 import ./drives { Drive }
 import ./engine { Engine }
-import ./model { SlowShaft, simulate_slowly }
+import ./model { Sample, SlowShaft, is_gap, simulate_slowly }
 import ./plan { Angles, Rpm, Task, Version }
 import ./samples { angle_task, timed_task, truck }
 
@@ -173,7 +173,21 @@ fn events_of(drive: Drive) -> List<Event> {
 
 test "angle and timed tasks together give just the events of a tick-by-tick model" (seed: u64) {
   set_time_limit(120s)
-  drive = Drive(seed)
+  compare_with_model(Drive(seed))
+}
+
+test "a wheel with gaps gives just the model's events too" (seed: u64) {
+  set_time_limit(120s)
+  compare_with_model(Drive.with_gaps(seed))
+}
+
+test "gaps give the model's events over more than a whole cycle" {
+  set_time_limit(120s)
+  samples: List<Sample> = [Sample { time: 0, rpm: 20_000 }, Sample { time: 10_000, rpm: 14_000 }]
+  compare_with_model(Drive { ..Drive.with_gaps(u64(each(0..12))), samples })
+}
+
+fn compare_with_model(drive: Drive) {
   events = events_of(drive)
   expected = simulate_slowly(drive.plan, drive.samples)
 
@@ -194,13 +208,15 @@ test "angle and timed tasks together give just the events of a tick-by-tick mode
   }
 }
 
-// The shaft keeps the limit from a tooth before the angle up to the deadline, whatever it does at
-// other times.
+// The shaft keeps the limit from the real tooth before the angle up to the deadline, whatever it
+// does at other times.
 fn keeps_limit_around(drive: Drive, shaft: SlowShaft, angle: Int, deadline: Int) -> Bool {
   Engine { teeth, limit, is_missing: _ } = drive.plan.engine
+  var span = 1
+  while is_gap(drive.plan, (angle * teeth).ceil_div(360) - span) { span += 1 }
   for leg in 1..drive.samples.size {
     (from, to) = (drive.samples[leg - 1], drive.samples[leg])
-    is_near = from.time < deadline and shaft.has_reached(angle - 360 / teeth - 1, to.time)
+    is_near = from.time < deadline and shaft.has_reached(angle - span * 360 / teeth - 1, to.time)
     if is_near and (to.rpm - from.rpm) * 1_000_000 > limit * (to.time - from.time) { return false }
   }
 

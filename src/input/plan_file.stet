@@ -55,7 +55,7 @@ pub fn parse(text: Str) -> Plan {
   }
 
   if drafts.is_empty() { fail Mistake { line: none, message: "it has no tasks" } }
-  Plan { engine, tasks: drafts.map(draft => draft.finish(engine.teeth)) }
+  Plan { engine, tasks: drafts.map(draft => draft.finish(engine)) }
 }
 
 // A CR on its own ends a line here, but not in `Str.lines`.
@@ -112,12 +112,12 @@ fn Draft.add_version(edit self, line: Line) {
   @versions.push(Version { name: line.name(name), cost: line.interval(cost), from_rpm })
 }
 
-fn Draft.finish(self, teeth: Teeth) -> Task {
+fn Draft.finish(self, engine: Engine) -> Task {
   if @versions.is_empty() {
     fail Mistake { line: @line, message: "{@name} has no versions" }
   }
 
-  if @trigger is :angular(angles) and angles.blind_angle(teeth) is some(degree) {
+  if @trigger is :angular(angles) and angles.blind_angle(engine) is some(degree) {
     message = "no tooth would release {@name} at {degree}deg before its deadline"
     fail Mistake { line: @line, message }
   }

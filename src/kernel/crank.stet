@@ -2,7 +2,9 @@
 //
 // Only the count of pulses decides what's released, so no change of speed can skip or repeat a
 // pass.
-import /src/engine { degrees_per_cycle, steps_per_tooth }
+import /src/engine {
+  Span, degrees_per_cycle, first_tooth_from, is_tooth, last_tooth_before, steps_per_tooth,
+}
 import /src/plan { Plan, Rpm }
 import ./bands { Bands, Timing, is_version_for, period_at }
 import ./buffer { Buffer }
@@ -15,8 +17,10 @@ part crank_proofs
 pub type Crank {
   pub readonly plan: Plan,
   marks: List<List<Mark>>,
+  spans_after: List<Span>,  // This says how far the next tooth is from each place.
   bands: List<Bands>,
-  tooth: Size = 0,  // This is the tooth that comes next.
+  tooth: Size = 0,  // This is the place of the tooth that comes next.
+  next_span: Span,
   cycle: Size = 0,
   pub readonly last_pulse: Int,
   pub readonly timing: Timing,  // This is the latest pulse's.
@@ -25,22 +29,29 @@ pub type Crank {
   claim every tooth, marks in @marks {
     has_each_pass_once(marks, @plan, tooth) and is_sound(marks, @plan, tooth)
   }
+  claim @spans_after.size == @marks.size
+  claim every place, span in @spans_after {
+    place + span == first_tooth_from(@plan.engine, place + 1)
+  }
+  claim is_tooth(@plan.engine, @tooth),
+    @tooth - @next_span == last_tooth_before(@plan.engine, @tooth)
   claim @bands.size == @plan.tasks.size
   claim every task, each in @bands { each.is_for(@plan.tasks[task].versions, @plan.engine.teeth) }
 
-pub spec fn Crank.pulses_seen(self) -> Int { @cycle * 2 * @plan.engine.teeth + @tooth }
+pub spec fn Crank.next_tooth(self) -> Int { @cycle * 2 * @plan.engine.teeth + @tooth }
+pub spec fn Crank.last_tooth(self) -> Int { last_tooth_before(@plan.engine, @next_tooth()) }
 
 // The shaft was past the last tooth by the end of the tick that's recorded for it. This also suits
 // a shaft that has always been at rest, and never gave that pulse.
 pub spec fn Crank.is_in_step_with(self, motion: Motion) -> Bool {
-  is_past(motion, (@pulses_seen() - 1) * steps_per_tooth, @last_pulse + 1)
+  is_past(motion, @last_tooth() * steps_per_tooth, @last_pulse + 1)
 }
 
 // The motion never turns backward, agrees with the last pulse, and gives the next one at `now`.
 pub spec fn Crank.could_be_seeing(self, motion: Motion, now: Int) -> Bool {
   never_reverses(motion)
     and @is_in_step_with(motion)
-    and passes(motion, @pulses_seen() * steps_per_tooth, now)
+    and passes(motion, @next_tooth() * steps_per_tooth, now)
 }
 
 // Up to its deadline, the shaft is short of the angle where this tooth's job is due, for as long as
@@ -50,7 +61,12 @@ pub spec fn is_due_before_arrival(job: Job, plan: Plan, motion: Motion, tooth: I
     and plan.tasks[job.task].trigger is :angular(angles)
     and job.angle is some(angle)
     and every tick in 0..min(job.deadline + 1, motion.angles.size) {
-      if is_within_limit(motion, plan.engine, (tooth - 1) * steps_per_tooth, tick) {
+      if is_within_limit(
+        motion,
+        plan.engine,
+        last_tooth_before(plan.engine, tooth) * steps_per_tooth,
+        tick,
+      ) {
         motion.angle_at(tick) < (angle + angles.deadline) * plan.engine.teeth * motion.scale
       }
     }
@@ -65,7 +81,7 @@ pub spec fn has_version_for(job: Job, plan: Plan, timings: [Timing]) -> Bool {
 
 // The shaft is just reaching 0 degrees, and has held `rpm` since the tooth before.
 pub fn Crank.new(plan: Plan, rpm: Rpm) -> Crank {
-  claim result.plan == plan, result.pulses_seen() == 0, result.last_pulse < 0
+  claim result.plan == plan, result.next_tooth() == 0, result.last_pulse < 0
   claim result.timing.period == -result.last_pulse
 
   // So what `on_pulse` claims of its deadlines covers the first pulse too.
@@ -73,13 +89,19 @@ pub fn Crank.new(plan: Plan, rpm: Rpm) -> Crank {
     if starts_at(motion, rpm, plan.engine) { result.is_in_step_with(motion) }
   }
 
-  period = period_at(rpm, plan.engine.teeth, 1)
+  span = plan.engine.span_at(0)
+  period = period_at(rpm, plan.engine.teeth, span)
   Crank {
     plan,
     marks: wheel.marks_by_tooth(plan),
+    spans_after: List.filled_by(
+      2 * plan.engine.teeth,
+      place => 1 + plan.engine.places_to_tooth(place + 1),
+    ),
     bands: plan.tasks.map(task => Bands(task.versions, plan.engine.teeth)),
+    next_span: span,
     last_pulse: -period,
-    timing: Timing { period, span: 1 },
+    timing: Timing { period, span },
   }
 }
 
@@ -102,8 +124,10 @@ pub fn Crank.on_pulse(edit self, now: Int, edit released: Buffer<Job>) {
   require now > @last_pulse
   claim never allocates
   claim @fits_in(released), released.capacity() == (old released).capacity()
-  claim @plan == old @plan, @last_pulse == now, @pulses_seen() == (old self).pulses_seen() + 1
+  claim @plan == old @plan, @last_pulse == now
+  claim @next_tooth() == first_tooth_from(@plan.engine, (old self).next_tooth() + 1)
   claim @timing.period == now - old @last_pulse
+  claim @timing.span == (old self).next_tooth() - (old self).last_tooth()
   claim every job in released.items() { has_version_for(job, @plan, [@timing]) }
   claim every job in released.items() {
     job.released == now <= job.deadline and job.angle is not none
@@ -113,7 +137,7 @@ pub fn Crank.on_pulse(edit self, now: Int, edit released: Buffer<Job>) {
   claim every task: Int {
     every angle: Int {
       released.items().count(job => job.task == task and job.angle == angle)
-        == Int(angle >= 0 and is_pass(@plan, task, angle, (old self).pulses_seen()))
+        == Int(angle >= 0 and is_pass(@plan, task, angle, (old self).next_tooth()))
     }
   }
 
@@ -121,13 +145,13 @@ pub fn Crank.on_pulse(edit self, now: Int, edit released: Buffer<Job>) {
   claim every job in released.items() {
     every motion: Motion {
       if (old self).could_be_seeing(motion, now) {
-        is_due_before_arrival(job, @plan, motion, (old self).pulses_seen())
+        is_due_before_arrival(job, @plan, motion, (old self).next_tooth())
       }
     }
   }
 
   period = now - @last_pulse
-  timing = Timing { period, span: 1 }
+  timing = Timing { period, span: @next_span }
   released.clear()
   for done, mark in @marks[@tooth] {
     invariant every task: Int {
@@ -160,7 +184,7 @@ pub fn Crank.on_pulse(edit self, now: Int, edit released: Buffer<Job>) {
     }
 
     prove every motion: Motion {
-      if @could_be_seeing(motion, now) { is_due_before_arrival(job, @plan, motion, @pulses_seen()) }
+      if @could_be_seeing(motion, now) { is_due_before_arrival(job, @plan, motion, @next_tooth()) }
     } by {
       job_is_due_before_arrival(self, mark, period, job, motion)
     }
@@ -171,7 +195,8 @@ pub fn Crank.on_pulse(edit self, now: Int, edit released: Buffer<Job>) {
   proof table_serves_every_cycle(self)
   @timing = timing
   @last_pulse = now
-  @tooth += 1
+  @next_span = @spans_after[@tooth]
+  @tooth += @next_span
   if @tooth == @marks.size {
     @tooth = 0
     @cycle += 1
@@ -179,7 +204,9 @@ pub fn Crank.on_pulse(edit self, now: Int, edit released: Buffer<Job>) {
 }
 
 // Returns how long the next pulse has been coming.
-pub fn Crank.wait_at(self, now: Int) -> Timing { Timing { period: now - @last_pulse, span: 1 } }
+pub fn Crank.wait_at(self, now: Int) -> Timing {
+  Timing { period: now - @last_pulse, span: @next_span }
+}
 
 // Chooses a version between pulses. An overdue pulse shows that the shaft has slowed, so a stalled
 // engine doesn't still look fast.

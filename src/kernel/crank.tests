@@ -1,6 +1,6 @@
 import /src/engine { Engine }
 import /src/plan { Angles }
-import /src/samples { angle_task, truck }
+import /src/samples { angle_task, truck, without_teeth }
 
 type FewTeeth = Int where 1 <= it <= 13
 
@@ -75,4 +75,26 @@ test "each pass is released once, whatever the pulses' timing" (
   }
 
   expect jobs_for(plan, gaps.map(gap => Int(gap) + 1)).map(job => job.angle) == expected
+}
+
+test "the tooth after a gap releases the passes in it, in order" {
+  plan = Plan { engine: without_teeth(truck, [1, 2]), tasks: [angle_task(6, 0, 90)] }
+  expect jobs_for(plan, [3000]).map(job => (job.angle, job.released))
+    == [(0, 0), (6, 3000), (12, 3000), (18, 3000)]
+}
+
+test "silence in a gap is judged by the gap's span, and after it by one place" {
+  plan = Plan { engine: without_teeth(truck, [1, 2]), tasks: [angle_task(720, 0, 90)] }
+  var crank = Crank(plan, 2000), released = crank.job_buffer()
+  crank.on_pulse(0, edit released)
+  expect crank.version_at(0, 2000) == 1 and crank.version_at(0, 2001) == 0
+  crank.on_pulse(2000, edit released)
+  expect crank.version_at(0, 2667) == 1 and crank.version_at(0, 2668) == 0
+}
+
+test "the first pulse's period covers a gap that ends at 0 degrees" {
+  plan = Plan { engine: without_teeth(truck, [58, 59]), tasks: [angle_task(720, 0, 90)] }
+  var crank = Crank(plan, 1800), released = crank.job_buffer()
+  crank.on_pulse(0, edit released)
+  expect crank.timing == Timing { period: 1667, span: 3 }
 }

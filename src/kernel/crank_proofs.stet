@@ -9,7 +9,7 @@ proof fn table_serves_every_cycle(crank: Crank) {
   claim every task: Int {
     every angle: Int {
       marks_for(crank.marks[crank.tooth], task, angle - crank.cycle * degrees_per_cycle)
-        == Int(is_pass(crank.plan, task, angle, crank.pulses_seen()))
+        == Int(is_pass(crank.plan, task, angle, crank.next_tooth()))
     }
   }
 }
@@ -25,11 +25,11 @@ proof fn job_is_due_before_arrival(
   require crank.could_be_seeing(motion, job.released), period == job.released - crank.last_pulse
   require job.task == mark.task, job.deadline == job.released + mark.predictor.safe_time(period)
   require job.angle is some(angle) and angle == crank.cycle * degrees_per_cycle + mark.degree
-  claim is_due_before_arrival(job, crank.plan, motion, crank.pulses_seen())
+  claim is_due_before_arrival(job, crank.plan, motion, crank.next_tooth())
 
-  tooth = crank.pulses_seen() * steps_per_tooth
+  tooth = crank.next_tooth() * steps_per_tooth
   prove every tick in 0..min(job.deadline + 1, motion.angles.size) {
-    if is_within_limit(motion, crank.plan.engine, tooth - steps_per_tooth, tick) {
+    if is_within_limit(motion, crank.plan.engine, crank.last_tooth() * steps_per_tooth, tick) {
       motion.angle_at(tick) < (tooth + mark.predictor.distance) * motion.scale
     }
   } by {

@@ -1,6 +1,6 @@
 // The table of what each tooth releases, over one engine cycle. It's built before the engine
 // starts.
-import /src/engine { Engine, steps_per_tooth }
+import /src/engine { Engine, Span, is_tooth, last_tooth_before, steps_per_tooth }
 import /src/plan { Plan }
 import ./predictor { Distance, Predictor }
 
@@ -14,7 +14,8 @@ pub spec fn is_pass(plan: Plan, task: Int, degree: Int, tooth: Int) -> Bool {
   0 <= task < plan.tasks.size
     and plan.tasks[task].trigger is :angular(angles)
     and (degree - angles.offset).floor_mod(angles.period) == 0
-    and (tooth - 1) * 360 < degree * plan.engine.teeth <= tooth * 360
+    and is_tooth(plan.engine, tooth)
+    and last_tooth_before(plan.engine, tooth) * 360 < degree * plan.engine.teeth <= tooth * 360
 }
 
 // The predictor measures from the tooth to the deadline of the task's pass at this degree.
@@ -28,6 +29,7 @@ pub spec fn aims_at_deadline(
   0 <= task < plan.tasks.size
     and plan.tasks[task].trigger is :angular(angles)
     and predictor.engine == plan.engine
+    and predictor.span == tooth - last_tooth_before(plan.engine, tooth)
     and tooth * steps_per_tooth + predictor.distance
       == (degree + angles.deadline) * plan.engine.teeth
 }
@@ -47,7 +49,8 @@ pub spec fn is_sound(marks: [Mark], plan: Plan, tooth: Int) -> Bool {
   }
 }
 
-// Returns, for each tooth, the marks that lie after the tooth before it and up to itself.
+// Returns, for each tooth, the marks that lie after the tooth before it and up to itself. A missing
+// tooth keeps its place in the list, and has none.
 pub fn marks_by_tooth(plan: Plan) -> List<List<Mark>> {
   claim result.size == 2 * plan.engine.teeth
   claim every tooth, marks in result {
@@ -64,9 +67,11 @@ fn marks_at(plan: Plan, tooth: Int, edit predictors: Predictors) -> List<Mark> {
   claim predictors.engine == plan.engine
   claim has_each_pass_once(result, plan, tooth), is_sound(result, plan, tooth)
 
+  if not plan.engine.has_tooth(tooth) { return [] }
   teeth = plan.engine.teeth
+  span = plan.engine.span_at(tooth)
   here = tooth * steps_per_tooth
-  first_degree = (here - steps_per_tooth).floor_div(teeth) + 1
+  first_degree = (here - span * steps_per_tooth).floor_div(teeth) + 1
   end_degree = here.floor_div(teeth) + 1
   var marks = List<Mark>()
   for task in 0..plan.tasks.size {
@@ -81,7 +86,7 @@ fn marks_at(plan: Plan, tooth: Int, edit predictors: Predictors) -> List<Mark> {
       if not angles.has(degree) { continue }
       distance = Distance.of((degree + angles.deadline) * teeth - here)
         else panic("a plan has no blind angles")
-      marks.push(Mark { task, degree, predictor: predictors.for_distance(distance) })
+      marks.push(Mark { task, degree, predictor: predictors.get(span, distance) })
     }
   }
 
@@ -105,17 +110,18 @@ spec fn is_complete_before(
   }
 }
 
-// Marks that are equally far from their deadlines share a table.
-type Predictors { engine: Engine, by_distance: Map<Distance, Frozen<Predictor>> = Map() }
-  claim every distance, predictor in @by_distance {
-    predictor.engine == @engine and predictor.distance == distance
+// Marks share a table if their teeth have the same span, and are equally far from their deadlines.
+type Predictors { engine: Engine, known: Map<(Span, Distance), Frozen<Predictor>> = Map() }
+  claim every key, predictor in @known {
+    predictor.engine == @engine and (predictor.span, predictor.distance) == key
   }
 
-fn Predictors.for_distance(edit self, distance: Distance) -> Frozen<Predictor> {
-  claim @engine == old @engine, result.engine == @engine, result.distance == distance
+fn Predictors.get(edit self, span: Span, distance: Distance) -> Frozen<Predictor> {
+  claim @engine == old @engine, result.engine == @engine
+  claim result.span == span, result.distance == distance
 
-  if @by_distance.get(distance) is some(known) { return known }
-  predictor = Frozen.of(Predictor(@engine, 1, distance))
-  @by_distance[distance] = predictor
+  if @known.get((span, distance)) is some(known) { return known }
+  predictor = Frozen.of(Predictor(@engine, span, distance))
+  @known[(span, distance)] = predictor
   predictor
 }
