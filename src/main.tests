@@ -140,7 +140,7 @@ test "bad input is refused, with its file and line" with scenarios {
     expect run_command("tasks x") == refusal("x: no such file or folder")
     expect run_command("tasks empty") == refusal("empty: it needs at least two samples")
     expect run_command("slow tasks")
-      == refusal("slow:1: a line must begin with teeth, limit, task or version")
+      == refusal("slow:1: a line must begin with teeth, gap, limit, task or version")
     expect run_command("tasks").exit_code == 2
     expect run_command("tasks slow --rpm-step 0").exit_code == 2
   })
@@ -354,4 +354,41 @@ test "a stray byte is refused with its line, wherever it is in a time or a speed
       expect ran.stderr.starts_with("crank: bad:3: {if at <= 3 { "ms" } else { "rpm" }}: must be")
     }
   })
+}
+
+test "a task is refused if a gap holds it back until its deadline" with scenarios {
+  tasks = """
+    teeth 60-2
+    limit 1500rpm/s
+    task spark every 360deg at 345deg within 15deg
+      version only 100us
+    """
+  expect_run(
+    tasks,
+    steady,
+    refusal("tasks:3: no tooth would release spark at 345deg before its deadline"),
+  )
+}
+
+test "a gap that takes in 360 degrees is refused" with scenarios {
+  tasks = """
+    limit 1500rpm/s
+    gap 2 at 354deg
+    teeth 60
+    task pedal every 10ms
+      version only 100us
+    """
+  expect_run(tasks, steady, refusal("tasks:2: a gap can't take in 0 or 360 degrees"))
+}
+
+test "a tooth that's removed twice is refused" with scenarios {
+  tasks = """
+    teeth 60
+    gap 2 at 36deg
+    gap 2 at 30deg
+    limit 1500rpm/s
+    task pedal every 10ms
+      version only 100us
+    """
+  expect_run(tasks, steady, refusal("tasks:3: this gap overlaps another"))
 }

@@ -1,5 +1,5 @@
 // Reads the file of tasks, whose format is in README.md.
-import /src/engine { AccelerationLimit, Engine, Teeth, degrees_per_cycle }
+import /src/engine { AccelerationLimit, Engine, Teeth, degrees_per_cycle, place_for }
 import /src/plan { Angles, Arc, Degree, Interval, Micros, Plan, Rpm, Task, Times, Trigger, Version }
 import ./mistake { Mistake }
 
@@ -11,18 +11,24 @@ data Line { number: Int, words: List<Str> }
 // A task whose versions are still being read.
 data Draft { line: Int, name: Text, trigger: Trigger, versions: List<Version> = [] }
 
+// What the `teeth` line says.
+data Wheel { teeth: Teeth, missing_at_end: Int }
+
+// A `gap` line, which may come before the `teeth` line.
+data Gap { line: Int, count: Int, degree: Int }
+
 pub fn parse(text: Str) -> Plan {
-  var teeth: Teeth? = none, limit: AccelerationLimit? = none
-  var drafts = List<Draft>(), names = Set<Text>()
+  var wheel: Wheel? = none, limit: AccelerationLimit? = none
+  var drafts = List<Draft>(), names = Set<Text>(), gaps = List<Gap>()
   for index, written in with_lf_ends(text.trim_prefix("\u{feff}")).lines() {
     line = Line { number: index + 1, words: written.cut('#').0.words().list() }
     match line.words {
       [] => {}
       ["teeth", word] => {
-        if teeth is not none { fail line.mistake("the teeth were already given") }
-        teeth =
-          Teeth.of(line.quantity(word, "")) else fail line.mistake("a wheel has 1 to 1000 teeth")
+        if wheel is not none { fail line.mistake("the teeth were already given") }
+        wheel = line.wheel(word)
       }
+      ["gap", count, "at", angle] => gaps.push(line.gap(count, angle))
       ["limit", word] => {
         if limit is not none { fail line.mistake("the limit was already given") }
         limit = AccelerationLimit.of(line.quantity(word, "rpm/s"))
@@ -42,14 +48,17 @@ pub fn parse(text: Str) -> Plan {
         drafts[drafts.size - 1].add_version(line)
       }
       ["teeth", ..] => fail line.mistake("expected a line such as: teeth 60")
+      ["gap", ..] => fail line.mistake("expected a line such as: gap 2 at 30deg")
       ["limit", ..] => fail line.mistake("expected a line such as: limit 1500rpm/s")
       ["task", ..] => fail line.mistake(task_usage)
-      else => fail line.mistake("a line must begin with teeth, limit, task or version")
+      else => fail line.mistake("a line must begin with teeth, gap, limit, task or version")
     }
   }
 
+  given = wheel else fail Mistake { line: none, message: "it needs a line such as: teeth 60" }
   engine = Engine {
-    teeth: teeth else fail Mistake { line: none, message: "it needs a line such as: teeth 60" },
+    teeth: given.teeth,
+    is_missing: given.missing_teeth(gaps),
     limit: limit
       else fail Mistake { line: none, message: "it needs a line such as: limit 1500rpm/s" },
   }
@@ -60,6 +69,44 @@ pub fn parse(text: Str) -> Plan {
 
 // A CR on its own ends a line here, but not in `Str.lines`.
 fn with_lf_ends(text: Str) -> Text { text.replace("\r\n", "\n").replace("\r", "\n") }
+
+const gap_at_zero = "a gap can't take in 0 or 360 degrees"
+
+// Reads a word such as 60 or 60-2.
+fn Line.wheel(self, word: Str) -> Wheel {
+  (places, missing): (Str, Str?) = if word.starts_with("-") { (word, none) } else { word.cut('-') }
+  teeth = Teeth.of(@quantity(places, "")) else fail @mistake("a wheel has 1 to 1000 teeth")
+  missing_at_end = if missing is some(count) { @gap_size(count) } else { 0 }
+  if missing_at_end >= teeth { fail @mistake(gap_at_zero) }
+  Wheel { teeth, missing_at_end }
+}
+
+fn Line.gap(self, count: Str, angle: Str) -> Gap {
+  gap = Gap { line: @number, count: @gap_size(count), degree: @quantity(angle, "deg") }
+  if not (0 <= gap.degree < 360) { fail @mistake("{angle} isn't from 0deg to 359deg") }
+  gap
+}
+
+fn Line.gap_size(self, word: Str) -> Int {
+  if word.to_int() is some(count) and count >= 1 { return count }
+  fail @mistake("a gap must lack a whole number of teeth, and at least 1")
+}
+
+// The wheel's own gap goes first, so that a clash is always blamed on the later `gap` line.
+fn Wheel.missing_teeth(self, gaps: [Gap]) -> List<Bool> {
+  var is_missing = List.filled_by(@teeth, place => place >= @teeth - @missing_at_end)
+  for Gap { line, count, degree } in gaps {
+    first = place_for(degree * @teeth)
+    if first == 0 or count > @teeth - first { fail Mistake { line, message: gap_at_zero } }
+    for place in first..first + count {
+      if is_missing[place] { fail Mistake { line, message: "this gap overlaps another" } }
+      is_missing[place] = true
+    }
+  }
+
+  while is_missing.last() == false { _ = is_missing.pop() }
+  is_missing
+}
 
 const task_usage = "expected: task NAME every PERIOD [at OFFSET] [within DEADLINE]"
 

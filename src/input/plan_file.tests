@@ -91,7 +91,55 @@ test "mistakes about the engine" {
   expect complaint("limit 0rpm/s") == "1: the limit must be from 1rpm/s to 1000000rpm/s"
   expect complaint("limit 15") == "1: expected a whole number such as 60rpm/s, not 15"
   expect complaint("limit 15 rpm/s") == "1: expected a line such as: limit 1500rpm/s"
-  expect complaint("wheel 60") == "1: a line must begin with teeth, limit, task or version"
+  expect complaint("wheel 60") == "1: a line must begin with teeth, gap, limit, task or version"
+}
+
+fn on_wheel(lines: Str) -> Text { "{lines}\nlimit 1rpm/s\ntask t every 1ms\nversion v 1us" }
+
+fn missing_places(lines: Str) -> List<Int> {
+  engine = parse(on_wheel(lines)).engine
+  List.filled_by(engine.teeth, place => place).filter(place => not engine.has_tooth(place))
+}
+
+test "gaps are read in either form and in any order, and may touch" {
+  expect missing_places("teeth 60-2") == [58, 59]
+  expect missing_places("teeth 4-3") == [1, 2, 3]
+  expect missing_places("teeth 60\ngap 2 at {each(25, 30)}deg") == [5, 6]
+  expect missing_places("gap 1 at 354deg\ngap 1 at 1deg\nteeth 60") == [1, 59]
+  expect missing_places("gap 1 at 342deg\nteeth 60-2\ngap 2 at 330deg") == [55, 56, 57, 58, 59]
+  expect parse(whole.replace("  version cheap", "gap 1 at 6deg\nversion cheap")).tasks
+    == parse(whole).tasks
+}
+
+test "mistakes in a gap" {
+  expect complaint(each("teeth 60-0", "teeth 60--1", "teeth 60-", "teeth 60-2-2", "gap 0 at 6deg"))
+    == "1: a gap must lack a whole number of teeth, and at least 1"
+  expect complaint(each("teeth -5", "teeth 1001-2")) == "1: a wheel has 1 to 1000 teeth"
+  expect complaint("gap 2") == "1: expected a line such as: gap 2 at 30deg"
+  expect complaint("gap 2 at 30") == "1: expected a whole number such as 60deg, not 30"
+  expect complaint("gap 2 at 360deg") == "1: 360deg isn't from 0deg to 359deg"
+  expect complaint("gap 2 at -1deg") == "1: -1deg isn't from 0deg to 359deg"
+}
+
+test "the tooth at 0 degrees can't be removed" {
+  expect complaint(each("teeth 1-1", "teeth 60-60", "teeth 60-61")) == "1: {gap_at_zero}"
+  gap = each("1 at 0deg", "1 at 355deg", "2 at 354deg", "9223372036854775807 at 6deg")
+  expect complaint(on_wheel("gap {gap}\nteeth 60")) == "1: {gap_at_zero}"
+}
+
+test "a tooth that's removed twice is blamed on the later gap line, or the only one" {
+  overlap = "this gap overlaps another"
+  expect complaint(on_wheel("gap 2 at 36deg\ngap 2 at 30deg\nteeth 60")) == "2: {overlap}"
+  expect complaint(on_wheel("gap 2 at 342deg\nteeth 60-2")) == "1: {overlap}"
+  expect complaint(on_wheel("teeth 60-2\ngap 1 at 354deg")) == "2: {overlap}"
+}
+
+test "a deadline has to be beyond a gap, on either turn" {
+  degree = each(66, 426)
+  start = "{whole}\ngap 2 at 66deg\ntask a every 720deg at {degree}deg within"
+  expect complaint("{start} 12deg\nversion v 1us")
+    == "11: no tooth would release a at {degree}deg before its deadline"
+  expect complaint("{start} 13deg\nversion v 1us") == "accepted"
 }
 
 test "mistakes in a task" {
@@ -132,7 +180,8 @@ test "mistakes in a version" {
 }
 
 test "a damaged file is read or refused, and never panics" (position: u16, new_byte: u8?) {
-  var bytes = copy whole.bytes
+  text = whole.replace("teeth 60", each("teeth 60", "teeth 60-2\ngap 12 at 130deg"))
+  var bytes = copy text.bytes
   index = Int(position) % bytes.size
   if new_byte is some(byte) { bytes[index] = byte } else { bytes.truncate(index) }
   _ = complaint(bytes.utf8_lossy())
