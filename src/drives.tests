@@ -49,8 +49,9 @@ pub fn Drive.with_gaps(seed: u64) -> Drive {
   teeth = drive.plan.engine.teeth
   for _ in 0..1 + rng.below(4) {
     count = 1 + rng.below(one_of(edit rng, [1, 3, 3, 12]))
-    first = one_of(edit rng, [1, 1 + rng.below(teeth / 8 + 1), 1 + rng.below(teeth), teeth - count])
-    for place in max(first, 1)..min(first + count, teeth) { missing.push_unique(place) }
+    degree = 1 + rng.below(one_of(edit rng, [1, 45, 359]))
+    first = if rng.below(4) == 0 { max(teeth - count, 1) } else { (degree * teeth).ceil_div(360) }
+    for place in first..min(first + count, teeth) { missing.push_unique(place) }
   }
 
   drive.plan.engine = without_teeth(drive.plan.engine, missing)
@@ -66,7 +67,7 @@ pub fn Drive.with_gaps(seed: u64) -> Drive {
 }
 
 pub fn Drive.task_file(self) -> Text {
-  var text = "teeth {@plan.engine.teeth}\nlimit {@plan.engine.limit}rpm/s\n"
+  var text = "{wheel_lines(@plan.engine)}limit {@plan.engine.limit}rpm/s\n"
   for task in @plan.tasks {
     text.add("task {task.name} every ")
     text.add(match task.trigger {
@@ -80,6 +81,21 @@ pub fn Drive.task_file(self) -> Text {
   }
 
   text
+}
+
+fn wheel_lines(engine: Engine) -> Text {
+  var gaps = "", suffix = "", place = 0
+  for run in engine.is_missing.chunks_by(is_missing => is_missing) {
+    if run[0] and place + run.size == engine.teeth {
+      suffix = "-{run.size}"
+    } else if run[0] {
+      gaps.add("gap {run.size} at {place * 360 / engine.teeth}deg\n")
+    }
+
+    place += run.size
+  }
+
+  "{gaps}teeth {engine.teeth}{suffix}\n"
 }
 
 pub fn Drive.trace_file(self) -> Text {

@@ -1,7 +1,7 @@
 // What the command should print for some events, worked out from plain lists. It shares no code
 // with the report or the log. Columns aren't lined up, so compare the lines with `squeezed`.
 import ./kernel/scheduler { Job }
-import ./model { Sample }
+import ./model { Sample, is_gap }
 import ./plan { Plan }
 import ./simulation { Event }
 
@@ -58,6 +58,29 @@ pub fn job_table(plan: Plan, events: [Event]) -> List<Text> {
   }
 
   lines
+}
+
+// This ends with a blank line, and is empty for a whole wheel.
+pub fn held_back_table(plan: Plan, events: [Event]) -> List<Text> {
+  if not plan.engine.is_missing.has(true) { return [] }
+  var lines: List<Text> = ["Held back by a gap:", "task jobs misses"]
+  for task in 0..plan.tasks.size {
+    jobs = events.count(event => event is :released(job) and is_held_back(plan, task, job))
+    misses = events.count(event => {
+      event is :ended(ending, :missed(_) | :overtaken(_)) and is_held_back(plan, task, ending.job)
+    })
+
+    if jobs > 0 { lines.push("{plan.tasks[task].name} {jobs} {misses}") }
+  }
+
+  if lines.size == 2 { lines = ["No job was held back by a gap."] }
+  lines.push("")
+  lines
+}
+
+fn is_held_back(plan: Plan, task: Int, job: Job) -> Bool {
+  angle = job.angle else return false
+  job.task == task and is_gap(plan, (angle * plan.engine.teeth + 359) / 360)
 }
 
 pub fn limit_summary(limit: Int, samples: [Sample]) -> List<Text> {

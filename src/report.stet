@@ -1,6 +1,7 @@
 // Counts how jobs ended, and reports the speeds and accelerations where deadlines were missed.
 import unicode
-import ./kernel/scheduler { Ending }
+import ./engine { Engine, is_tooth, place_for }
+import ./kernel/scheduler { Ending, Job }
 import ./plan { Plan }
 import ./simulation { Conditions, Trace, Verdict }
 
@@ -18,7 +19,16 @@ Region is Ordered
 
 data Misses { count: Int = 0, first_time: Int, most_work_left: Int = 0 }
 
-pub type Tally { steps: Steps, by_version: List<List<Counts>>, misses: Map<Region, Misses> = Map() }
+// A task's jobs that had to wait for the end of a gap.
+data HeldBack { jobs: Int = 0, misses: Int = 0 }
+
+pub type Tally {
+  engine: Engine,
+  steps: Steps,
+  by_version: List<List<Counts>>,
+  held_back: List<HeldBack>,
+  misses: Map<Region, Misses> = Map(),
+}
 
 spec fn Tally.misses_in(self, region: Region) -> Int { @misses.get(region)?.count else 0 }
 
@@ -35,10 +45,22 @@ spec fn is_in_range(value: Int, start: Int, step: Step) -> Bool {
   start.floor_mod(step) == 0 and start <= value < start + step
 }
 
+// The first place at or after the job's angle has no tooth.
+spec fn is_held_back(job: Job, engine: Engine) -> Bool {
+  job.angle is some(angle) and not is_tooth(engine, (angle * engine.teeth).ceil_div(360))
+}
+
 pub fn Tally.new(plan: Plan, steps: Steps) -> Tally {
   claim not result.has_misses(), result.steps == steps
+  claim result.engine == plan.engine, result.held_back.size == plan.tasks.size
+  claim every held in result.held_back { held.jobs == 0 and held.misses == 0 }
 
-  Tally { steps, by_version: plan.tasks.map(task => List.filled(task.versions.size, Counts {})) }
+  Tally {
+    engine: plan.engine,
+    steps,
+    by_version: plan.tasks.map(task => List.filled(task.versions.size, Counts {})),
+    held_back: List.filled(plan.tasks.size, HeldBack {}),
+  }
 }
 
 pub fn Tally.has_misses(self) -> Bool { not @misses.is_empty() }
@@ -51,6 +73,21 @@ pub fn Tally.add(edit self, ending: Ending, verdict: Verdict) {
   claim every region: Region {
     @misses_in(region)
       == (old self).misses_in(region) + Int(is_miss_in(region, @steps, ending, verdict))
+  }
+
+  // A job that was held back is counted once for its task, and so is its miss.
+  claim @engine == old @engine, @held_back.size == old @held_back.size
+  claim every task, before in old @held_back {
+    is_counted = task == ending.job.task and is_held_back(ending.job, @engine)
+    @held_back[task].jobs == before.jobs + Int(is_counted)
+      and @held_back[task].misses
+        == before.misses + Int(is_counted and verdict is :missed(_) | :overtaken(_))
+  }
+
+  if ending.job.angle is some(angle) and not @engine.has_tooth(place_for(angle * @engine.teeth)) {
+    edit held = @held_back[ending.job.task]
+    held.jobs += 1
+    if verdict is :missed(_) | :overtaken(_) { held.misses += 1 }
   }
 
   edit counts = @by_version[ending.job.task][ending.job.version]
@@ -90,7 +127,8 @@ fn range_start(value: Int, step: Step) -> Int {
 }
 
 pub fn Tally.report(self, plan: Plan, ramps: Trace) -> Text {
-  "{@job_table(plan)}\n{limit_summary(plan, ramps)}\n\n{@miss_table(plan)}"
+  gaps: Text = if @engine.has_gap() { "{@held_back_table(plan)}\n" } else { "" }
+  "{@job_table(plan)}\n{gaps}{limit_summary(plan, ramps)}\n\n{@miss_table(plan)}"
 }
 
 fn Tally.job_table(self, plan: Plan) -> Text {
@@ -106,6 +144,18 @@ fn Tally.job_table(self, plan: Plan) -> Text {
   }
 
   unicode.format_table(rows, [:left, :left, :right, :right, :right, :right, :right])
+}
+
+fn Tally.held_back_table(self, plan: Plan) -> Text {
+  if @held_back.all(held => held.jobs == 0) { return "No job was held back by a gap.\n" }
+  var rows: List<List<Text>> = [["task", "jobs", "misses"]]
+  for task, held in @held_back {
+    if held.jobs > 0 {
+      rows.push([plan.tasks[task].name, "{held.jobs}", "{held.misses}"])
+    }
+  }
+
+  "Held back by a gap:\n" + unicode.format_table(rows, [:left, :right, :right])
 }
 
 fn limit_summary(plan: Plan, ramps: Trace) -> Text {
