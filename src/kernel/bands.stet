@@ -9,7 +9,12 @@ const ticks_per_minute = 60_000_000
 const period_at_rest = 2 * ticks_per_minute
 
 // The shaft has spent `period` ticks on `span` places.
-pub data Timing { period: Int, span: Span }
+pub data Timing { period: Size, span: Span }
+
+// Returns the timing that has the slower band, whatever the bands are.
+pub fn slower(a: Timing, b: Timing) -> Timing {
+  if (a.period - 1) * b.span >= (b.period - 1) * a.span { a } else { b }
+}
 
 // Returns the longest period that the timer can measure at a steady speed.
 pub fn period_at(rpm: Rpm, teeth: Teeth, span: Span) -> Period {
@@ -17,7 +22,7 @@ pub fn period_at(rpm: Rpm, teeth: Teeth, span: Span) -> Period {
 }
 
 // There's an edge for each version after the first, which is its speed in places a minute.
-pub type Bands { edges: List<Int> }
+pub type Bands { edges: List<u32> }
 
 pub spec fn Bands.is_for(self, versions: Versions, teeth: Teeth) -> Bool {
   @edges.size == versions.size - 1
@@ -27,14 +32,16 @@ pub spec fn Bands.is_for(self, versions: Versions, teeth: Teeth) -> Bool {
 pub fn Bands.new(versions: Versions, teeth: Teeth) -> Bands {
   claim result.is_for(versions, teeth)
 
-  Bands { edges: versions[1..].map(version => version.from_rpm * teeth) }
+  Bands { edges: versions[1..].map(version => u32(version.from_rpm * teeth)) }
 }
 
 // Returns the version's position. If the timer's rounding leaves the band in doubt, this takes the
 // faster one, so that a routine never runs at a speed that's too high for it because of rounding.
 pub fn Bands.version_for(self, timing: Timing) -> Size {
-  // Timestamps are rounded down, so the span took longer than a tick less than its period.
-  @edges.partition_point(edge => i128(edge) * (timing.period - 1) < ticks_per_minute * timing.span)
+  // Timestamps are rounded down, so the span took longer than a tick less than its period. A period
+  // that's longer than the one at rest has the same band, and could overflow.
+  ticks = min(timing.period, period_at_rest) - 1
+  @edges.count(edge => Int(edge) * ticks < ticks_per_minute * timing.span)
 }
 
 pub spec fn reaches(timing: Timing, rpm: Rpm, teeth: Teeth) -> Bool {

@@ -221,5 +221,5 @@ pub fn Crank.version_at(self, task: Size, now: Int) -> Size {
   spec versions = @plan.tasks[task].versions
   proof bands.version_suits_timing(@bands[task], versions, @plan.engine.teeth, @timing)
   proof bands.version_suits_timing(@bands[task], versions, @plan.engine.teeth, wait)
-  min(@bands[task].version_for(@timing), @bands[task].version_for(wait))
+  @bands[task].version_for(bands.slower(@timing, wait))
 }
