@@ -63,6 +63,8 @@ pub fn Engine.span_at(self, place: Int) -> Span {
 }
 
 pub spec fn is_tooth(engine: Engine, place: Int) -> Bool {
+  opaque
+
   in_turn = place.floor_mod(engine.teeth)
   not (in_turn < engine.is_missing.size and engine.is_missing[in_turn])
 }
@@ -81,4 +83,26 @@ pub spec fn last_tooth_before(engine: Engine, place: Int) -> Int {
   claim every skipped in result + 1..place { not is_tooth(engine, skipped) }
 
   if is_tooth(engine, place - 1) { place - 1 } else { last_tooth_before(engine, place - 1) }
+}
+
+pub proof fn each_turn_is_alike(engine: Engine, place: Int, turns: Int) {
+  spec shift = turns * engine.teeth
+  claim is_tooth(engine, place + shift) == is_tooth(engine, place)
+  claim first_tooth_from(engine, place + shift) == first_tooth_from(engine, place) + shift
+  claim last_tooth_before(engine, place + shift) == last_tooth_before(engine, place) + shift
+
+  tooth_comes_round(engine, place, turns)
+  tooth_comes_round(engine, first_tooth_from(engine, place), turns)
+  tooth_comes_round(engine, first_tooth_from(engine, place + shift) - shift, turns)
+  tooth_comes_round(engine, last_tooth_before(engine, place), turns)
+  tooth_comes_round(engine, last_tooth_before(engine, place + shift) - shift, turns)
+}
+
+proof fn tooth_comes_round(engine: Engine, place: Int, turns: Int) {
+  claim is_tooth(engine, place + turns * engine.teeth) == is_tooth(engine, place)
+}
+
+pub proof fn next_tooth_looks_back(engine: Engine, tooth: Int) {
+  require is_tooth(engine, tooth)
+  claim last_tooth_before(engine, first_tooth_from(engine, tooth + 1)) == tooth
 }

@@ -1,6 +1,6 @@
 // Drives the kernel with the shaft's pulses, and judges each job against the real shaft.
 import ./engine { Engine, first_tooth_from, last_tooth_before, place_for, steps_per_tooth }
-import ./kernel/crank { Crank }
+import ./kernel/crank { Crank, next_tooth_is_real }
 import ./kernel/predictor {
   Motion, gains_little, is_past, is_within_limit, never_reverses, passes, speed, starts_at,
 }
@@ -77,6 +77,8 @@ pub fn run<E>(plan: Plan, ramps: Trace, observe: fn(Event) fails E) -> ignorable
     scheduler.make_room(released.capacity())
     if now == pulse {
       spec tooth = crank.next_tooth()
+      proof next_tooth_is_real(crank)
+      proof engine.next_tooth_looks_back(plan.engine, tooth)
       prove crank.could_be_seeing(motion_of(ramps, plan.engine), now)
       crank.on_pulse(now, edit released)
       prove every job in released.items() { is_right_job(job, plan, ramps) } by {

@@ -13,6 +13,15 @@ pub data Timing { period: Size, span: Span }
 
 // Returns the timing that has the slower band, whatever the bands are.
 pub fn slower(a: Timing, b: Timing) -> Timing {
+  claim every rpm: Rpm {
+    every teeth: Teeth {
+      reaches(result, rpm, teeth) == (reaches(a, rpm, teeth) and reaches(b, rpm, teeth))
+    }
+  } by {
+    faster_reaches_too(a, b, rpm, teeth)
+    faster_reaches_too(b, a, rpm, teeth)
+  }
+
   if (a.period - 1) * b.span >= (b.period - 1) * a.span { a } else { b }
 }
 
@@ -48,19 +57,50 @@ pub spec fn reaches(timing: Timing, rpm: Rpm, teeth: Teeth) -> Bool {
   rpm == 0 or timing.period <= (60_000_000 * timing.span).ceil_div(rpm * teeth)
 }
 
-// This is the fastest version whose band all of the timings reach.
-pub spec fn is_version_for(
-  version: Int,
-  versions: Versions,
-  teeth: Teeth,
-  timings: [Timing],
-) -> Bool {
-  0 <= version < versions.size and every at, each in versions {
-    (at <= version) == every timing in timings { reaches(timing, each.from_rpm, teeth) }
-  }
+// This is the fastest version whose band the timing reaches.
+pub spec fn is_version_for(version: Int, versions: Versions, teeth: Teeth, timing: Timing) -> Bool {
+  0 <= version < versions.size
+    and every at, each in versions { (at <= version) == reaches(timing, each.from_rpm, teeth) }
 }
 
 pub proof fn version_suits_timing(bands: Bands, versions: Versions, teeth: Teeth, timing: Timing) {
-  require bands.is_for(versions, teeth)
-  claim is_version_for(bands.version_for(timing), versions, teeth, [timing])
+  require bands.is_for(versions, teeth), timing.span <= teeth
+  claim is_version_for(bands.version_for(timing), versions, teeth, timing)
+
+  ticks = min(timing.period, period_at_rest) - 1
+  slow_edges_come_first(bands.edges, ticks, timing.span)
+  prove every each in versions {
+    reaches(timing, each.from_rpm, teeth)
+      == (each.from_rpm * teeth * ticks < ticks_per_minute * timing.span)
+  } by {
+    reaching_needs_no_division(timing, each.from_rpm, teeth)
+  }
+}
+
+pub proof fn reaching_needs_no_division(timing: Timing, rpm: Rpm, teeth: Teeth) {
+  claim reaches(timing, rpm, teeth)
+    == (rpm * teeth * (timing.period - 1) < ticks_per_minute * timing.span)
+  claim if rpm > 0 and timing.span <= teeth and timing.period >= period_at_rest {
+    not reaches(timing, rpm, teeth)
+  }
+}
+
+proof fn slow_edges_come_first(edges: [u32], ticks: Int, span: Span) {
+  require every at in 1..edges.size { edges[at - 1] <= edges[at] }
+  claim every at, edge in edges {
+    (Int(edge) * ticks < ticks_per_minute * span)
+      == (at < edges.count(each => Int(each) * ticks < ticks_per_minute * span))
+  }
+
+  if edges.size > 0 { slow_edges_come_first(edges[..edges.size - 1], ticks, span) }
+}
+
+proof fn faster_reaches_too(slow: Timing, fast: Timing, rpm: Rpm, teeth: Teeth) {
+  claim if (slow.period - 1) * fast.span >= (fast.period - 1) * slow.span
+      and reaches(slow, rpm, teeth) {
+    reaches(fast, rpm, teeth)
+  }
+
+  reaching_needs_no_division(slow, rpm, teeth)
+  reaching_needs_no_division(fast, rpm, teeth)
 }

@@ -6,7 +6,7 @@ import /src/engine {
   Span, degrees_per_cycle, first_tooth_from, is_tooth, last_tooth_before, steps_per_tooth,
 }
 import /src/plan { Plan, Rpm }
-import ./bands { Bands, Timing, is_version_for, period_at }
+import ./bands { Bands, Timing, is_version_for, period_at, slower }
 import ./buffer { Buffer }
 import ./predictor { Motion, Period, is_past, is_within_limit, never_reverses, passes, starts_at }
 import ./scheduler { Job, blank_job }
@@ -31,10 +31,11 @@ pub type Crank {
   }
   claim @spans_after.size == @marks.size
   claim every place, span in @spans_after {
-    place + span == first_tooth_from(@plan.engine, place + 1)
+    place + span == first_tooth_from(@plan.engine, place + 1) and span <= @plan.engine.teeth
   }
   claim is_tooth(@plan.engine, @tooth),
     @tooth - @next_span == last_tooth_before(@plan.engine, @tooth)
+  claim @next_span <= @plan.engine.teeth, @timing.span <= @plan.engine.teeth
   claim @bands.size == @plan.tasks.size
   claim every task, each in @bands { each.is_for(@plan.tasks[task].versions, @plan.engine.teeth) }
 
@@ -72,10 +73,10 @@ pub spec fn is_due_before_arrival(job: Job, plan: Plan, motion: Motion, tooth: I
     }
 }
 
-// The job has its own task's version for these timings, and that version's cost.
-pub spec fn has_version_for(job: Job, plan: Plan, timings: [Timing]) -> Bool {
+// The job has its own task's version for this timing, and that version's cost.
+pub spec fn has_version_for(job: Job, plan: Plan, timing: Timing) -> Bool {
   job.task < plan.tasks.size
-    and is_version_for(job.version, plan.tasks[job.task].versions, plan.engine.teeth, timings)
+    and is_version_for(job.version, plan.tasks[job.task].versions, plan.engine.teeth, timing)
     and job.cost == plan.tasks[job.task].versions[job.version].cost
 }
 
@@ -128,7 +129,7 @@ pub fn Crank.on_pulse(edit self, now: Int, edit released: Buffer<Job>) {
   claim @next_tooth() == first_tooth_from(@plan.engine, (old self).next_tooth() + 1)
   claim @timing.period == now - old @last_pulse
   claim @timing.span == (old self).next_tooth() - (old self).last_tooth()
-  claim every job in released.items() { has_version_for(job, @plan, [@timing]) }
+  claim every job in released.items() { has_version_for(job, @plan, @timing) }
   claim every job in released.items() {
     job.released == now <= job.deadline and job.angle is not none
   }
@@ -193,6 +194,7 @@ pub fn Crank.on_pulse(edit self, now: Int, edit released: Buffer<Job>) {
   }
 
   proof table_serves_every_cycle(self)
+  proof span_leads_to_next_tooth(self)
   @timing = timing
   @last_pulse = now
   @next_span = @spans_after[@tooth]
@@ -212,14 +214,19 @@ pub fn Crank.wait_at(self, now: Int) -> Timing {
 // engine doesn't still look fast.
 pub fn Crank.version_at(self, task: Size, now: Int) -> Size {
   require task < @plan.tasks.size
-  claim is_version_for(result, @plan.tasks[task].versions, @plan.engine.teeth, [
-    @timing,
-    @wait_at(now),
-  ])
+  claim is_version_for(
+    result,
+    @plan.tasks[task].versions,
+    @plan.engine.teeth,
+    slower(@timing, @wait_at(now)),
+  )
 
-  wait = @wait_at(now)
-  spec versions = @plan.tasks[task].versions
-  proof bands.version_suits_timing(@bands[task], versions, @plan.engine.teeth, @timing)
-  proof bands.version_suits_timing(@bands[task], versions, @plan.engine.teeth, wait)
-  @bands[task].version_for(bands.slower(@timing, wait))
+  timing = slower(@timing, @wait_at(now))
+  proof bands.version_suits_timing(
+    @bands[task],
+    @plan.tasks[task].versions,
+    @plan.engine.teeth,
+    timing,
+  )
+  @bands[task].version_for(timing)
 }

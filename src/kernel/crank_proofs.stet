@@ -12,6 +12,30 @@ proof fn table_serves_every_cycle(crank: Crank) {
         == Int(is_pass(crank.plan, task, angle, crank.next_tooth()))
     }
   }
+
+  engine.each_turn_is_alike(crank.plan.engine, crank.tooth, 2 * crank.cycle)
+}
+
+proof fn span_leads_to_next_tooth(crank: Crank) {
+  spec span = crank.spans_after[crank.tooth]
+  claim crank.tooth + span <= crank.marks.size, is_tooth(crank.plan.engine, 0)
+  claim crank.next_tooth() - crank.next_span == crank.last_tooth()
+  claim crank.next_tooth() + span == first_tooth_from(crank.plan.engine, crank.next_tooth() + 1)
+  claim last_tooth_before(crank.plan.engine, crank.tooth + span) == crank.tooth
+  claim if crank.tooth + span == crank.marks.size {
+    last_tooth_before(crank.plan.engine, 0) == -span
+  }
+
+  engine.each_turn_is_alike(crank.plan.engine, 0, 2)
+  engine.each_turn_is_alike(crank.plan.engine, crank.tooth, 2 * crank.cycle)
+  engine.each_turn_is_alike(crank.plan.engine, crank.tooth + 1, 2 * crank.cycle)
+  engine.next_tooth_looks_back(crank.plan.engine, crank.tooth)
+}
+
+pub proof fn next_tooth_is_real(crank: Crank) {
+  claim is_tooth(crank.plan.engine, crank.next_tooth())
+
+  engine.each_turn_is_alike(crank.plan.engine, crank.tooth, 2 * crank.cycle)
 }
 
 proof fn job_is_due_before_arrival(
@@ -27,6 +51,7 @@ proof fn job_is_due_before_arrival(
   require job.angle is some(angle) and angle == crank.cycle * degrees_per_cycle + mark.degree
   claim is_due_before_arrival(job, crank.plan, motion, crank.next_tooth())
 
+  engine.each_turn_is_alike(crank.plan.engine, crank.tooth, 2 * crank.cycle)
   tooth = crank.next_tooth() * steps_per_tooth
   prove every tick in 0..min(job.deadline + 1, motion.angles.size) {
     if is_within_limit(motion, crank.plan.engine, crank.last_tooth() * steps_per_tooth, tick) {

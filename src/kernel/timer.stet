@@ -1,5 +1,6 @@
 // The timer interrupt, which releases the timed tasks.
 import /src/plan { Plan, Times }
+import ./bands { slower }
 import ./crank { Crank, has_version_for }
 import ./scheduler { Job }
 
@@ -53,7 +54,7 @@ pub fn Timer.next_alarm(self) -> Int? {
 pub fn Timer.on_alarm(edit self, crank: Crank) -> Job {
   claim never allocates
   claim result.released == (old self).next_alarm(), result.angle is none
-  claim has_version_for(result, crank.plan, [crank.timing, crank.wait_at(result.released)])
+  claim has_version_for(result, crank.plan, slower(crank.timing, crank.wait_at(result.released)))
   claim if (old self).is_for(crank.plan) {
     @is_for(crank.plan) and is_timed_job(result, crank.plan)
   }
