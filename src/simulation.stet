@@ -1,5 +1,6 @@
 // Drives the kernel with the shaft's pulses, and judges each job against the real shaft.
 import ./engine { Engine, first_tooth_from, last_tooth_before, place_for, steps_per_tooth }
+import ./kernel/bands { Timing, reaches }
 import ./kernel/crank { Crank, next_tooth_is_real }
 import ./kernel/predictor {
   Motion, gains_little, is_past, is_within_limit, never_reverses, passes, speed, starts_at,
@@ -8,10 +9,10 @@ import ./kernel/scheduler { Ending, Job, Scheduler }
 import ./kernel/timer { Timer, is_timed_job }
 import ./kernel/wheel
 import ./peaks { Peaks, is_highest }
-import ./plan { Plan }
+import ./plan { Plan, Rpm }
 import ./shaft { Ramp }
 
-part history, judging, trace_motion
+part history, judging, least_speed, trace_motion
 
 pub type Trace = List<Ramp>
   where it.size > 0 and it[0].start == 0 and every i in 1..it.size { it[i].follows(it[i - 1]) }
@@ -51,7 +52,8 @@ pub fn run<E>(plan: Plan, ramps: Trace, observe: fn(Event) fails E) -> ignorable
   }
 
   // Each verdict is right, and within the limit no deadline is later than the shaft's arrival. No
-  // overtaken job is blamed on an acceleration below the limit.
+  // overtaken job is blamed on an acceleration below the limit. A gap is never mistaken for
+  // slowing down.
   claim if succeeds {
     every event in result { is_right_event(event, plan, ramps) }
   }
@@ -67,6 +69,7 @@ pub fn run<E>(plan: Plan, ramps: Trace, observe: fn(Event) fails E) -> ignorable
       and timer.is_for(plan)
       and is_next_pulse(pulse, sensor, crank, ramps)
     invariant crank.fits_in(released) and released.capacity() >= 1
+    invariant shows_least_speed(crank.timing, ramps, plan.engine)
     invariant has_released(history, plan, crank.next_tooth())
     invariant accounts_for(history, scheduler, plan, ramps)
 
@@ -74,6 +77,8 @@ pub fn run<E>(plan: Plan, ramps: Trace, observe: fn(Event) fails E) -> ignorable
     end_jobs(edit scheduler, now, plan, ramps, peaks, observe, edit history)
     if now == end { break }
 
+    proof predictor.later_is_further(motion_of(ramps, plan.engine), now, pulse)
+    proof wait_shows_least_speed(crank, ramps, now)
     scheduler.make_room(released.capacity())
     if now == pulse {
       spec tooth = crank.next_tooth()
@@ -81,6 +86,7 @@ pub fn run<E>(plan: Plan, ramps: Trace, observe: fn(Event) fails E) -> ignorable
       proof engine.next_tooth_looks_back(plan.engine, tooth)
       prove crank.could_be_seeing(motion_of(ramps, plan.engine), now)
       crank.on_pulse(now, edit released)
+      prove shows_least_speed(crank.timing, ramps, plan.engine)
       prove every job in released.items() { is_right_job(job, plan, ramps) } by {
         pulse_releases_right_job(job, plan, ramps, tooth)
       }
@@ -148,6 +154,7 @@ inline fn add_jobs<E>(
   proved require accounts_for(history, scheduler, plan, ramps)
   proved require scheduler.room() >= jobs.size
   proved require every job in jobs { is_right_job(job, plan, ramps) }
+  proved require every job in jobs { is_fast_enough(job, plan, ramps) }
   claim if succeeds { accounts_for(history, scheduler, plan, ramps) }
   claim if succeeds { adds_releases(history, old history, jobs) }
 

@@ -187,6 +187,18 @@ test "gaps give the model's events over more than a whole cycle" {
   compare_with_model(Drive { ..Drive.with_gaps(u64(each(0..12))), samples })
 }
 
+test "at a steady speed on a band's edge, no gap gives a job the slower version" (seed: u64) {
+  set_time_limit(120s)
+  var drive = Drive.with_gaps(seed)
+  rpm = max(drive.samples[0].rpm, 1)
+  drive.samples = [Sample { time: 0, rpm }, Sample { time: 20_000, rpm }]
+  for edit task in drive.plan.tasks {
+    task.versions = [task.versions[0], Version { name: "fast", cost: 1, from_rpm: rpm }]
+  }
+
+  expect not events_of(drive).any(event => event is :released(job) and job.version == 0)
+}
+
 fn compare_with_model(drive: Drive) {
   events = events_of(drive)
   expected = simulate_slowly(drive.plan, drive.samples)

@@ -6,7 +6,7 @@ import /src/engine {
   Span, degrees_per_cycle, first_tooth_from, is_tooth, last_tooth_before, steps_per_tooth,
 }
 import /src/plan { Plan, Rpm }
-import ./bands { Bands, Timing, is_version_for, period_at, slower }
+import ./bands { Bands, Timing, is_version_for, period_at, reaches, slower }
 import ./buffer { Buffer }
 import ./predictor { Motion, Period, is_past, is_within_limit, never_reverses, passes, starts_at }
 import ./scheduler { Job, blank_job }
@@ -41,6 +41,11 @@ pub type Crank {
 
 pub spec fn Crank.next_tooth(self) -> Int { @cycle * 2 * @plan.engine.teeth + @tooth }
 pub spec fn Crank.last_tooth(self) -> Int { last_tooth_before(@plan.engine, @next_tooth()) }
+
+// This has the time since the last pulse, and the span of the next.
+pub spec fn Crank.is_wait_at(self, wait: Timing, now: Int) -> Bool {
+  wait.period == now - @last_pulse and wait.span == @next_tooth() - @last_tooth()
+}
 
 // The shaft was past the last tooth by the end of the tick that's recorded for it. This also suits
 // a shaft that has always been at rest, and never gave that pulse.
@@ -83,7 +88,10 @@ pub spec fn has_version_for(job: Job, plan: Plan, timing: Timing) -> Bool {
 // The shaft is just reaching 0 degrees, and has held `rpm` since the tooth before.
 pub fn Crank.new(plan: Plan, rpm: Rpm) -> Crank {
   claim result.plan == plan, result.next_tooth() == 0, result.last_pulse < 0
-  claim result.timing.period == -result.last_pulse
+  claim result.is_wait_at(result.timing, 0)
+  claim every band: Rpm {
+    if band <= rpm { reaches(result.timing, band, plan.engine.teeth) }
+  }
 
   // So what `on_pulse` claims of its deadlines covers the first pulse too.
   claim every motion: Motion {
@@ -127,8 +135,7 @@ pub fn Crank.on_pulse(edit self, now: Int, edit released: Buffer<Job>) {
   claim @fits_in(released), released.capacity() == (old released).capacity()
   claim @plan == old @plan, @last_pulse == now
   claim @next_tooth() == first_tooth_from(@plan.engine, (old self).next_tooth() + 1)
-  claim @timing.period == now - old @last_pulse
-  claim @timing.span == (old self).next_tooth() - (old self).last_tooth()
+  claim (old self).is_wait_at(@timing, now)
   claim every job in released.items() { has_version_for(job, @plan, @timing) }
   claim every job in released.items() {
     job.released == now <= job.deadline and job.angle is not none
@@ -207,6 +214,9 @@ pub fn Crank.on_pulse(edit self, now: Int, edit released: Buffer<Job>) {
 
 // Returns how long the next pulse has been coming.
 pub fn Crank.wait_at(self, now: Int) -> Timing {
+  claim @is_wait_at(result, now)
+
+  proof span_leads_to_next_tooth(self)
   Timing { period: now - @last_pulse, span: @next_span }
 }
 
