@@ -4,7 +4,7 @@ set -eu
 
 # Checks how many jobs of a task were released, over all of its versions.
 expect_releases() {
-  count=$(awk -v task="$1" '$1 == task { total += $3 } END { print total }' out)
+  count=$(awk -v task="$1" 'NF == 0 { exit } $1 == task { total += $3 } END { print total }' out)
   [ "$count" = "$2" ] || { echo "expected $2 releases of $1, but got: $(cat out)"; exit 1; }
 }
 
@@ -52,6 +52,12 @@ END
 printf 'ms,rpm\n0,0\n0.001,20000\n3000,20000\n3000.001,0\n' > trace
 simulate tasks trace
 expect_releases degree 360000
+
+# The same, with the longest gap. The last turn's passes wait for a tooth that never comes.
+echo 'gap 997 at 1deg' >> tasks
+simulate tasks trace
+expect_releases degree 359641
+grep -Eq '^degree +358641 ' out
 
 # The shaft stalls for an hour between two pulses. Then a jolt overtakes thousands of jobs, each of
 # which looks back over the whole stall, to a steeper one.

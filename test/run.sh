@@ -20,13 +20,18 @@ expect_text() {
 
 examples=$(dirname "$0")/../examples
 
-# These are the two runs that README.md describes.
+# These are the three runs that README.md describes.
 expect_exit 1 "$PROGRAM" "$examples/truck.tasks" "$examples/hill.csv"
 expect_text out '1700 to 1799'
 
 sed 's/from 1800rpm/from 1600rpm/' "$examples/truck.tasks" > mended.tasks
 expect_exit 0 "$PROGRAM" mended.tasks "$examples/hill.csv"
 expect_text out 'No deadline was missed.'
+
+{ cat mended.tasks; echo 'gap 2 at 30deg'; } > gapped.tasks
+expect_exit 1 "$PROGRAM" gapped.tasks "$examples/hill.csv"
+expect_text out 'injection   677      59'
+expect_text out '59 deadlines were missed'
 
 expect_exit 2 "$PROGRAM" mended.tasks missing
 expect_text err 'no such file or folder'
