@@ -18,11 +18,18 @@ After counting each version's jobs, that prints:
 
 So triple injection is kept to too high a speed. Change `from 1800rpm` to `from 1600rpm`, and the truck climbs the hill without a miss.
 
+Then add the line `gap 2 at 30deg`, which takes two teeth off the wheel, and it misses 59 deadlines. The report shows why:
+
+    Held back by a gap:
+    task       jobs  misses
+    injection   677      59
+    rail        339       0
+
 `--log` also prints each job's release and end. `--rpm-step N` and `--acceleration-step N` set the width of the ranges. The exit code is 0 if no deadline was missed, 1 if any was, 2 for bad input, and 3 if output was lost.
 
 ## The tasks
 
-    teeth 60         # evenly spaced, from 1 to 1000
+    teeth 60         # evenly spaced places, from 1 to 1000
     limit 1500rpm/s  # the fastest that the engine should gain speed, up to 1000000rpm/s
 
     task injection every 120deg at 30deg within 60deg
@@ -36,6 +43,18 @@ So triple injection is kept to too high a speed. Change `from 1800rpm` to `from 
 - `at` is the offset, and defaults to 0. `within` is the deadline, measured from the task's own angle or time, and defaults to the period. An angle deadline is at most 720 degrees, and has to lie beyond the tooth that releases the task.
 - Each `version` has a name, a cost and the speed where its band begins. List them from the slowest band up.
 - The file is UTF-8. A line, and any `#` comment on it, ends at an LF, a CR LF or a CR on its own, in any mix.
+
+## Gaps
+
+A place with no tooth gives no pulse, on either turn of the cycle.
+
+- `teeth 60-2` lacks the last two teeth, at 348 and 354 degrees.
+- `gap 2 at 30deg` removes two in a row, from the first place at or after that angle, which is from 0deg to 359deg. There may be several such lines, anywhere in the file, with either form of `teeth`. Gaps that touch make one longer gap.
+- A count below 1, a gap that takes in 0 or 360 degrees, and a tooth that's removed twice are bad input.
+
+The kernel knows the wheel. It judges each period by its *span*, which is the number of places since the tooth before. An angle is released at the first real tooth at or after it, and its deadline doesn't move.
+
+A job is *held back* if the first place at or after its angle has no tooth. For a wheel with a gap, the report counts each task's held-back jobs, and those of them that were missed or overtaken.
 
 ## The trace
 
@@ -54,21 +73,23 @@ A missed job is reported with the trace's speed and acceleration at its deadline
 
 ## What's proved
 
-Of a whole run, for any tasks and any trace (`run` in src/simulation.stet):
+Of a whole run, for any wheel, with or without gaps, any tasks and any trace (`run` in src/simulation.stet):
 
-- Each pass of a task's angle is released exactly once, in the tick when the shaft passes the first tooth at or after that angle. If it never gets past that tooth, the pass isn't released. Any other job belongs to a timed task, and has one of that task's times and the deadline for it.
+- Each pass of a task's angle is released exactly once, in the tick when the shaft passes the first real tooth at or after that angle. If it never gets past that tooth, the pass isn't released. Any other job belongs to a timed task, and has one of that task's times and the deadline for it.
 - Each job ends once, with the version and cost that it was released with.
 - If the trace stays within the limit from the pulse before a job's release, the shaft is short of that job's due angle at every tick up to its deadline. So a trace that's all within the limit overtakes no job. That includes the first pulse's jobs, even from rest.
 - Each job gets the right verdict for when it ended and the work that it had left. A missed or overtaken job has the time, speed and acceleration that are described above.
 - An overtaken job's acceleration is never below the limit. The range that it's grouped into may begin lower.
+- A gap is never mistaken for slowing down. No job gets the version of a slower band than that of the trace's lowest speed, so none does at a steady speed.
 - The shaft in those rules turns at the trace's speed in every tick (src/trace_motion.stet).
 
 Of the parts:
 
 - The tooth interrupt's deadlines are safe for more than traces: for any motion that gives those pulses, never turns backward, keeps the limit from the pulse before the release, and held the starting speed before time 0 (src/kernel/physics.stet).
-- Both interrupts give a job its own task's version for the measured tooth period, and that version's cost.
+- Both interrupts give a job its own task's version for the measured period and span, and that version's cost. For a timed task, that's the slower of the latest period and the wait for the next pulse.
 - The scheduler never runs a job while another has an earlier deadline, never idles while one waits, and stops one only at its deadline.
 - Each miss that's passed to the report is counted once, in the row for its speed, acceleration, task and version.
+- Each held-back job that's passed to the report is counted once for its task, and so is its miss. No other job is.
 - The interrupts never allocate, and nor does adding or running a job. The simulation always makes enough room beforehand.
 - The arithmetic of the shaft's ramps can't overflow.
 
@@ -76,14 +97,14 @@ The proofs begin once the files are read, and stop before anything is printed. A
 
 ## What's only tested
 
-A model that goes a microsecond at a time (src/model.tests) runs random mixes of angle and timed tasks, for a few milliseconds each. The program has to give just the same events, and the command the same log, report and exit code. That and other tests cover:
+A model that goes a microsecond at a time (src/model.tests) runs random mixes of angle and timed tasks, on wheels with and without gaps, for a few milliseconds each. The program has to give just the same events, and the command the same log, report and exit code. That and other tests cover:
 
 - That a timed task is released at every one of its times, and only once.
 - The order of events within a tick, and which of two jobs with equal deadlines runs first.
 - That the version for the first pulse, or for a timed task, comes from the right pulses.
-- Reading the files, passing each event to the log and the report, and printing those. That includes the counts of jobs, a row's first time and most work left, and whether the trace is said to stay within the limit.
+- Reading the files, passing each event to the log and the report, and printing those. That includes which teeth a gap removes, which tasks are refused, each version's counts of jobs, a row's first time and most work left, and whether the trace is said to stay within the limit.
 - That neither the line ends in the file of tasks nor the encoding of a trace's other columns changes the answer.
-- That deadlines aren't needlessly early. Each assumes that the engine gains speed at the limit. Of the time that leaves, a table gives up less than 1%, and the timer's rounding up to a microsecond for each tooth. The model uses the program's tables, so those are compared with the textbook formula.
+- That deadlines aren't needlessly early. Each assumes that the engine gains speed at the limit. Of the time that leaves, a table gives up less than 1%, and the timer's rounding up to a microsecond for each tooth. That holds after a gap too. The model uses the program's tables, so those are compared with the textbook formula.
 - That the interrupts and the scheduler never divide, which a script checks in their machine code if objdump is installed.
 
 A ten-hour trace of the example truck, sampled every 10 ms, takes about 3 seconds and 190 MB.
