@@ -91,7 +91,6 @@ pub proof fn each_turn_is_alike(engine: Engine, place: Int, turns: Int) {
   claim first_tooth_from(engine, place + shift) == first_tooth_from(engine, place) + shift
   claim last_tooth_before(engine, place + shift) == last_tooth_before(engine, place) + shift
 
-  tooth_comes_round(engine, place, turns)
   tooth_comes_round(engine, first_tooth_from(engine, place), turns)
   tooth_comes_round(engine, first_tooth_from(engine, place + shift) - shift, turns)
   tooth_comes_round(engine, last_tooth_before(engine, place), turns)

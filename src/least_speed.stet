@@ -50,11 +50,7 @@ proof fn span_shows_least_speed(
     if never_drops_below(ramps, rpm) { reaches(timing, rpm, engine.teeth) }
   } by {
     bands.reaching_needs_no_division(timing, rpm, engine.teeth)
-    if timing.period > 0 {
-      least_travel(ramps, engine, rpm, now, timing.period - 1)
-      prove rpm * engine.teeth * (timing.period - 1) * shaft.scale
-        < 60_000_000 * timing.span * shaft.scale
-    }
+    if timing.period > 0 { least_travel(ramps, engine, rpm, now, timing.period - 1) }
   }
 }
 
@@ -83,7 +79,6 @@ proof fn tick_keeps_speed(motion: Motion, ramp: Ramp, teeth: Int, tick: Int, rpm
 
   turns_at_trace_speed(motion, ramp, teeth, tick)
   blend = ramp.from_rpm * (2 * (ramp.end - tick) - 1) + ramp.to_rpm * (2 * (tick - ramp.start) + 1)
-  prove blend >= rpm * 2 * ramp.duration()
   mean_is_at_least(
     speed(motion, tick) * 1_000_000,
     6 * teeth * motion.scale,

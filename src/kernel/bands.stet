@@ -19,7 +19,7 @@ pub fn slower(a: Timing, b: Timing) -> Timing {
     }
   } by {
     faster_reaches_too(a, b, rpm, teeth)
-    faster_reaches_too(b, a, rpm, teeth)
+    faster_reaches_too(b, a, rpm, teeth)  // Either may be the slower.
   }
 
   if (a.period - 1) * b.span >= (b.period - 1) * a.span { a } else { b }
@@ -72,8 +72,6 @@ pub proof fn version_suits_timing(bands: Bands, versions: Versions, teeth: Teeth
   prove every each in versions {
     reaches(timing, each.from_rpm, teeth)
       == (each.from_rpm * teeth * ticks < ticks_per_minute * timing.span)
-  } by {
-    reaching_needs_no_division(timing, each.from_rpm, teeth)
   }
 }
 

@@ -29,13 +29,10 @@ proof fn span_leads_to_next_tooth(crank: Crank) {
   engine.each_turn_is_alike(crank.plan.engine, 0, 2)
   engine.each_turn_is_alike(crank.plan.engine, crank.tooth, 2 * crank.cycle)
   engine.each_turn_is_alike(crank.plan.engine, crank.tooth + 1, 2 * crank.cycle)
-  engine.next_tooth_looks_back(crank.plan.engine, crank.tooth)
 }
 
 pub proof fn next_tooth_is_real(crank: Crank) {
   claim is_tooth(crank.plan.engine, crank.next_tooth())
-
-  engine.each_turn_is_alike(crank.plan.engine, crank.tooth, 2 * crank.cycle)
 }
 
 proof fn job_is_due_before_arrival(

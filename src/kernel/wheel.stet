@@ -73,7 +73,6 @@ fn marks_at(plan: Plan, tooth: Int, edit predictors: Predictors) -> List<Mark> {
   here = tooth * steps_per_tooth
   first_degree = (here - span * steps_per_tooth).floor_div(teeth) + 1
   end_degree = here.floor_div(teeth) + 1
-  prove is_tooth(plan.engine, tooth)
   prove every degree: Int {
     (first_degree <= degree < end_degree)
       == (last_tooth_before(plan.engine, tooth) * 360 < degree * teeth <= tooth * 360)
@@ -86,7 +85,6 @@ fn marks_at(plan: Plan, tooth: Int, edit predictors: Predictors) -> List<Mark> {
 
     :angular(angles) = plan.tasks[task].trigger else continue
     for degree in first_degree..end_degree {
-      invariant predictors.engine == plan.engine and is_sound(marks, plan, tooth)
       invariant is_complete_before(marks, plan, tooth, task, degree)
 
       if not angles.has(degree) { continue }
