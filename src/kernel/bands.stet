@@ -22,7 +22,8 @@ pub fn slower(a: Timing, b: Timing) -> Timing {
     faster_reaches_too(b, a, rpm, teeth)  // Either may be the slower.
   }
 
-  if (a.period - 1) * b.span >= (b.period - 1) * a.span { a } else { b }
+  if a.span == b.span { return Timing { ..a, period: max(a.period, b.period) } }
+  if i128(a.period - 1) * b.span >= i128(b.period - 1) * a.span { a } else { b }
 }
 
 // Returns the longest period that the timer can measure at a steady speed.
@@ -30,27 +31,35 @@ pub fn period_at(rpm: Rpm, teeth: Teeth, span: Span) -> Period {
   if rpm == 0 { period_at_rest } else { (ticks_per_minute * span).ceil_div(rpm * teeth) }
 }
 
-// There's an edge for each version after the first, which is its speed in places a minute.
-pub type Bands { edges: List<u32> }
+// Each version after the first has its speed in places a minute, and an edge, which is the longest
+// period that selects it over one place.
+pub type Bands { speeds: List<u32>, edges: List<Period> }
 
 pub spec fn Bands.is_for(self, versions: Versions, teeth: Teeth) -> Bool {
-  @edges.size == versions.size - 1
-    and every at, edge in @edges { edge == versions[at + 1].from_rpm * teeth }
+  @speeds.size == @edges.size == versions.size - 1
+    and every at, speed in @speeds { speed == versions[at + 1].from_rpm * teeth }
+    and every at, edge in @edges { edge == period_at(versions[at + 1].from_rpm, teeth, 1) }
 }
 
 pub fn Bands.new(versions: Versions, teeth: Teeth) -> Bands {
   claim result.is_for(versions, teeth)
 
-  Bands { edges: versions[1..].map(version => u32(version.from_rpm * teeth)) }
+  Bands {
+    speeds: versions[1..].map(version => u32(version.from_rpm * teeth)),
+    edges: versions[1..].map(version => period_at(version.from_rpm, teeth, 1)),
+  }
 }
 
 // Returns the version's position. If the timer's rounding leaves the band in doubt, this takes the
 // faster one, so that a routine never runs at a speed that's too high for it because of rounding.
 pub fn Bands.version_for(self, timing: Timing) -> Size {
+  // Most pulses have no gap before them, and comparing is quicker than multiplying.
+  if timing.span == 1 { return @edges.count(edge => timing.period <= edge) }
+
   // Timestamps are rounded down, so the span took longer than a tick less than its period. A period
   // that's longer than the one at rest has the same band, and could overflow.
   ticks = min(timing.period, period_at_rest) - 1
-  @edges.count(edge => Int(edge) * ticks < ticks_per_minute * timing.span)
+  @speeds.count(speed => Int(speed) * ticks < ticks_per_minute * timing.span)
 }
 
 pub spec fn reaches(timing: Timing, rpm: Rpm, teeth: Teeth) -> Bool {
@@ -67,8 +76,13 @@ pub proof fn version_suits_timing(bands: Bands, versions: Versions, teeth: Teeth
   require bands.is_for(versions, teeth), timing.span <= teeth
   claim is_version_for(bands.version_for(timing), versions, teeth, timing)
 
+  if timing.span == 1 {
+    long_edges_come_first(bands.edges, timing.period)
+    return
+  }
+
   ticks = min(timing.period, period_at_rest) - 1
-  slow_edges_come_first(bands.edges, ticks, timing.span)
+  low_speeds_come_first(bands.speeds, ticks, timing.span)
   prove every each in versions {
     reaches(timing, each.from_rpm, teeth)
       == (each.from_rpm * teeth * ticks < ticks_per_minute * timing.span)
@@ -83,14 +97,25 @@ pub proof fn reaching_needs_no_division(timing: Timing, rpm: Rpm, teeth: Teeth) 
   }
 }
 
-proof fn slow_edges_come_first(edges: [u32], ticks: Int, span: Span) {
-  require every at in 1..edges.size { edges[at - 1] <= edges[at] }
+proof fn long_edges_come_first(edges: [Period], period: Int) {
+  require every at in 1..edges.size { edges[at - 1] >= edges[at] }
   claim every at, edge in edges {
-    (Int(edge) * ticks < ticks_per_minute * span)
-      == (at < edges.count(each => Int(each) * ticks < ticks_per_minute * span))
+    (period <= edge) == (at < edges.count(each => period <= each))
   }
 
-  if edges.size > 0 { slow_edges_come_first(edges[..edges.size - 1], ticks, span) }
+  if edges.size > 0 { long_edges_come_first(edges[..edges.size - 1], period) }
+}
+
+proof fn low_speeds_come_first(speeds: [u32], ticks: Int, span: Span) {
+  require every at in 1..speeds.size { speeds[at - 1] <= speeds[at] }
+  claim every at, speed in speeds {
+    (Int(speed) * ticks < ticks_per_minute * span)
+      == (at < speeds.count(each => Int(each) * ticks < ticks_per_minute * span))
+  }
+
+  if speeds.size > 0 {
+    low_speeds_come_first(speeds[..speeds.size - 1], ticks, span)
+  }
 }
 
 proof fn faster_reaches_too(slow: Timing, fast: Timing, rpm: Rpm, teeth: Teeth) {

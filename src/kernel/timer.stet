@@ -1,6 +1,6 @@
 // The timer interrupt, which releases the timed tasks.
 import /src/plan { Plan, Times }
-import ./bands { slower }
+import ./bands { Timing, slower }
 import ./crank { Crank, has_version_for }
 import ./scheduler { Job }
 
@@ -54,7 +54,11 @@ pub fn Timer.next_alarm(self) -> Int? {
 pub fn Timer.on_alarm(edit self, crank: Crank) -> Job {
   claim never allocates
   claim result.released == (old self).next_alarm(), result.angle is none
-  claim has_version_for(result, crank.plan, slower(crank.timing, crank.wait_at(result.released)))
+  claim any wait: Timing {
+    crank.is_wait_at(wait, result.released)
+      and has_version_for(result, crank.plan, slower(crank.timing, wait))
+  }
+
   claim if (old self).is_for(crank.plan) {
     @is_for(crank.plan) and is_timed_job(result, crank.plan)
   }
