@@ -16,7 +16,7 @@ These hold on any wheel, with or without gaps.
 8. An overtaken job is never reported at an acceleration below the declared limit. That's its own figure, which the log gives, and its row may begin lower.
 9. The encoding of the text in a trace's other columns, whether UTF-8 or Latin-1, never changes the answer.
 10. A gap is never mistaken for slowing down: on a trace of one steady speed, no job gets the version of a slower band than that speed's.
-11. A wheel with no gap pays nothing for gaps: they change neither its answers nor how quickly they come.
+11. A wheel with no gap gives the same answers as before there were gaps, and as quickly.
 
 ## Other rules
 - The shaft starts at 0 degrees with the kernel already synchronized, and is taken to have held the first sample's speed before that. It never turns backward.

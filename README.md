@@ -107,4 +107,4 @@ A model that goes a microsecond at a time (src/model.tests) runs random mixes of
 - That deadlines aren't needlessly early. Each assumes that the engine gains speed at the limit. Of the time that leaves, a table gives up less than 1%, and the timer's rounding up to a microsecond for each tooth. That holds after a gap too. The model uses the program's tables, so those are compared with the textbook formula.
 - That the interrupts and the scheduler never divide, which a script checks in their machine code if objdump is installed.
 
-A ten-hour trace of the example truck, sampled every 10 ms, takes about 3 seconds and 190 MB.
+A ten-hour trace of the example truck, sampled every 10 ms, takes about 3 seconds and 190 MB. Gaps of many sizes need more tables: with 700 tasks at every degree, each with a different deadline, and some 40 gaps in 1000 places, starting takes about 15 seconds and 630 MB.
