@@ -68,10 +68,10 @@ pub fn run<E>(plan: Plan, ramps: Trace, observe: fn(Event) fails E) -> ignorable
     invariant crank.plan == plan
       and timer.is_for(plan)
       and is_next_pulse(pulse, sensor, crank, ramps)
-    invariant crank.fits_in(released) and released.capacity() >= 1
+    invariant crank.fits_in(released) and released.capacity() >= 1  // No interrupt has to grow it.
     invariant shows_least_speed(crank.timing, ramps, plan.engine)
     invariant has_released(history, plan, crank.next_tooth())
-    invariant accounts_for(history, scheduler, plan, ramps)
+    invariant accounts_for(history, scheduler, plan, ramps)  // No job has been lost.
 
     now = min(pulse, timer.next_alarm() else end)
     end_jobs(edit scheduler, now, plan, ramps, peaks, observe, edit history)
@@ -105,6 +105,8 @@ pub fn run<E>(plan: Plan, ramps: Trace, observe: fn(Event) fails E) -> ignorable
   spec before = history
   for done, ending in unfinished {
     invariant has_same_releases(history, before)
+
+    // The jobs that were cut short are judged rightly too.
     invariant every event in history { is_right_event(event, plan, ramps) }
     invariant every job: Job {
       releases_of(history, job) == releases_of(before, job)
