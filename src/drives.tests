@@ -66,6 +66,21 @@ pub fn Drive.with_gaps(seed: u64) -> Drive {
   drive
 }
 
+// The same drive as `with_gaps`, but most of its angle tasks hurry.
+pub fn Drive.with_hurry(seed: u64) -> Drive {
+  var drive = Drive.with_gaps(seed), rng = random.new(seed +% 1)
+  for edit task in drive.plan.tasks {
+    :angular(angles) = task.trigger else continue
+    task.trigger = :angular(Angles { ..angles, hurries: rng.below(4) > 0 })
+  }
+
+  drive
+}
+
+pub fn Drive.at_steady_speed(self, rpm: Int) -> Drive {
+  Drive { ..self, samples: @samples.map(sample => Sample { ..sample, rpm }) }
+}
+
 pub fn Drive.task_file(self) -> Text {
   var text = "{wheel_lines(@plan.engine)}limit {@plan.engine.limit}rpm/s\n"
   for task in @plan.tasks {

@@ -17,7 +17,13 @@ pub type Trigger = timed(Times) | angular(Angles)
 
 // A task is released at its offset in each period, and its deadline is measured from there.
 pub data Times { period: Interval, offset: Micros, deadline: Interval }
-pub data Angles { period: Arc, offset: Degree, deadline: Arc } where degrees_per_cycle % period == 0
+
+pub data Angles {
+  period: Arc,
+  offset: Degree,
+  deadline: Arc,
+  hurries: Bool = false,  // A job that a gap holds back takes the cheapest version.
+} where degrees_per_cycle % period == 0
 
 // A version's band runs from its own speed up to the next version's.
 pub data Version { name: Text, cost: Interval, from_rpm: Rpm }

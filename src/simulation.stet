@@ -58,7 +58,8 @@ pub fn run<E>(plan: Plan, ramps: Trace, observe: fn(Event) fails E) -> ignorable
     every event in result { is_right_event(event, plan, ramps) }
   }
 
-  var crank = Crank(plan, ramps[0].from_rpm), timer = Timer(plan), scheduler = Scheduler()
+  var crank = Crank(plan, ramps[0].from_rpm, hurry_floor(ramps))
+  var timer = Timer(plan), scheduler = Scheduler()
   var sensor = Sensor {}, released = crank.job_buffer(), history: History = proof_only([])
   peaks = Peaks(ramps)
   end = ramps[ramps.size - 1].end
@@ -119,6 +120,13 @@ pub fn run<E>(plan: Plan, ramps: Trace, observe: fn(Event) fails E) -> ignorable
   }
 
   history
+}
+
+// On a trace of one steady speed, no job may get a slower band than that speed's, even if it's
+// cheaper. On any other, a job that hurries may get any version.
+fn hurry_floor(ramps: Trace) -> Rpm {
+  rpm = ramps[0].from_rpm
+  if ramps.all(ramp => ramp.to_rpm == rpm) { rpm } else { 0 }
 }
 
 // These helpers are inline because calling them adds 5% to the instructions of a run.

@@ -199,6 +199,67 @@ test "at a steady speed on a band's edge, no gap gives a job the slower version"
   expect not events_of(drive).any(event => event is :released(job) and job.version == 0)
 }
 
+test "tasks that hurry give just the model's events, whether or not the speed is steady" (
+  seed: u64,
+) {
+  set_time_limit(120s)
+  drive = Drive.with_hurry(seed)
+  compare_with_model(drive)
+  compare_with_model(drive.at_steady_speed(drive.samples[0].rpm))
+}
+
+fn jobs_of(drive: Drive) -> List<Job> {
+  events_of(drive).filter_map(event => if event is :released(job) { some(job) } else { none })
+}
+
+test "hurry changes nothing but the versions of held-back jobs, and none costs more" (seed: u64) {
+  set_time_limit(120s)
+  (calm, hurried) = (Drive.with_gaps(seed), Drive.with_hurry(seed))
+  rpm = calm.samples[0].rpm
+  compare_releases(calm, hurried)
+  compare_releases(calm.at_steady_speed(rpm), hurried.at_steady_speed(rpm))
+}
+
+test "a few random drives have jobs that hurry makes cheaper" {
+  set_time_limit(120s)
+  var saved = 0
+  for seed in 0..12 {
+    saved += compare_releases(Drive.with_gaps(u64(seed)), Drive.with_hurry(u64(seed)))
+  }
+
+  expect saved > 0
+}
+
+// Returns the work that hurrying saved.
+fn compare_releases(calm: Drive, hurried: Drive) -> ignorable Int {
+  (before, after) = (jobs_of(calm), jobs_of(hurried))
+  expect after.size == before.size
+  for index, job in after {
+    usual = before[index]
+    expect Job { ..job, version: usual.version, cost: usual.cost } == usual
+    expect job.cost <= usual.cost
+    is_held_back =
+      job.angle is some(angle) and is_gap(calm.plan, (angle * calm.plan.engine.teeth).ceil_div(360))
+    expect is_held_back or job == usual
+  }
+
+  before.sum(job => job.cost) - after.sum(job => job.cost)
+}
+
+test "at a steady speed, no job hurries into a slower band, however cheap that is" (seed: u64) {
+  set_time_limit(120s)
+  var drive = Drive.with_hurry(seed)
+  rpm = max(drive.samples[0].rpm, 1)
+  for edit task in drive.plan.tasks {
+    task.versions = [
+      Version { name: "slow", cost: 1, from_rpm: 0 },
+      Version { name: "fast", cost: 2, from_rpm: rpm },
+    ]
+  }
+
+  expect jobs_of(drive.at_steady_speed(rpm)).all(job => job.version == 1)
+}
+
 fn compare_with_model(drive: Drive) {
   events = events_of(drive)
   expected = simulate_slowly(drive.plan, drive.samples)

@@ -62,6 +62,16 @@ pub fn Bands.version_for(self, timing: Timing) -> Size {
   @speeds.count(speed => Int(speed) * ticks < ticks_per_minute * timing.span)
 }
 
+// Returns the position of the cheapest version from this speed's band up. A tie goes to the last.
+pub fn cheapest_from(rpm: Rpm, versions: Versions) -> Size {
+  var cheapest: Size = 0
+  for at, version in versions {
+    if version.from_rpm <= rpm or version.cost <= versions[cheapest].cost { cheapest = at }
+  }
+
+  cheapest
+}
+
 pub spec fn reaches(timing: Timing, rpm: Rpm, teeth: Teeth) -> Bool {
   rpm == 0 or timing.period <= (60_000_000 * timing.span).ceil_div(rpm * teeth)
 }

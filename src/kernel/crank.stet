@@ -6,7 +6,7 @@ import /src/engine {
   Span, degrees_per_cycle, first_tooth_from, is_tooth, last_tooth_before, steps_per_tooth,
 }
 import /src/plan { Plan, Rpm }
-import ./bands { Bands, Timing, is_version_for, period_at, reaches, slower }
+import ./bands { Bands, Timing, cheapest_from, is_version_for, period_at, reaches, slower }
 import ./buffer { Buffer }
 import ./predictor { Motion, Period, is_past, is_within_limit, never_reverses, passes, starts_at }
 import ./scheduler { Job, blank_job }
@@ -19,7 +19,8 @@ pub type Crank {
   marks: List<List<Mark>>,
   spans_after: List<Span>,  // This says how far the next tooth is from each place.
   bands: List<Bands>,
-  tooth: Size = 0,  // This is the place of the tooth that comes next.
+  cheapest: List<Size>,  // This is each task's version for a job that hurries.
+  tooth: Size = 0,       // This is the place of the tooth that comes next.
   next_span: Span,
   cycle: Size = 0,
   pub readonly last_pulse: Int,
@@ -85,8 +86,9 @@ pub spec fn has_version_for(job: Job, plan: Plan, timing: Timing) -> Bool {
     and job.cost == plan.tasks[job.task].versions[job.version].cost
 }
 
-// The shaft is just reaching 0 degrees, and has held `rpm` since the tooth before.
-pub fn Crank.new(plan: Plan, rpm: Rpm) -> Crank {
+// The shaft is just reaching 0 degrees, and has held `rpm` since the tooth before. No job will
+// hurry into a slower band than that of `hurry_floor`.
+pub fn Crank.new(plan: Plan, rpm: Rpm, hurry_floor: Rpm = 0) -> Crank {
   claim result.plan == plan, result.next_tooth() == 0, result.last_pulse < 0
   claim result.is_wait_at(result.timing, 0)
   claim every band: Rpm {
@@ -108,6 +110,7 @@ pub fn Crank.new(plan: Plan, rpm: Rpm) -> Crank {
       place => 1 + plan.engine.places_to_tooth(place + 1),
     ),
     bands: plan.tasks.map(task => Bands(task.versions, plan.engine.teeth)),
+    cheapest: plan.tasks.map(task => cheapest_from(hurry_floor, task.versions)),
     next_span: span,
     last_pulse: -period,
     timing: Timing { period, span },
@@ -175,7 +178,12 @@ pub fn Crank.on_pulse(edit self, now: Int, edit released: Buffer<Job>) {
 
     angle = @cycle * degrees_per_cycle + mark.degree
     if angle < 0 { continue }  // The shaft was already past it at the start.
-    version = @bands[mark.task].version_for(timing)
+    version = if mark.hurries {
+      @cheapest[mark.task]
+    } else {
+      @bands[mark.task].version_for(timing)
+    }
+
     proof bands.version_suits_timing(
       @bands[mark.task],
       @plan.tasks[mark.task].versions,

@@ -1,12 +1,13 @@
 // The table of what each tooth releases, over one engine cycle. It's built before the engine
 // starts.
-import /src/engine { Engine, Span, is_tooth, last_tooth_before, steps_per_tooth }
+import /src/engine { Engine, Span, is_tooth, last_tooth_before, place_for, steps_per_tooth }
 import /src/plan { Plan }
 import ./predictor { Distance, Predictor }
 
 // One of a task's angles. For the first tooth, an angle at the end of the cycle before is negative.
-// The predictor covers the distance from the tooth to the task's deadline.
-pub data Mark { task: Size, degree: Int, predictor: Frozen<Predictor> }
+// The predictor covers the distance from the tooth to the task's deadline. A mark hurries if its
+// task does, and a gap holds it back.
+pub data Mark { task: Size, degree: Int, predictor: Frozen<Predictor>, hurries: Bool }
 
 // The degree is one of the task's angles, and lies after the tooth before this one and up to
 // itself.
@@ -90,7 +91,8 @@ fn marks_at(plan: Plan, tooth: Int, edit predictors: Predictors) -> List<Mark> {
       if not angles.has(degree) { continue }
       distance = Distance.of((degree + angles.deadline) * teeth - here)
         else panic("a plan has no blind angles")
-      marks.push(Mark { task, degree, predictor: predictors.get(span, distance) })
+      hurries = angles.hurries and not plan.engine.has_tooth(place_for(degree * teeth))
+      marks.push(Mark { task, degree, predictor: predictors.get(span, distance), hurries })
     }
   }
 
