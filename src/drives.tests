@@ -87,7 +87,8 @@ pub fn Drive.task_file(self) -> Text {
     text.add("task {task.name} every ")
     text.add(match task.trigger {
       :timed(times) => "{in_ms(times.period)}ms at {times.offset}us within {times.deadline}us\n"
-      :angular(arcs) => "{arcs.period}deg at {arcs.offset}deg within {arcs.deadline}deg\n"
+      :angular(arcs) => "{arcs.period}deg at {arcs.offset}deg within {arcs.deadline}deg"
+        + if arcs.hurries { " hurry\n" } else { "\n" }
     })
 
     for version in task.versions {

@@ -108,6 +108,11 @@ test "on a wheel with gaps, they're the model's too" (seed: u64) with scenarios 
   compare_with_model(Drive.with_gaps(seed), 100, 100)
 }
 
+test "with tasks that hurry, they're the model's too" (seed: u64) with scenarios {
+  set_time_limit(120s)
+  compare_with_model(Drive.with_hurry(seed), 100, 100)
+}
+
 test "a drive with over a thousand misses is reported as the model says" with scenarios {
   set_time_limit(120s)
   compare_with_model(Drive(1_722_021), 1, 1)
@@ -560,4 +565,214 @@ test "an overtaken job is blamed on a jolt early in the gap" with scenarios {
     exit_code: 1,
     stdout,
   })
+}
+
+test "only the held-back jobs of a task with hurry take its cheapest version" with scenarios {
+  tasks = """
+    teeth 60
+    gap 2 at 30deg
+    limit 1500rpm/s
+    task injection every 120deg at 30deg within 60deg hurry
+      version triple 4.4ms
+      version double 2.9ms from 1600rpm
+      version single 1.5ms from 2100rpm
+    task rail every 240deg at 36deg within 48deg
+      version model 1.4ms
+      version table 0.6ms from 1900rpm
+    """
+  stdout = """
+    4.666 injection single released for 30 deg, deadline 9.977
+    4.666 rail model released for 36 deg, deadline 9.314
+    6.066 rail model met (job of 4.666)
+    7.566 injection single met (job of 4.666)
+    16.666 injection triple released for 150 deg, deadline 23.272
+    21.066 injection triple met (job of 16.666)
+    30.000 injection triple released for 270 deg, deadline 36.606
+    30.666 rail model released for 276 deg, deadline 35.954
+    32.066 rail model met (job of 30.666)
+    35.800 injection triple met (job of 30.000)
+    44.666 injection single released for 390 deg, deadline 49.977
+    46.166 injection single met (job of 44.666)
+
+    task       version  released  met  missed  overtaken  unfinished
+    injection  triple          2    2       0          0           0
+    injection  double          0    0       0          0           0
+    injection  single          2    2       0          0           0
+    rail       model           2    2       0          0           0
+    rail       table           0    0       0          0           0
+
+    Held back by a gap:
+    task       jobs  misses
+    injection     2       0
+    rail          1       0
+
+    The trace stays within the limit of 1500 rpm/s.
+
+    No deadline was missed.
+
+    """
+  expect_run(tasks, "ms,rpm\n0.000,1500\n50.000,1500\n", CommandResult { stdout }, options: "--log")
+}
+
+test "a job that shares a pulse with held-back ones doesn't hurry" with scenarios {
+  tasks = """
+    teeth 60
+    gap 2 at 6deg
+    limit 1500rpm/s
+    task knock every 6deg within 30deg hurry  # after the gap
+      version full 500us
+      version peak 100us from 3000rpm
+    """
+  stdout = """
+    0.000 knock full released for 0 deg, deadline 4.972
+    0.500 knock full met (job of 0.000)
+    3.000 knock peak released for 6 deg, deadline 5.977
+    3.000 knock peak released for 12 deg, deadline 6.967
+    3.000 knock full released for 18 deg, deadline 7.955
+    3.100 knock peak met (job of 3.000)
+    3.200 knock peak met (job of 3.000)
+    3.700 knock full met (job of 3.000)
+    4.000 knock full released for 24 deg, deadline 8.972
+    4.500 knock full met (job of 4.000)
+
+    task   version  released  met  missed  overtaken  unfinished
+    knock  full            3    3       0          0           0
+    knock  peak            2    2       0          0           0
+
+    Held back by a gap:
+    task   jobs  misses
+    knock     2       0
+
+    The trace stays within the limit of 1500 rpm/s.
+
+    No deadline was missed.
+
+    """
+  expect_run(tasks, "ms,rpm\n0.000,1000\n4.800,1000\n", CommandResult { stdout }, options: "--log")
+}
+
+const uneven_costs = """
+  teeth 60-2
+  limit 1500rpm/s
+  task spark every 180deg at 170deg hurry
+    version a 3ms
+    version b 1ms from 1200rpm
+    version c 1000us from 1800rpm
+    version d 2ms from 2400rpm
+  """
+
+test "the cheapest version goes by cost, and a tie goes to the last" with scenarios {
+  stdout = """
+    task   version  released  met  missed  overtaken  unfinished
+    spark  a               2    2       0          0           0
+    spark  b               0    0       0          0           0
+    spark  c               2    2       0          0           0
+    spark  d               0    0       0          0           0
+
+    Held back by a gap:
+    task   jobs  misses
+    spark     2       0
+
+    The trace stays within the limit of 1500 rpm/s.
+
+    No deadline was missed.
+
+    """
+  expect_run(uneven_costs, "ms,rpm\n0.000,1000\n125.000,1000\n", CommandResult { stdout })
+}
+
+test "a job hurries into a slower band, unless the whole trace is steady" with scenarios {
+  (last_rpm, version) = each((2500, "d"), (2501, "c"), (2499, "c"))
+  with_tool(() => {
+    write_file("uneven", uneven_costs)
+    write_file("trace", "ms,rpm\n0,2500\n30,2500\n40,{last_rpm}\n")
+    log = run_command("uneven trace --log").stdout
+    expect log.contains("spark d released for 170 deg")
+    expect log.contains("spark {version} released for 350 deg")
+  })
+}
+
+test "a job that hurries is still held back, and can still miss" with scenarios {
+  tasks = """
+    teeth 60
+    gap 8 at 30deg
+    limit 1500rpm/s
+    task injection every 120deg at 30deg within 60deg hurry
+      version triple 4.4ms
+      version double 2.9ms from 1600rpm
+      version single 1.5ms from 2100rpm
+    """
+  stdout = """
+    task       version  released  met  missed  overtaken  unfinished
+    injection  triple          2    2       0          0           0
+    injection  double          3    3       0          0           0
+    injection  single          3    0       3          0           0
+
+    Held back by a gap:
+    task       jobs  misses
+    injection     3       3
+
+    The trace stays within the limit of 1500 rpm/s.
+
+    3 deadlines were missed:
+             rpm         rpm/s  task       version  misses  first at ms  most work left
+    1500 to 1599  1300 to 1399  injection  single        1        9.632          225 us
+    1600 to 1699  1300 to 1399  injection  single        2       47.441          295 us
+
+    """
+  expect_run(tasks, "ms,rpm\n0.000,1550\n100.000,1680\n", CommandResult { exit_code: 1, stdout })
+}
+
+test "hurry changes nothing on a wheel with no gap" with scenarios {
+  tasks = """
+    teeth 60
+    limit 1500rpm/s
+    task hurry every 120deg hurry
+      version slow 2ms
+      version quick 1ms from 2000rpm
+    """
+  stdout = """
+    task   version  released  met  missed  overtaken  unfinished
+    hurry  slow            3    3       0          0           0
+    hurry  quick           0    0       0          0           0
+
+    The trace stays within the limit of 1500 rpm/s.
+
+    No deadline was missed.
+
+    """
+  expect_run(tasks, "ms,rpm\n0.000,1000\n50.000,1000\n", CommandResult { stdout })
+}
+
+test "hurry on a timed task is refused" with scenarios {
+  tasks = """
+    teeth 60-2
+    limit 1500rpm/s
+    task injection every 120deg at 30deg within 60deg hurry
+      version triple 4.4ms
+      version double 2.9ms from 1600rpm
+      version single 1.5ms from 2100rpm
+    task pedal every 10ms hurry
+      version only 700us
+    """
+  expect_run(tasks, "ms,rpm\n0,1000\n50,1000\n", refusal("tasks:7: only an angle task can hurry"))
+}
+
+test "hurry before within is refused" with scenarios {
+  tasks = """
+    teeth 60-2
+    limit 1500rpm/s
+    task injection every 120deg at 30deg within 60deg hurry
+      version triple 4.4ms
+      version double 2.9ms from 1600rpm
+      version single 1.5ms from 2100rpm
+
+    task rail every 240deg hurry within 48deg
+      version model 1.4ms
+    """
+  expect_run(
+    tasks,
+    "ms,rpm\n0,1000\n50,1000\n",
+    refusal("tasks:8: expected: task NAME every PERIOD [at OFFSET] [within DEADLINE] [hurry]"),
+  )
 }

@@ -108,12 +108,13 @@ fn Wheel.missing_teeth(self, gaps: [Gap]) -> List<Bool> {
   is_missing
 }
 
-const task_usage = "expected: task NAME every PERIOD [at OFFSET] [within DEADLINE]"
+const task_usage = "expected: task NAME every PERIOD [at OFFSET] [within DEADLINE] [hurry]"
 
 fn Line.trigger(self, period: Str) -> Trigger {
   is_angle = period.ends_with("deg")
   zero: Str = if is_angle { "0deg" } else { "0us" }
-  (offset, deadline) = match @words[4..] {
+  hurries = @words[4..].last() == "hurry"
+  (offset, deadline) = match @words[4..@words.size - Int(hurries)] {
     [] => (zero, period)
     ["at", start] => (start, period)
     ["within", allowed] => (zero, allowed)
@@ -121,7 +122,11 @@ fn Line.trigger(self, period: Str) -> Trigger {
     else => fail @mistake(task_usage)
   }
 
-  if is_angle { return :angular(@angles(period, offset, deadline)) }
+  if is_angle {
+    return :angular(Angles { ..@angles(period, offset, deadline), hurries })
+  }
+
+  if hurries { fail @mistake("only an angle task can hurry") }
   :timed(Times { period: @interval(period), offset: @time(offset), deadline: @interval(deadline) })
 }
 

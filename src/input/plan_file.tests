@@ -81,6 +81,30 @@ test "the offset defaults to 0, and the deadline to the period" {
   expect trigger_of("every 9us within 20us") == :timed(Times { period: 9, offset: 0, deadline: 20 })
 }
 
+test "hurry may end an angle task's line, after any other clauses" {
+  clauses = "every 90deg{each("", " at 6deg")}{each("", " within 30deg")}"
+  :angular(angles) = trigger_of(clauses) else panic("its period is an angle")
+  expect not angles.hurries
+  expect trigger_of("{clauses} # hurry") == :angular(angles)
+  expect trigger_of("{clauses} hurry  # A comment") == :angular(Angles { ..angles, hurries: true })
+}
+
+test "hurry is refused on a timed task, twice, or before another clause" {
+  expect complaint("task a every 1ms{each("", " at 1ms within 1ms")} hurry")
+    == "1: only an angle task can hurry"
+  clauses = each("hurry hurry", "hurry at 6deg", "at 6deg hurry within 6deg", "within hurry")
+  expect complaint("task a every 6deg {clauses}") == "1: {task_usage}"
+}
+
+test "a task or a version may be named hurry" {
+  task = parse("teeth 60\nlimit 1rpm/s\ntask hurry every 90deg\nversion hurry 1us").tasks[0]
+  expect task == Task {
+    name: "hurry",
+    trigger: :angular(Angles { period: 90, offset: 0, deadline: 90, hurries: false }),
+    versions: [Version { name: "hurry", cost: 1, from_rpm: 0 }],
+  }
+}
+
 test "mistakes about the engine" {
   expect complaint("") == "0: it needs a line such as: teeth 60"
   expect complaint("teeth 60") == "0: it needs a line such as: limit 1500rpm/s"
