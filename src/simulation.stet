@@ -1,7 +1,7 @@
 // Drives the kernel with the shaft's pulses, and judges each job against the real shaft.
 import ./engine { Engine, first_tooth_from, last_tooth_before, place_for, steps_per_tooth }
 import ./kernel/bands { Timing, reaches }
-import ./kernel/crank { Crank, next_tooth_is_real }
+import ./kernel/crank { Crank, has_cheapest_version, hurries, next_tooth_is_real }
 import ./kernel/predictor {
   Motion, gains_little, is_past, is_within_limit, never_reverses, passes, speed, starts_at,
 }
@@ -12,7 +12,7 @@ import ./peaks { Peaks, is_highest }
 import ./plan { Plan, Rpm }
 import ./shaft { Ramp }
 
-part history, judging, least_speed, trace_motion
+part history, hurrying, judging, least_speed, trace_motion
 
 pub type Trace = List<Ramp>
   where it.size > 0 and it[0].start == 0 and every i in 1..it.size { it[i].follows(it[i - 1]) }
@@ -53,7 +53,7 @@ pub fn run<E>(plan: Plan, ramps: Trace, observe: fn(Event) fails E) -> ignorable
 
   // Each verdict is right, and within the limit no deadline is later than the shaft's arrival. No
   // overtaken job is blamed on an acceleration below the limit. A gap is never mistaken for
-  // slowing down.
+  // slowing down, and hurrying never costs more.
   claim if succeeds {
     every event in result { is_right_event(event, plan, ramps) }
   }
@@ -67,6 +67,7 @@ pub fn run<E>(plan: Plan, ramps: Trace, observe: fn(Event) fails E) -> ignorable
   proof shaft_is_a_motion(ramps, plan.engine)
   loop {
     invariant crank.plan == plan
+      and crank.hurry_floor == (steady_speed(ramps) else 0)
       and timer.is_for(plan)
       and is_next_pulse(pulse, sensor, crank, ramps)
     invariant crank.fits_in(released) and released.capacity() >= 1  // No interrupt has to grow it.
@@ -125,6 +126,8 @@ pub fn run<E>(plan: Plan, ramps: Trace, observe: fn(Event) fails E) -> ignorable
 // On a trace of one steady speed, no job may get a slower band than that speed's, even if it's
 // cheaper. On any other, a job that hurries may get any version.
 fn hurry_floor(ramps: Trace) -> Rpm {
+  claim result == (steady_speed(ramps) else 0)
+
   rpm = ramps[0].from_rpm
   if ramps.all(ramp => ramp.to_rpm == rpm) { rpm } else { 0 }
 }
@@ -164,7 +167,7 @@ inline fn add_jobs<E>(
   proved require accounts_for(history, scheduler, plan, ramps)
   proved require scheduler.room() >= jobs.size
   proved require every job in jobs { is_right_job(job, plan, ramps) }
-  proved require every job in jobs { is_fast_enough(job, plan, ramps) }
+  proved require every job in jobs { has_right_version(job, plan, ramps) }
   claim if succeeds { accounts_for(history, scheduler, plan, ramps) }
   claim if succeeds { adds_releases(history, old history, jobs) }
 

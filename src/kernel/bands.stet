@@ -1,6 +1,6 @@
 // Chooses a task's version. An interrupt only multiplies and compares, whatever the span.
 import /src/engine { Span, Teeth }
-import /src/plan { Rpm, Versions }
+import /src/plan { Rpm, Version, Versions }
 import ./predictor { Period }
 
 const ticks_per_minute = 60_000_000
@@ -64,8 +64,12 @@ pub fn Bands.version_for(self, timing: Timing) -> Size {
 
 // Returns the position of the cheapest version from this speed's band up. A tie goes to the last.
 pub fn cheapest_from(rpm: Rpm, versions: Versions) -> Size {
+  claim is_cheapest_from(result, rpm, versions)
+
   var cheapest: Size = 0
   for at, version in versions {
+    invariant if at == 0 { cheapest == 0 } else { is_cheapest_from(cheapest, rpm, versions[..at]) }
+
     if version.from_rpm <= rpm or version.cost <= versions[cheapest].cost { cheapest = at }
   }
 
@@ -80,6 +84,24 @@ pub spec fn reaches(timing: Timing, rpm: Rpm, teeth: Teeth) -> Bool {
 pub spec fn is_version_for(version: Int, versions: Versions, teeth: Teeth, timing: Timing) -> Bool {
   0 <= version < versions.size
     and every at, each in versions { (at <= version) == reaches(timing, each.from_rpm, teeth) }
+}
+
+// The version's band is that of this speed, or a faster one.
+pub spec fn is_band_from(version: Int, rpm: Int, versions: [Version]) -> Bool {
+  every at, each in versions { at <= version or each.from_rpm > rpm }
+}
+
+// Of the versions from this speed's band up, none is cheaper, and no later one is as cheap.
+pub spec fn is_cheapest_from(version: Int, rpm: Int, versions: [Version]) -> Bool {
+  0 <= version < versions.size
+    and is_band_from(version, rpm, versions)
+    and every at, each in versions {
+      if at > version {
+        versions[version].cost < each.cost
+      } else {
+        versions[version].cost <= each.cost or not is_band_from(at, rpm, versions)
+      }
+    }
 }
 
 pub proof fn version_suits_timing(bands: Bands, versions: Versions, teeth: Teeth, timing: Timing) {
@@ -104,6 +126,12 @@ pub proof fn reaching_needs_no_division(timing: Timing, rpm: Rpm, teeth: Teeth) 
     == (rpm * teeth * (timing.period - 1) < ticks_per_minute * timing.span)
   claim if rpm > 0 and timing.span <= teeth and timing.period >= period_at_rest {
     not reaches(timing, rpm, teeth)
+  }
+}
+
+pub proof fn steady_period_reaches(band: Rpm, rpm: Rpm, teeth: Teeth, span: Span) {
+  claim if band <= rpm {
+    reaches(Timing { period: period_at(rpm, teeth, span), span }, band, teeth)
   }
 }
 

@@ -6,11 +6,13 @@ import /src/engine {
   Span, degrees_per_cycle, first_tooth_from, is_tooth, last_tooth_before, steps_per_tooth,
 }
 import /src/plan { Plan, Rpm }
-import ./bands { Bands, Timing, cheapest_from, is_version_for, period_at, reaches, slower }
+import ./bands {
+  Bands, Timing, cheapest_from, is_cheapest_from, is_version_for, period_at, reaches, slower,
+}
 import ./buffer { Buffer }
 import ./predictor { Motion, Period, is_past, is_within_limit, never_reverses, passes, starts_at }
 import ./scheduler { Job, blank_job }
-import ./wheel { Mark, has_each_pass_once, is_pass, is_sound }
+import ./wheel { Mark, has_each_pass_once, is_hurried, is_pass, is_sound }
 
 part crank_proofs
 
@@ -19,8 +21,9 @@ pub type Crank {
   marks: List<List<Mark>>,
   spans_after: List<Span>,  // This says how far the next tooth is from each place.
   bands: List<Bands>,
-  cheapest: List<Size>,  // This is each task's version for a job that hurries.
-  tooth: Size = 0,       // This is the place of the tooth that comes next.
+  pub readonly hurry_floor: Rpm,  // Only claims read this.
+  cheapest: List<Size>,           // This is each task's version for a job that hurries.
+  tooth: Size = 0,                // This is the place of the tooth that comes next.
   next_span: Span,
   cycle: Size = 0,
   pub readonly last_pulse: Int,
@@ -39,6 +42,10 @@ pub type Crank {
   claim @next_span <= @plan.engine.teeth, @timing.span <= @plan.engine.teeth
   claim @bands.size == @plan.tasks.size
   claim every task, each in @bands { each.is_for(@plan.tasks[task].versions, @plan.engine.teeth) }
+  claim @cheapest.size == @plan.tasks.size
+  claim every task, version in @cheapest {
+    is_cheapest_from(version, @hurry_floor, @plan.tasks[task].versions)
+  }
 
 pub spec fn Crank.next_tooth(self) -> Int { @cycle * 2 * @plan.engine.teeth + @tooth }
 pub spec fn Crank.last_tooth(self) -> Int { last_tooth_before(@plan.engine, @next_tooth()) }
@@ -86,13 +93,27 @@ pub spec fn has_version_for(job: Job, plan: Plan, timing: Timing) -> Bool {
     and job.cost == plan.tasks[job.task].versions[job.version].cost
 }
 
+pub spec fn hurries(job: Job, plan: Plan) -> Bool {
+  job.angle is some(angle) and is_hurried(plan, job.task, angle)
+}
+
+// The job has its own task's cheapest version from this speed's band up, and that version's cost.
+pub spec fn has_cheapest_version(job: Job, plan: Plan, rpm: Int) -> Bool {
+  job.task < plan.tasks.size
+    and is_cheapest_from(job.version, rpm, plan.tasks[job.task].versions)
+    and job.cost == plan.tasks[job.task].versions[job.version].cost
+}
+
 // The shaft is just reaching 0 degrees, and has held `rpm` since the tooth before. No job will
 // hurry into a slower band than that of `hurry_floor`.
 pub fn Crank.new(plan: Plan, rpm: Rpm, hurry_floor: Rpm = 0) -> Crank {
   claim result.plan == plan, result.next_tooth() == 0, result.last_pulse < 0
   claim result.is_wait_at(result.timing, 0)
+  claim result.hurry_floor == hurry_floor
   claim every band: Rpm {
     if band <= rpm { reaches(result.timing, band, plan.engine.teeth) }
+  } by {
+    bands.steady_period_reaches(band, rpm, plan.engine.teeth, result.timing.span)
   }
 
   // So what `on_pulse` claims of its deadlines covers the first pulse too.
@@ -110,6 +131,7 @@ pub fn Crank.new(plan: Plan, rpm: Rpm, hurry_floor: Rpm = 0) -> Crank {
       place => 1 + plan.engine.places_to_tooth(place + 1),
     ),
     bands: plan.tasks.map(task => Bands(task.versions, plan.engine.teeth)),
+    hurry_floor,
     cheapest: plan.tasks.map(task => cheapest_from(hurry_floor, task.versions)),
     next_span: span,
     last_pulse: -period,
@@ -136,10 +158,17 @@ pub fn Crank.on_pulse(edit self, now: Int, edit released: Buffer<Job>) {
   require now > @last_pulse
   claim never allocates
   claim @fits_in(released), released.capacity() == (old released).capacity()
-  claim @plan == old @plan, @last_pulse == now
+  claim @plan == old @plan, @last_pulse == now, @hurry_floor == old @hurry_floor
   claim @next_tooth() == first_tooth_from(@plan.engine, (old self).next_tooth() + 1)
   claim (old self).is_wait_at(@timing, now)
-  claim every job in released.items() { has_version_for(job, @plan, @timing) }
+  claim every job in released.items() {
+    if hurries(job, @plan) {
+      has_cheapest_version(job, @plan, @hurry_floor)
+    } else {
+      has_version_for(job, @plan, @timing)
+    }
+  }
+
   claim every job in released.items() {
     job.released == now <= job.deadline and job.angle is not none
   }
@@ -184,6 +213,7 @@ pub fn Crank.on_pulse(edit self, now: Int, edit released: Buffer<Job>) {
       @bands[mark.task].version_for(timing)
     }
 
+    proof mark_hurries_in_every_cycle(@plan, mark, @cycle)
     proof bands.version_suits_timing(
       @bands[mark.task],
       @plan.tasks[mark.task].versions,

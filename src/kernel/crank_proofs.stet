@@ -16,6 +16,13 @@ proof fn table_serves_every_cycle(crank: Crank) {
   engine.each_turn_is_alike(crank.plan.engine, crank.tooth, 2 * crank.cycle)
 }
 
+proof fn mark_hurries_in_every_cycle(plan: Plan, mark: Mark, cycle: Int) {
+  claim is_hurried(plan, mark.task, cycle * degrees_per_cycle + mark.degree)
+    == is_hurried(plan, mark.task, mark.degree)
+
+  engine.each_turn_is_alike(plan.engine, (mark.degree * plan.engine.teeth).ceil_div(360), 2 * cycle)
+}
+
 proof fn span_leads_to_next_tooth(crank: Crank) {
   spec span = crank.spans_after[crank.tooth]
   claim crank.tooth + span <= crank.marks.size, is_tooth(crank.plan.engine, 0)

@@ -35,6 +35,14 @@ pub spec fn aims_at_deadline(
       == (degree + angles.deadline) * plan.engine.teeth
 }
 
+// The task has `hurry`, and the first place at or after the degree has no tooth.
+pub spec fn is_hurried(plan: Plan, task: Int, degree: Int) -> Bool {
+  0 <= task < plan.tasks.size
+    and plan.tasks[task].trigger is :angular(angles)
+    and angles.hurries
+    and not is_tooth(plan.engine, (degree * plan.engine.teeth).ceil_div(360))
+}
+
 pub spec fn has_each_pass_once(marks: [Mark], plan: Plan, tooth: Int) -> Bool {
   every task: Int {
     every degree: Int {
@@ -47,6 +55,7 @@ pub spec fn has_each_pass_once(marks: [Mark], plan: Plan, tooth: Int) -> Bool {
 pub spec fn is_sound(marks: [Mark], plan: Plan, tooth: Int) -> Bool {
   every mark in marks {
     aims_at_deadline(mark.predictor, plan, mark.task, mark.degree, tooth)
+      and mark.hurries == is_hurried(plan, mark.task, mark.degree)
   }
 }
 
