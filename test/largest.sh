@@ -59,6 +59,13 @@ simulate tasks trace
 expect_releases degree 359641
 grep -Eq '^degree +358641 ' out
 
+# The same again, but each held-back job hurries into the first of 20,000 versions.
+sed 's/within 720deg/& hurry/' tasks > hurried
+awk 'BEGIN { for (i = 1; i < 20000; i++) print "version v" i " 11us from " i "rpm" }' >> hurried
+simulate hurried trace
+expect_releases degree 359641
+grep -Eq '^degree +only +358642 ' out  # The first job is from rest, so it has that version too.
+
 # The shaft stalls for an hour between two pulses. Then a jolt overtakes thousands of jobs, each of
 # which looks back over the whole stall, to a steeper one.
 {

@@ -20,7 +20,7 @@ expect_text() {
 
 examples=$(dirname "$0")/../examples
 
-# These are the three runs that README.md describes.
+# These are the four runs that README.md describes.
 expect_exit 1 "$PROGRAM" "$examples/truck.tasks" "$examples/hill.csv"
 expect_text out '1700 to 1799'
 
@@ -32,6 +32,11 @@ expect_text out 'No deadline was missed.'
 expect_exit 1 "$PROGRAM" gapped.tasks "$examples/hill.csv"
 expect_text out 'injection   677      59'
 expect_text out '59 deadlines were missed'
+
+sed 's/within 60deg/& hurry/' gapped.tasks > hurried.tasks
+expect_exit 0 "$PROGRAM" hurried.tasks "$examples/hill.csv"
+expect_text out 'injection   677       0'
+expect_text out 'No deadline was missed.'
 
 expect_exit 2 "$PROGRAM" mended.tasks missing
 expect_text err 'no such file or folder'
