@@ -2,7 +2,7 @@
 
 Schedules an invented truck engine's tasks by shaft angle and by time, and reports the speeds and accelerations where they miss their deadlines.
 
-The simulated kernel sees only the crank wheel's tooth pulses. At each release it picks the task's version for the present speed, and looks up in an integer table how soon the shaft could reach the deadline's angle. The earliest deadline runs first.
+The simulated kernel follows the shaft by the crank wheel's tooth pulses. At each release it picks the task's version for the present speed, and looks up in an integer table how soon the shaft could reach the deadline's angle. The earliest deadline runs first.
 
     stet build -o tmp/crank
     tmp/crank examples/truck.tasks examples/hill.csv
@@ -25,6 +25,10 @@ Then add the line `gap 2 at 30deg`, which takes two teeth off the wheel, and it 
     injection   677      59
     rail        339       0
 
+Only two of the six cylinders lose time to the gap. Let just their jobs take the cheapest version, and the truck climbs the hill without a miss again:
+
+    task injection every 120deg at 30deg within 60deg hurry
+
 `--log` also prints each job's release and end. `--rpm-step N` and `--acceleration-step N` set the width of the ranges. The exit code is 0 if no deadline was missed, 1 if any was, 2 for bad input, and 3 if output was lost.
 
 ## The tasks
@@ -41,6 +45,7 @@ Then add the line `gap 2 at 30deg`, which takes two teeth off the wheel, and it 
 
 - `every` is a time, in `ms` or `us`, or a whole angle that divides the 720 degree cycle.
 - `at` is the offset, and defaults to 0. `within` is the deadline, measured from the task's own angle or time, and defaults to the period. An angle deadline is at most 720 degrees, and has to lie beyond the tooth that releases the task.
+- An angle task's line may end with `hurry`, after any `at` and `within` (see Gaps). It's bad input on a timed task, or if it's given twice.
 - Each `version` has a name, a cost and the speed where its band begins. List them from the slowest band up.
 - The file is UTF-8. A line, and any `#` comment on it, ends at an LF, a CR LF or a CR on its own, in any mix.
 
@@ -55,6 +60,10 @@ A place with no tooth gives no pulse, on either turn of the cycle.
 The kernel knows the wheel. It judges each period by its *span*, which is the number of places since the tooth before. An angle is released at the first real tooth at or after it, and its deadline doesn't move.
 
 A job is *held back* if the first place at or after its angle has no tooth. For a wheel with a gap, the report counts each task's held-back jobs, and those of them that were missed or overtaken.
+
+A held-back job of a task with `hurry` *hurries*: it's released with the task's cheapest version by cost, and of equally cheap ones, the last listed. It still counts as held back, and can still miss. No other job's version changes, even at the same pulse, so `hurry` does nothing on a wheel with no gap.
+
+There's one exception, which matters only if a faster band's version costs more than a slower one's. On a trace of one steady speed, no job may get a slower band than that speed's. So the kernel is told that speed before it starts, and a job that hurries takes the cheapest version from that band up.
 
 ## The trace
 
@@ -75,18 +84,19 @@ A missed job is reported with the trace's speed and acceleration at its deadline
 
 Of a whole run, for any wheel, with or without gaps, any tasks and any trace (`run` in src/simulation.stet):
 
-- Each pass of a task's angle is released exactly once, in the tick when the shaft passes the first real tooth at or after that angle. If it never gets past that tooth, the pass isn't released. Any other job belongs to a timed task, and has one of that task's times and the deadline for it.
+- Each pass of a task's angle is released exactly once, in the tick when the shaft passes the first real tooth at or after that angle. If it never gets past that tooth, the pass isn't released. `hurry` changes neither. Any other job belongs to a timed task, and has one of that task's times and the deadline for it.
 - Each job ends once, with the version and cost that it was released with.
 - If the trace stays within the limit from the pulse before a job's release, the shaft is short of that job's due angle at every tick up to its deadline. So a trace that's all within the limit overtakes no job. That includes the first pulse's jobs, even from rest.
 - Each job gets the right verdict for when it ended and the work that it had left. A missed or overtaken job has the time, speed and acceleration that are described above.
 - An overtaken job's acceleration is never below the limit. The range that it's grouped into may begin lower.
-- A gap is never mistaken for slowing down. No job gets the version of a slower band than that of the trace's lowest speed, so none does at a steady speed.
+- A gap is never mistaken for slowing down. At a steady speed, no job gets the version of a slower band than that speed's. On any other trace, only a job that hurries can get a slower band than that of the trace's lowest speed.
+- A job that hurries gets the cheapest version, as described above, and that version's cost. So it never costs more than it would without `hurry` (src/hurrying.stet).
 - The shaft in those rules turns at the trace's speed in every tick (src/trace_motion.stet).
 
 Of the parts:
 
 - The tooth interrupt's deadlines are safe for more than traces: for any motion that gives those pulses, never turns backward, keeps the limit from the pulse before the release, and held the starting speed before time 0 (src/kernel/physics.stet).
-- Both interrupts give a job its own task's version for the measured period and span, and that version's cost. For a timed task, that's the slower of the latest period and the wait for the next pulse.
+- Both interrupts give each job that doesn't hurry its own task's version for the measured period and span, and that version's cost. For a timed task, that's the slower of the latest period and the wait for the next pulse.
 - The scheduler never runs a job while another has an earlier deadline, never idles while one waits, and stops one only at its deadline.
 - Each miss that's passed to the report is counted once, in the row for its speed, acceleration, task and version.
 - Each held-back job that's passed to the report is counted once for its task, and so is its miss. No other job is.
@@ -97,12 +107,13 @@ The proofs begin once the files are read, and stop before anything is printed. A
 
 ## What's only tested
 
-A model that goes a microsecond at a time (src/model.tests) runs random mixes of angle and timed tasks, on wheels with and without gaps, for a few milliseconds each. The program has to give just the same events, and the command the same log, report and exit code. That and other tests cover:
+A model that goes a microsecond at a time (src/model.tests) runs random mixes of angle and timed tasks, on wheels with and without gaps, and with and without `hurry`, for a few milliseconds each. The program has to give just the same events, and the command the same log, report and exit code. That and other tests cover:
 
 - That a timed task is released at every one of its times, and only once.
 - The order of events within a tick, and which of two jobs with equal deadlines runs first.
+- That `hurry` changes no angle job's deadline, and that each job that isn't held back is released just as it would be without it. Random drives are run both ways, and their jobs are compared.
 - That the version for the first pulse, or for a timed task, comes from the right pulses.
-- Reading the files, passing each event to the log and the report, and printing those. That includes which teeth a gap removes, which tasks are refused, each version's counts of jobs, a row's first time and most work left, and whether the trace is said to stay within the limit.
+- Reading the files, passing each event to the log and the report, and printing those. That includes which teeth a gap removes, which tasks hurry, which tasks are refused, each version's counts of jobs, a row's first time and most work left, and whether the trace is said to stay within the limit.
 - That neither the line ends in the file of tasks nor the encoding of a trace's other columns changes the answer.
 - That deadlines aren't needlessly early. Each assumes that the engine gains speed at the limit. Of the time that leaves, a table gives up less than 1%, and the timer's rounding up to a microsecond for each tooth. That holds after a gap too. The model uses the program's tables, so those are compared with the textbook formula.
 - That the interrupts and the scheduler never divide, which a script checks in their machine code if objdump is installed.
