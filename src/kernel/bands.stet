@@ -68,6 +68,7 @@ pub fn cheapest_from(rpm: Rpm, versions: Versions) -> Size {
 
   var cheapest: Size = 0
   for at, version in versions {
+    // A band that the speed has reached rules out all before it, so the search starts again there.
     invariant if at == 0 { cheapest == 0 } else { is_cheapest_from(cheapest, rpm, versions[..at]) }
 
     if version.from_rpm <= rpm or version.cost <= versions[cheapest].cost { cheapest = at }

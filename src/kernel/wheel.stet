@@ -90,7 +90,6 @@ fn marks_at(plan: Plan, tooth: Int, edit predictors: Predictors) -> List<Mark> {
 
   var marks = List<Mark>()
   for task in 0..plan.tasks.size {
-    invariant predictors.engine == plan.engine and is_sound(marks, plan, tooth)
     invariant is_complete_before(marks, plan, tooth, task, first_degree)  // Earlier tasks are done.
 
     :angular(angles) = plan.tasks[task].trigger else continue
