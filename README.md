@@ -84,36 +84,38 @@ A missed job is reported with the trace's speed and acceleration at its deadline
 
 Of a whole run, for any wheel, with or without gaps, any tasks and any trace (`run` in src/simulation.stet):
 
-- Each pass of a task's angle is released exactly once, in the tick when the shaft passes the first real tooth at or after that angle. If it never gets past that tooth, the pass isn't released. `hurry` changes neither. Any other job belongs to a timed task, and has one of that task's times and the deadline for it.
+- Each pass of a task's angle is released exactly once, with or without `hurry`. That happens in the tick (the microsecond) when the shaft passes the first real tooth at or after the angle. If it never gets past that tooth, the pass isn't released.
+- Every other job belongs to a timed task. It's released at one of that task's times, with the right deadline.
 - Each job ends once, with the version and cost that it was released with.
-- If the trace stays within the limit from the pulse before a job's release, the shaft is short of that job's due angle at every tick up to its deadline. So a trace that's all within the limit overtakes no job. That includes the first pulse's jobs, even from rest.
-- Each job gets the right verdict for when it ended and the work that it had left. A missed or overtaken job has the time, speed and acceleration that are described above.
-- An overtaken job's acceleration is never below the limit. The range that it's grouped into may begin lower.
-- A gap is never mistaken for slowing down. At a steady speed, no job gets the version of a slower band than that speed's. On any other trace, only a job that hurries can get a slower band than that of the trace's lowest speed.
-- A job that hurries gets the cheapest version, as described above, and that version's cost. So it never costs more than it would without `hurry` (src/hurrying.stet).
-- The shaft in those rules turns at the trace's speed in every tick (src/trace_motion.stet).
+- An angle job's deadline is never later than the shaft's arrival, if the trace stays within the limit from the pulse before the one that released it. That includes the first pulse's jobs, even from rest. So a trace that's all within the limit overtakes no job.
+- Given when a job ended and the work that it had left, it's rightly called met, missed, overtaken or unfinished. A miss has the time, speed and acceleration that "How a job ends" describes.
+- An overtaken job's acceleration is never below the limit. Its row in the report may begin lower.
+- At a steady speed, a gap is never mistaken for slowing down: no job gets the version of a slower band than that speed's. On any other trace, only a job that hurries can get a slower band than that of the trace's lowest speed.
+- A job that hurries gets its task's cheapest version, or at a steady speed, the cheapest from that speed's band up. It never costs more than it would without `hurry` (src/hurrying.stet).
+- The simulated shaft turns at the trace's speed in every tick (src/trace_motion.stet).
 
-Of the parts:
+Of the parts, each taken by itself:
 
-- The tooth interrupt's deadlines are safe for more than traces: for any motion that gives those pulses, never turns backward, keeps the limit from the pulse before the release, and held the starting speed before time 0 (src/kernel/physics.stet).
-- Both interrupts give each job that doesn't hurry its own task's version for the measured period and span, and that version's cost. For a timed task, that's the slower of the latest period and the wait for the next pulse.
+- The kernel's angle deadlines are safe for any motion of the shaft, even one that no trace could describe. The shaft only has to keep the limit as above, never turn backward, and hold its starting speed before time 0 (src/kernel/physics.stet).
+- A job that doesn't hurry gets its task's version for the speed that the kernel measured, allowing for any gap, and has that version's cost. A timed task gets a slower band if the wait for the next pulse shows that the shaft has slowed to it.
 - The scheduler never runs a job while another has an earlier deadline, never idles while one waits, and stops one only at its deadline.
 - Each miss that's passed to the report is counted once, in the row for its speed, acceleration, task and version.
-- Each held-back job that's passed to the report is counted once for its task, and so is its miss. No other job is.
-- The interrupts never allocate, and nor does adding or running a job. The simulation always makes enough room beforehand.
-- The arithmetic of the shaft's ramps can't overflow.
+- Each held-back job that's passed to the report is counted once for its task, and so is its miss. No other job is counted as held back.
+- The tooth and timer interrupts never allocate memory, and nor does adding or running a job. The simulation always makes enough room beforehand.
+- Working out the shaft's angle and speed between two samples can't overflow.
 
-The proofs begin once the files are read, and stop before anything is printed. Apart from the last line, they're about calls that return, so they don't rule out a panic. That the ramps which were read join up is checked on every run.
+The proofs begin once the files are read, and stop before anything is printed. Apart from the one about overflow, they don't rule out a crash. That each stretch of the trace begins where the one before it ended is checked on every run.
 
 ## What's only tested
 
 A model that goes a microsecond at a time (src/model.tests) runs random mixes of angle and timed tasks, on wheels with and without gaps, and with and without `hurry`, for a few milliseconds each. The program has to give just the same events, and the command the same log, report and exit code. That and other tests cover:
 
+- That no miss goes unreported in a whole run. The scheduler and the verdicts are each proved, but not that the run joins them rightly: that each job ends at the right time with the right work left, and is unfinished only if the trace ended first.
 - That a timed task is released at every one of its times, and only once.
 - The order of events within a tick, and which of two jobs with equal deadlines runs first.
 - That `hurry` changes no angle job's deadline, and that each job that isn't held back is released just as it would be without it. Random drives are run both ways, and their jobs are compared.
-- That the version for the first pulse, or for a timed task, comes from the right pulses.
-- Reading the files, passing each event to the log and the report, and printing those. That includes which teeth a gap removes, which tasks hurry, which tasks are refused, each version's counts of jobs, a row's first time and most work left, and whether the trace is said to stay within the limit.
+- That versions follow a changing speed through a whole run, and come from the right pulses. That includes the first pulse's jobs and the timed tasks.
+- Reading the files, passing each event to the log and the report, printing those, and the exit code. That includes which teeth a gap removes, which tasks hurry, which tasks are refused, each version's counts of jobs, a row's first time and most work left, and whether the trace is said to stay within the limit.
 - That neither the line ends in the file of tasks nor the encoding of a trace's other columns changes the answer.
 - That deadlines aren't needlessly early. Each assumes that the engine gains speed at the limit. Of the time that leaves, a table gives up less than 1%, and the timer's rounding up to a microsecond for each tooth. That holds after a gap too. The model uses the program's tables, so those are compared with the textbook formula.
 - That the interrupts and the scheduler never divide, which a script checks in their machine code if objdump is installed.
