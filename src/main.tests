@@ -692,6 +692,84 @@ test "a job hurries into a slower band, unless the whole trace is steady" with s
   })
 }
 
+test "a later sample doesn't hide the misses of jobs that hurried" with scenarios {
+  tasks = """
+    teeth 60
+    gap 8 at 30deg
+    limit 1500rpm/s
+    task injection every 120deg at 30deg within 60deg hurry
+      version cranking 0.5ms
+      version triple 4.4ms from 400rpm
+      version double 2.9ms from 1600rpm
+      version single 1.5ms from 2100rpm
+    """
+  stdout = """
+    task       version   released  met  missed  overtaken  unfinished
+    injection  cranking         0    0       0          0           0
+    injection  triple         500  500       0          0           0
+    injection  double           0    0       0          0           0
+    injection  single         250    0     250          0           0
+
+    Held back by a gap:
+    task       jobs  misses
+    injection   250     250
+
+    The trace stays within the limit of 1500 rpm/s.
+
+    250 deadlines were missed:
+             rpm    rpm/s  task       version  misses  first at ms  most work left
+    1500 to 1599  0 to 99  injection  single      250        9.990          176 us
+
+    """
+  speeds = "ms,rpm\n0.000,1500\n10000.000,1500\n" + each("", "10001.000,1501\n")
+  expect_run(tasks, speeds, CommandResult { exit_code: 1, stdout })
+}
+
+test "a job hurries from the band that it would have had, as the speed changes" with scenarios {
+  tasks = """
+    teeth 60
+    gap 2 at 30deg
+    limit 20000rpm/s
+    task spark every 360deg at 30deg within 90deg hurry
+      version a 500us from 0rpm
+      version b 1000us from 1200rpm
+      version c 1000us from 1800rpm
+      version d 2000us from 2400rpm
+    """
+  speeds = "ms,rpm\n0.000,1000\n20.000,1000\n45.000,1500\n65.000,1500\n90.000,2000\n"
+    + "100.000,2000\n125.000,2500\n150.000,2500\n160.000,1000\n230.000,1000\n"
+  stdout = """
+    7.000 spark a released for 30 deg, deadline 18.340
+    7.500 spark a met (job of 7.000)
+    55.500 spark c released for 390 deg, deadline 63.615
+    56.500 spark c met (job of 55.500)
+    91.000 spark c released for 750 deg, deadline 97.237
+    92.000 spark c met (job of 91.000)
+    119.163 spark c released for 1110 deg, deadline 124.488
+    120.163 spark c met (job of 119.163)
+    143.300 spark d released for 1470 deg, deadline 148.368
+    145.300 spark d met (job of 143.300)
+    185.750 spark a released for 1830 deg, deadline 197.090
+    186.250 spark a met (job of 185.750)
+
+    task   version  released  met  missed  overtaken  unfinished
+    spark  a               2    2       0          0           0
+    spark  b               0    0       0          0           0
+    spark  c               3    3       0          0           0
+    spark  d               1    1       0          0           0
+
+    Held back by a gap:
+    task   jobs  misses
+    spark     6       0
+
+    The trace stays within the limit of 20000 rpm/s.
+
+    No deadline was missed.
+
+    """
+  expect_run(tasks, speeds, CommandResult { stdout }, options: "--log")
+}
+
 test "a job that hurries is still held back, and can still miss" with scenarios {
   tasks = """
     teeth 60
