@@ -8,12 +8,12 @@ spec fn steady_speed(ramps: Trace) -> Int? {
 
 // `run` claims this of each job that it releases.
 pub spec fn has_right_version(job: Job, plan: Plan, ramps: Trace) -> Bool {
-  if hurries(job, plan) {
-    return has_cheapest_version(job, plan, steady_speed(ramps) else 0)
-  }
-
   is_fast_enough(job, plan, ramps)
-    and plan.tasks[job.task].versions.get(job.version)?.cost == job.cost
+    and if hurries(job, plan) {
+      has_cheapest_version(job, plan, steady_speed(ramps) else 0)
+    } else {
+      plan.tasks[job.task].versions.get(job.version)?.cost == job.cost
+    }
 }
 
 // At a steady speed, no job gets a slower band than that speed's, whether or not it hurries.

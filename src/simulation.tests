@@ -212,7 +212,24 @@ fn jobs_of(drive: Drive) -> List<Job> {
   events_of(drive).filter_map(event => if event is :released(job) { some(job) } else { none })
 }
 
-test "hurry changes nothing but the versions of held-back jobs, and none costs more" (seed: u64) {
+test "adding samples changes no job that was already released" (seed: u64, last_rpm: Rpm) {
+  set_time_limit(120s)
+  drive = Drive.with_hurry(seed)
+  last = Sample { time: drive.samples[drive.samples.size - 1].time + 500, rpm: last_rpm }
+  for start in [drive, drive.at_steady_speed(drive.samples[0].rpm)] {
+    compare_with_shorter_traces(Drive { ..start, samples: start.samples + [last] })
+  }
+}
+
+fn compare_with_shorter_traces(drive: Drive) {
+  jobs = jobs_of(drive)
+  for count in 2..drive.samples.size {
+    expect jobs_of(Drive { ..drive, samples: drive.samples[..count] })
+      == jobs.filter(job => job.released < drive.samples[count - 1].time)
+  }
+}
+
+test "hurry changes only held-back jobs' versions, never to a dearer or slower one" (seed: u64) {
   set_time_limit(120s)
   (calm, hurried) = (Drive.with_gaps(seed), Drive.with_hurry(seed))
   rpm = calm.samples[0].rpm
@@ -238,6 +255,7 @@ fn compare_releases(calm: Drive, hurried: Drive) -> ignorable Int {
     usual = before[index]
     expect Job { ..job, version: usual.version, cost: usual.cost } == usual
     expect job.cost <= usual.cost
+    expect job.version >= usual.version
     is_held_back =
       job.angle is some(angle) and is_gap(calm.plan, (angle * calm.plan.engine.teeth).ceil_div(360))
     expect is_held_back or job == usual
