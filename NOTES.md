@@ -1,7 +1,7 @@
 # Notes
 
 ## Open questions
-- Should a job that hurries be let off rule 10? `hurry` asks for the cheapest version, and that may belong to a slower band: say `c 1ms from 1800rpm` and `d 2ms from 2400rpm`, at a steady 2500 rpm. The ticket doesn't name rule 10, so the rule wins on a trace of one steady speed, and the job gets d. On any other trace it gets c, even from 2500 to 2501 rpm. So the kernel has to be told whether the trace is steady, which a real one couldn't know. Letting such jobs off would end that, and so would keeping them from a slower band on every trace. None of this matters if a task's last version is its cheapest, as in the example truck.
+None.
 
 ## Rules that must always hold
 These hold on any wheel, with or without gaps.
@@ -19,6 +19,9 @@ These hold on any wheel, with or without gaps.
 11. A wheel with no gap gives the same answers as before there were gaps.
 12. `hurry` never changes which jobs are released, when they're released, or their deadlines.
 13. `hurry` never makes a job cost more, and never changes the version of a job that isn't held back.
+14. `hurry` never gives a job a slower band than it would have had without it.
+15. No job gets a slower band than that of the trace's lowest speed.
+16. Adding samples to the end of a trace never changes the version or the deadline of a job that was already released.
 
 ## Other rules
 - The shaft starts at 0 degrees with the kernel already synchronized, and is taken to have held the first sample's speed before that. It never turns backward.
@@ -33,7 +36,6 @@ These hold on any wheel, with or without gaps.
 - A UTF-8 byte-order mark at the start of either file is skipped, even if the rest of a trace is Latin-1.
 - The limit is only on gaining speed, since braking can't make a deadline late.
 - A version is chosen from the latest period, with no hysteresis. A period reaches a band if it's at most 60,000,000 × span ÷ (the band's rpm × places) microseconds, rounded up. So where the timer's rounding leaves the band in doubt, the faster band wins.
-- A held-back job of a task with `hurry` takes the cheapest version, whatever the period. If every sample of the trace has the same speed, it takes the cheapest from that speed's band up, to keep rule 10. Either way, a tie goes to the one listed last.
 - A timed task takes the slower of two bands: that of the latest period, and that of the time since the latest pulse, judged by the span of the pulse that comes next.
 - A job is stopped at its deadline, and has missed even if it would have beaten the real shaft. Finishing exactly on the deadline meets it.
 - A job that the trace's end cuts short is unfinished, however much work it has left. Neither that nor exceeding the limit fails a run that has no miss.

@@ -61,9 +61,7 @@ The kernel knows the wheel. It judges each period by its *span*, which is the nu
 
 A job is *held back* if the first place at or after its angle has no tooth. For a wheel with a gap, the report counts each task's held-back jobs, and those of them that were missed or overtaken.
 
-A held-back job of a task with `hurry` *hurries*: it's released with the task's cheapest version by cost, and of equally cheap ones, the last listed. It still counts as held back, and can still miss. No other job's version changes, even at the same pulse, so `hurry` does nothing on a wheel with no gap.
-
-There's one exception, which matters only if a faster band's version costs more than a slower one's. On a trace of one steady speed, no job may get a slower band than that speed's. So the kernel is told that speed before it starts, and a job that hurries takes the cheapest version from that band up.
+A held-back job of a task with `hurry` *hurries*: it takes the cheapest among the version that it would have had without `hurry` and those of the faster bands. Of equally cheap ones, it takes the last listed. It still counts as held back, and can still miss. No other job's version changes, even at the same pulse, so `hurry` does nothing on a wheel with no gap.
 
 ## The trace
 
@@ -90,8 +88,8 @@ Of a whole run, for any wheel, with or without gaps, any tasks and any trace (`r
 - An angle job's deadline is never later than the shaft's arrival, if the trace stays within the limit from the pulse before the one that released it. That includes the first pulse's jobs, even from rest. So a trace that's all within the limit overtakes no job.
 - Given when a job ended and the work that it had left, it's rightly called met, missed, overtaken or unfinished. A miss has the time, speed and acceleration that "How a job ends" describes.
 - An overtaken job's acceleration is never below the limit. Its row in the report may begin lower.
-- At a steady speed, a gap is never mistaken for slowing down: no job gets the version of a slower band than that speed's. On any other trace, only a job that hurries can get a slower band than that of the trace's lowest speed.
-- A job that hurries gets its task's cheapest version, or at a steady speed, the cheapest from that speed's band up. It never costs more than it would without `hurry` (src/hurrying.stet).
+- No job gets the version of a slower band than that of the trace's lowest speed, whether or not it hurries. So at a steady speed, a gap is never mistaken for slowing down.
+- An angle job's version comes from the period between the pulse that released it and the one before. A job that hurries gets the cheapest among the version that it would have had without `hurry` and those of the faster bands. So it never gets a slower band, and never costs more (src/hurrying.stet).
 - The simulated shaft turns at the trace's speed in every tick (src/trace_motion.stet).
 
 Of the parts, each taken by itself:
@@ -114,7 +112,9 @@ A model that goes a microsecond at a time (src/model.tests) runs random mixes of
 - That a timed task is released at every one of its times, and only once.
 - The order of events within a tick, and which of two jobs with equal deadlines runs first.
 - That `hurry` changes no angle job's deadline, and that each job that isn't held back is released just as it would be without it. Random drives are run both ways, and their jobs are compared.
-- That versions follow a changing speed through a whole run, and come from the right pulses. That includes the first pulse's jobs and the timed tasks.
+- That a timed task's versions follow a changing speed through a whole run, and come from the right pulses.
+- That the first pulse's period is rightly worked out from the first sample's speed.
+- That adding samples to the end of a trace changes no job that was already released. Random drives are compared with each shorter trace.
 - Reading the files, passing each event to the log and the report, printing those, and the exit code. That includes which teeth a gap removes, which tasks hurry, which tasks are refused, each version's counts of jobs, a row's first time and most work left, and whether the trace is said to stay within the limit.
 - That neither the line ends in the file of tasks nor the encoding of a trace's other columns changes the answer.
 - That deadlines aren't needlessly early. Each assumes that the engine gains speed at the limit. Of the time that leaves, a table gives up less than 1%, and the timer's rounding up to a microsecond for each tooth. That holds after a gap too. The model uses the program's tables, so those are compared with the textbook formula.

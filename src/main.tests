@@ -681,14 +681,14 @@ test "the cheapest version goes by cost, and a tie goes to the last" with scenar
   expect_run(uneven_costs, "ms,rpm\n0.000,1000\n125.000,1000\n", CommandResult { stdout })
 }
 
-test "a job hurries into a slower band, unless the whole trace is steady" with scenarios {
-  (last_rpm, version) = each((2500, "d"), (2501, "c"), (2499, "c"))
+test "no job hurries into a slower band, whether or not the whole trace is steady" with scenarios {
+  last_rpm = each(2500, 2501, 2499)
   with_tool(() => {
     write_file("uneven", uneven_costs)
     write_file("trace", "ms,rpm\n0,2500\n30,2500\n40,{last_rpm}\n")
     log = run_command("uneven trace --log").stdout
     expect log.contains("spark d released for 170 deg")
-    expect log.contains("spark {version} released for 350 deg")
+    expect log.contains("spark d released for 350 deg")
   })
 }
 

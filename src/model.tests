@@ -54,7 +54,6 @@ data OpenJob { job: Job, work_left: Int, pass: Pass?, arrival: Conditions? = non
 type Model {
   plan: Plan,
   shaft: SlowShaft,
-  steady_rpm: Int?,
   last_pulse: Int,
   period: Int,
   span: Int,
@@ -85,21 +84,7 @@ pub fn simulate_slowly(plan: Plan, samples: [Sample]) -> List<Event> {
     (60_000_000 * span).ceil_div(teeth_per_minute)
   }
 
-  steady_rpm: Int? = if samples.all(each => each.rpm == samples[0].rpm) {
-    samples[0].rpm
-  } else {
-    none
-  }
-
-  var model = Model {
-    plan,
-    shaft: SlowShaft(samples),
-    steady_rpm,
-    last_pulse: -period,
-    period,
-    span,
-  }
-
+  var model = Model { plan, shaft: SlowShaft(samples), last_pulse: -period, period, span }
   end = samples[samples.size - 1].time
   for now in 0..end {
     if model.shaft.is_past_after(now, model.tooth, plan.engine.teeth) {
@@ -131,7 +116,8 @@ fn Model.release_angle_tasks(edit self, now: Int) {
       due = angle + angles.deadline
       allowed = @predict(due * teeth - @tooth * 360)
       hurries = angles.hurries and is_gap(@plan, (angle * teeth + 359) / 360)
-      version = if hurries { @cheapest(task) } else { @band(task, @period, @span) }
+      usual = @band(task, @period, @span)
+      version = if hurries { @cheapest(task, usual) } else { usual }
       job = @job(task, now, version, allowed)
       @release(Job { ..job, angle }, Pass { due_degree: due, earlier_pulse })
     }
@@ -165,12 +151,11 @@ fn Model.band(self, task: Size, period: Int, span: Int) -> Size {
   }) else panic("the first band begins at rest")
 }
 
-// Returns the last of the cheapest versions. A steady speed rules out the bands below its own.
-fn Model.cheapest(self, task: Size) -> Size {
+// Returns the last of the cheapest, among the usual version and those of the faster bands.
+fn Model.cheapest(self, task: Size, usual: Size) -> Size {
   versions = @plan.tasks[task].versions
-  ruled_out = versions[1..].count(next => @steady_rpm is some(rpm) and next.from_rpm <= rpm)
-  least = versions[ruled_out..].map(each => each.cost).min()
-  versions.find_last_where(each => each.cost == least) else panic("the last is never ruled out")
+  least = versions[usual..].map(each => each.cost).min()
+  versions.find_last_where(each => each.cost == least) else panic("there's the usual one at least")
 }
 
 fn Model.job(self, task: Size, now: Int, version: Size, allowed: Int) -> Job {

@@ -1,7 +1,7 @@
 // Drives the kernel with the shaft's pulses, and judges each job against the real shaft.
 import ./engine { Engine, first_tooth_from, last_tooth_before, place_for, steps_per_tooth }
-import ./kernel/bands { Timing, reaches }
-import ./kernel/crank { Crank, has_cheapest_version, hurries, next_tooth_is_real }
+import ./kernel/bands { Timing, is_cheapest_from, period_at, reaches }
+import ./kernel/crank { Crank, hurries, next_tooth_is_real, suits_pulse }
 import ./kernel/predictor {
   Motion, gains_little, is_past, is_within_limit, never_reverses, passes, speed, starts_at,
 }
@@ -53,12 +53,12 @@ pub fn run<E>(plan: Plan, ramps: Trace, observe: fn(Event) fails E) -> ignorable
 
   // Each verdict is right, and within the limit no deadline is later than the shaft's arrival. No
   // overtaken job is blamed on an acceleration below the limit. A gap is never mistaken for
-  // slowing down, and hurrying never costs more.
+  // slowing down, and no job hurries into a slower band or a dearer version.
   claim if succeeds {
     every event in result { is_right_event(event, plan, ramps) }
   }
 
-  var crank = Crank(plan, ramps[0].from_rpm, hurry_floor(ramps))
+  var crank = Crank(plan, ramps[0].from_rpm)
   var timer = Timer(plan), scheduler = Scheduler()
   var sensor = Sensor {}, released = crank.job_buffer(), history: History = proof_only([])
   peaks = Peaks(ramps)
@@ -67,11 +67,11 @@ pub fn run<E>(plan: Plan, ramps: Trace, observe: fn(Event) fails E) -> ignorable
   proof shaft_is_a_motion(ramps, plan.engine)
   loop {
     invariant crank.plan == plan
-      and crank.hurry_floor == (steady_speed(ramps) else 0)
       and timer.is_for(plan)
       and is_next_pulse(pulse, sensor, crank, ramps)
     invariant crank.fits_in(released) and released.capacity() >= 1  // No interrupt has to grow it.
     invariant shows_least_speed(crank.timing, ramps, plan.engine)
+    invariant is_pulse_before(crank.last_pulse, crank.next_tooth(), ramps, plan.engine)
     invariant has_released(history, plan, crank.next_tooth())
     invariant accounts_for(history, scheduler, plan, ramps)  // No job has been lost.
 
@@ -91,6 +91,10 @@ pub fn run<E>(plan: Plan, ramps: Trace, observe: fn(Event) fails E) -> ignorable
       prove shows_least_speed(crank.timing, ramps, plan.engine)
       prove every job in released.items() { is_right_job(job, plan, ramps) } by {
         pulse_releases_right_job(job, plan, ramps, tooth)
+      }
+
+      prove every job in released.items() { has_right_version(job, plan, ramps) } by {
+        pulse_gives_right_version(job, plan, ramps, tooth, crank.timing)
       }
 
       pulse = sensor.next_pulse(plan, ramps) else end
@@ -121,15 +125,6 @@ pub fn run<E>(plan: Plan, ramps: Trace, observe: fn(Event) fails E) -> ignorable
   }
 
   history
-}
-
-// On a trace of one steady speed, no job may get a slower band than that speed's, even if it's
-// cheaper. On any other, a job that hurries may get any version.
-fn hurry_floor(ramps: Trace) -> Rpm {
-  claim result == (steady_speed(ramps) else 0)
-
-  rpm = ramps[0].from_rpm
-  if ramps.all(ramp => ramp.to_rpm == rpm) { rpm } else { 0 }
 }
 
 // These helpers are inline because calling them adds 5% to the instructions of a run.

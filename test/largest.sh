@@ -59,12 +59,21 @@ simulate tasks trace
 expect_releases degree 359641
 grep -Eq '^degree +358641 ' out
 
-# The same again, but each held-back job hurries into the first of 20,000 versions.
+# The same again with hurry, and 20,000 versions. The first is the cheapest, but its band is too slow
+# for any job but the one from rest.
 sed 's/within 720deg/& hurry/' tasks > hurried
 awk 'BEGIN { for (i = 1; i < 20000; i++) print "version v" i " 11us from " i "rpm" }' >> hurried
 simulate hurried trace
 expect_releases degree 359641
-grep -Eq '^degree +only +358642 ' out  # The first job is from rest, so it has that version too.
+grep -Eq '^degree +only +1 ' out
+grep -Eq '^degree +v19999 +359640 ' out
+
+# At half the speed, each held-back job hurries past 10,000 bands, to a version that's as cheap.
+echo 'version top 10us from 20000rpm' >> hurried
+printf 'ms,rpm\n0,0\n0.001,10000\n6000,10000\n6000.001,0\n' > trace
+"$PROGRAM" hurried trace > out  # A degree takes over 16 us, so no job misses.
+expect_releases degree 359641
+grep -Eq '^degree +top +358641 ' out
 
 # The shaft stalls for an hour between two pulses. Then a jolt overtakes thousands of jobs, each of
 # which looks back over the whole stall, to a steeper one.

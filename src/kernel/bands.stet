@@ -1,6 +1,6 @@
 // Chooses a task's version. An interrupt only multiplies and compares, whatever the span.
 import /src/engine { Span, Teeth }
-import /src/plan { Rpm, Version, Versions }
+import /src/plan { Rpm, Versions }
 import ./predictor { Period }
 
 const ticks_per_minute = 60_000_000
@@ -62,19 +62,21 @@ pub fn Bands.version_for(self, timing: Timing) -> Size {
   @speeds.count(speed => Int(speed) * ticks < ticks_per_minute * timing.span)
 }
 
-// Returns the position of the cheapest version from this speed's band up. A tie goes to the last.
-pub fn cheapest_from(rpm: Rpm, versions: Versions) -> Size {
-  claim is_cheapest_from(result, rpm, versions)
+// Returns, for each band, the position of the cheapest version from that band up. A tie goes to the
+// last.
+pub fn cheapest_by_band(versions: Versions) -> List<Size> {
+  claim is_cheapest_by_band(result, versions)
 
-  var cheapest: Size = 0
-  for at, version in versions {
-    // A band that the speed has reached rules out all before it, so the search starts again there.
-    invariant if at == 0 { cheapest == 0 } else { is_cheapest_from(cheapest, rpm, versions[..at]) }
+  var cheapest: Size = versions.size - 1, by_band = List.filled(versions.size, cheapest)
+  for band, version in reverse versions {
+    invariant is_cheapest_from(cheapest, min(band, versions.size - 1), versions)
+    invariant every done in band..versions.size { is_cheapest_from(by_band[done], done, versions) }
 
-    if version.from_rpm <= rpm or version.cost <= versions[cheapest].cost { cheapest = at }
+    if version.cost < versions[cheapest].cost { cheapest = band }
+    by_band[band] = cheapest
   }
 
-  cheapest
+  by_band
 }
 
 pub spec fn reaches(timing: Timing, rpm: Rpm, teeth: Teeth) -> Bool {
@@ -87,22 +89,16 @@ pub spec fn is_version_for(version: Int, versions: Versions, teeth: Teeth, timin
     and every at, each in versions { (at <= version) == reaches(timing, each.from_rpm, teeth) }
 }
 
-// The version's band is that of this speed, or a faster one.
-pub spec fn is_band_from(version: Int, rpm: Int, versions: [Version]) -> Bool {
-  every at, each in versions { at <= version or each.from_rpm > rpm }
+// Of the versions from this band up, none is cheaper, and no later one is as cheap.
+pub spec fn is_cheapest_from(version: Int, band: Int, versions: Versions) -> Bool {
+  0 <= band <= version < versions.size
+    and every at in band..version { versions[version].cost <= versions[at].cost }
+    and every at in version + 1..versions.size { versions[version].cost < versions[at].cost }
 }
 
-// Of the versions from this speed's band up, none is cheaper, and no later one is as cheap.
-pub spec fn is_cheapest_from(version: Int, rpm: Int, versions: [Version]) -> Bool {
-  0 <= version < versions.size
-    and is_band_from(version, rpm, versions)
-    and every at, each in versions {
-      if at > version {
-        versions[version].cost < each.cost
-      } else {
-        versions[version].cost <= each.cost or not is_band_from(at, rpm, versions)
-      }
-    }
+pub spec fn is_cheapest_by_band(by_band: [Size], versions: Versions) -> Bool {
+  by_band.size == versions.size
+    and every band, version in by_band { is_cheapest_from(version, band, versions) }
 }
 
 pub proof fn version_suits_timing(bands: Bands, versions: Versions, teeth: Teeth, timing: Timing) {

@@ -50,6 +50,5 @@ test "the cheapest version goes by cost, is the last of a tie, and isn't of a sl
   versions = [(0, 2), (1000, 1), (2000, 1), (3000, 4), (4000, 3), (5000, 5)].map(
     ((from_rpm, cost)) => Version { name: "v", cost, from_rpm }
   )
-  expect [0, 1000, 2999, 3000, 4999, 5000].map(rpm => cheapest_from(rpm, versions))
-    == [2, 2, 2, 4, 4, 5]
+  expect cheapest_by_band(versions) == [2, 2, 2, 4, 4, 5]
 }

@@ -7,7 +7,8 @@ import /src/engine {
 }
 import /src/plan { Plan, Rpm }
 import ./bands {
-  Bands, Timing, cheapest_from, is_cheapest_from, is_version_for, period_at, reaches, slower,
+  Bands, Timing, cheapest_by_band, is_cheapest_by_band, is_cheapest_from, is_version_for, period_at,
+  reaches, slower,
 }
 import ./buffer { Buffer }
 import ./predictor { Motion, Period, is_past, is_within_limit, never_reverses, passes, starts_at }
@@ -21,9 +22,8 @@ pub type Crank {
   marks: List<List<Mark>>,
   spans_after: List<Span>,  // This says how far the next tooth is from each place.
   bands: List<Bands>,
-  pub readonly hurry_floor: Rpm,  // Only claims read this.
-  cheapest: List<Size>,           // This is each task's version for a job that hurries.
-  tooth: Size = 0,                // This is the place of the tooth that comes next.
+  cheapest: List<List<Size>>,  // This has the version for a job that hurries, by task and band.
+  tooth: Size = 0,             // This is the place of the tooth that comes next.
   next_span: Span,
   cycle: Size = 0,
   pub readonly last_pulse: Int,
@@ -43,8 +43,8 @@ pub type Crank {
   claim @bands.size == @plan.tasks.size
   claim every task, each in @bands { each.is_for(@plan.tasks[task].versions, @plan.engine.teeth) }
   claim @cheapest.size == @plan.tasks.size
-  claim every task, version in @cheapest {
-    is_cheapest_from(version, @hurry_floor, @plan.tasks[task].versions)
+  claim every task, by_band in @cheapest {
+    is_cheapest_by_band(by_band, @plan.tasks[task].versions)
   }
 
 pub spec fn Crank.next_tooth(self) -> Int { @cycle * 2 * @plan.engine.teeth + @tooth }
@@ -97,19 +97,29 @@ pub spec fn hurries(job: Job, plan: Plan) -> Bool {
   job.angle is some(angle) and is_hurried(plan, job.task, angle)
 }
 
-// The job has its own task's cheapest version from this speed's band up, and that version's cost.
-pub spec fn has_cheapest_version(job: Job, plan: Plan, rpm: Int) -> Bool {
-  job.task < plan.tasks.size
-    and is_cheapest_from(job.version, rpm, plan.tasks[job.task].versions)
-    and job.cost == plan.tasks[job.task].versions[job.version].cost
+// The job has its own task's cheapest version from this timing's band up, and that version's cost.
+pub spec fn has_cheapest_version(job: Job, plan: Plan, timing: Timing) -> Bool {
+  task = plan.tasks.get(job.task) else return false
+  task.versions.get(job.version)?.cost == job.cost and any band in 0..task.versions.size {
+    is_version_for(band, task.versions, plan.engine.teeth, timing)
+      and is_cheapest_from(job.version, band, task.versions)
+  }
 }
 
-// The shaft is just reaching 0 degrees, and has held `rpm` since the tooth before. No job will
-// hurry into a slower band than that of `hurry_floor`.
-pub fn Crank.new(plan: Plan, rpm: Rpm, hurry_floor: Rpm = 0) -> Crank {
+// The job has the version that a pulse with this timing should give it.
+pub spec fn suits_pulse(job: Job, plan: Plan, timing: Timing) -> Bool {
+  if hurries(job, plan) {
+    has_cheapest_version(job, plan, timing)
+  } else {
+    has_version_for(job, plan, timing)
+  }
+}
+
+// The shaft is just reaching 0 degrees, and has held `rpm` since the tooth before.
+pub fn Crank.new(plan: Plan, rpm: Rpm) -> Crank {
   claim result.plan == plan, result.next_tooth() == 0, result.last_pulse < 0
   claim result.is_wait_at(result.timing, 0)
-  claim result.hurry_floor == hurry_floor
+  claim result.timing.period == period_at(rpm, plan.engine.teeth, result.timing.span)
   claim every band: Rpm {
     if band <= rpm { reaches(result.timing, band, plan.engine.teeth) }
   } by {
@@ -131,8 +141,7 @@ pub fn Crank.new(plan: Plan, rpm: Rpm, hurry_floor: Rpm = 0) -> Crank {
       place => 1 + plan.engine.places_to_tooth(place + 1),
     ),
     bands: plan.tasks.map(task => Bands(task.versions, plan.engine.teeth)),
-    hurry_floor,
-    cheapest: plan.tasks.map(task => cheapest_from(hurry_floor, task.versions)),
+    cheapest: plan.tasks.map(task => cheapest_by_band(task.versions)),
     next_span: span,
     last_pulse: -period,
     timing: Timing { period, span },
@@ -158,16 +167,10 @@ pub fn Crank.on_pulse(edit self, now: Int, edit released: Buffer<Job>) {
   require now > @last_pulse
   claim never allocates
   claim @fits_in(released), released.capacity() == (old released).capacity()
-  claim @plan == old @plan, @last_pulse == now, @hurry_floor == old @hurry_floor
+  claim @plan == old @plan, @last_pulse == now
   claim @next_tooth() == first_tooth_from(@plan.engine, (old self).next_tooth() + 1)
   claim (old self).is_wait_at(@timing, now)
-  claim every job in released.items() {
-    if hurries(job, @plan) {
-      has_cheapest_version(job, @plan, @hurry_floor)
-    } else {
-      has_version_for(job, @plan, @timing)
-    }
-  }
+  claim every job in released.items() { suits_pulse(job, @plan, @timing) }
 
   claim every job in released.items() {
     job.released == now <= job.deadline and job.angle is not none
@@ -207,12 +210,8 @@ pub fn Crank.on_pulse(edit self, now: Int, edit released: Buffer<Job>) {
 
     angle = @cycle * degrees_per_cycle + mark.degree
     if angle < 0 { continue }  // The shaft was already past it at the start.
-    version = if mark.hurries {
-      @cheapest[mark.task]
-    } else {
-      @bands[mark.task].version_for(timing)
-    }
-
+    band = @bands[mark.task].version_for(timing)
+    version = if mark.hurries { @cheapest[mark.task][band] } else { band }
     proof mark_hurries_in_every_cycle(@plan, mark, @cycle)
     proof bands.version_suits_timing(
       @bands[mark.task],
