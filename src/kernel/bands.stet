@@ -59,7 +59,7 @@ pub fn Bands.version_for(self, timing: Timing) -> Size {
   // Timestamps are rounded down, so the span took longer than a tick less than its period. A period
   // that's longer than the one at rest has the same band, and could overflow.
   ticks = min(timing.period, period_at_rest) - 1
-  @speeds.count(speed => Int(speed) * ticks < ticks_per_minute * timing.span)
+  @speeds.partition_point(speed => Int(speed) * ticks < ticks_per_minute * timing.span)
 }
 
 // Returns, for each band, the position of the cheapest version from that band up. A tie goes to the
@@ -115,6 +115,8 @@ pub proof fn version_suits_timing(bands: Bands, versions: Versions, teeth: Teeth
   prove every each in versions {
     reaches(timing, each.from_rpm, teeth)
       == (each.from_rpm * teeth * ticks < ticks_per_minute * timing.span)
+  } by {
+    reaching_needs_no_division(timing, each.from_rpm, teeth)
   }
 }
 
@@ -145,11 +147,7 @@ proof fn low_speeds_come_first(speeds: [u32], ticks: Int, span: Span) {
   require every at in 1..speeds.size { speeds[at - 1] <= speeds[at] }
   claim every at, speed in speeds {
     (Int(speed) * ticks < ticks_per_minute * span)
-      == (at < speeds.count(each => Int(each) * ticks < ticks_per_minute * span))
-  }
-
-  if speeds.size > 0 {
-    low_speeds_come_first(speeds[..speeds.size - 1], ticks, span)
+      == (at < speeds.partition_point(each => Int(each) * ticks < ticks_per_minute * span))
   }
 }
 
