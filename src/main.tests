@@ -298,6 +298,45 @@ test "neither a hopeless job that's cut short nor exceeding the limit fails a ru
   )
 }
 
+const triple = "task injection every 120deg at 30deg within 45deg\n  version triple 4.4ms\n"
+
+test "two ditto marks are refused, and so is a note of several lines" with scenarios {
+  tasks = "teeth 60\nlimit 1500rpm/s\n{triple}"
+  expect_run(
+    tasks,
+    "ms,rpm,note\n0,1000,flat\n1000,1000,\"\n2000,1750,\"\n3000,1000,easing\n",
+    refusal("trace:3: a quote isn't closed"),
+  )
+  expect_run(
+    tasks,
+    "note,ms,rpm\r\n\r\n\"flat, dry\",0,1000\r\n\"foot of\r\nthe hill\",1000,1000\r\n"
+      + "easing,2000,1000\r\n",
+    refusal("trace:4: a quote isn't closed"),
+  )
+}
+
+test "quotes that close on their line hide no sample" with scenarios {
+  stdout = """
+    task       version  released  met  missed  overtaken  unfinished
+    injection  triple        188  174      14          0           0
+
+    The trace stays within the limit of 1500 rpm/s.
+
+    14 deadlines were missed:
+             rpm         rpm/s  task       version  misses  first at ms  most work left
+    1600 to 1699  -800 to -701  injection  triple        2     2068.119            8 us
+    1600 to 1699    700 to 799  injection  triple        1     1928.884            8 us
+    1700 to 1799  -800 to -701  injection  triple        5     2009.994          127 us
+    1700 to 1799    700 to 799  injection  triple        6     1940.635          127 us
+
+    """
+  expect_run(
+    "teeth 60\nlimit 1500rpm/s\n\u{c}\n# The\tcylinders\n{triple}",
+    "ms,rpm,note\n0,1000,\"flat, dry\"\n1000,1000,\"\"\"\"\n2000,1750,\"\"\"\"\n3000,1000,easing",
+    CommandResult { exit_code: 1, stdout },
+  )
+}
+
 const degree_sign: [u8] = [0xb0]  // This is Latin-1.
 
 test "a trace runs the same with a column whose heading isn't UTF-8" with scenarios {
