@@ -48,6 +48,41 @@ fn cells_of(others: [Other], row: Int) -> List<Text> {
   others.map(other => "{if row == 0 { other.heading } else { other.cell }}")
 }
 
+table Note | cell: Str         | is_whole: Bool {
+  plain    | "flat"            | true
+  empty    | `""`              | true
+  quoted   | `"flat, ""dry"""` | true
+  with_cr  | "\"flat\rdry\""   | true
+  ditto    | `"`               | false
+  opening  | `"foot ""of""`    | false
+  closing  | `the hill"`       | false
+}
+
+data Row { note: Note, follows_blank: Bool, ends_in_cr: Bool }
+
+test "each line is one sample, unless the first with a stray quote is refused" (
+  first: [Row; 3],
+  rest: List<Row>,
+) {
+  column = each(0..3)
+  var text = "", times = List<Int>(), bad_line: Int? = none
+  for index, row in first[..] + rest {
+    var cells: List<Text> = if index == 0 { ["ms", "rpm"] } else { ["{index - 1}", "600"] }
+    cells.insert(column, row.note.cell)
+    end: Str = if row.ends_in_cr { "\r\n" } else { "\n" }
+    if row.follows_blank { text.add(end) }
+    text.add(cells.join(",") + end)
+    if index > 1 { times.push((index - 1) * 1000) }
+    if not row.note.is_whole { bad_line = bad_line else text.count("\n") }
+  }
+
+  if bad_line is some(line) {
+    expect complaint(text).cut(':').0 == "{line}"
+  } else {
+    expect parse(text).map(ramp => ramp.end) == times
+  }
+}
+
 test "a second column of times or speeds is refused" {
   expect complaint("ms,rpm,{each("ms", " ms", "rpm", "rpm ")}\n0,5,0\n1,5,1")
     == "1: two columns have the same name"
