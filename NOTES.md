@@ -22,6 +22,7 @@ These hold on any wheel, with or without gaps.
 14. `hurry` never gives a job a slower band than it would have had without it.
 15. No job gets a slower band than that of the trace's lowest speed.
 16. Adding samples to the end of a trace never changes the version or the deadline of a job that was already released.
+17. In a trace that's accepted, every line after the header that isn't blank is one sample.
 
 ## Other rules
 - The shaft starts at 0 degrees with the kernel already synchronized, and is taken to have held the first sample's speed before that. It never turns backward.

@@ -67,6 +67,8 @@ A held-back job of a task with `hurry` *hurries*: it takes the cheapest among th
 
 A CSV file with the columns `ms` and `rpm`, and any others that you like. The others may hold UTF-8, Latin-1 or other bytes that aren't UTF-8, but such a byte in a time or a speed is bad input. Times rise from 0 to at most ten million seconds, with up to three decimals. Speeds are whole numbers up to 20,000, and change evenly from one sample to the next.
 
+A quoted cell must close on the line where it opens, in any column and in the header too. Otherwise it's bad input, since a note of several lines can't be told from two ditto marks with samples between them.
+
 ## How a job ends
 
 | | |
@@ -116,6 +118,7 @@ A model that goes a microsecond at a time (src/model.tests) runs random mixes of
 - That the first pulse's period is rightly worked out from the first sample's speed.
 - That adding samples to the end of a trace changes no job that was already released. Random drives are compared with each shorter trace.
 - Reading the files, passing each event to the log and the report, printing those, and the exit code. That includes which teeth a gap removes, which tasks hurry, which tasks are refused, each version's counts of jobs, a row's first time and most work left, and whether the trace is said to stay within the limit.
+- That each line of a trace after the header is one sample, unless it's blank or the trace is refused.
 - That neither the line ends in the file of tasks nor the encoding of a trace's other columns changes the answer.
 - That deadlines aren't needlessly early. Each assumes that the engine gains speed at the limit. Of the time that leaves, a table gives up less than 1%, and the timer's rounding up to a microsecond for each tooth. That holds after a gap too. The model uses the program's tables, so those are compared with the textbook formula.
 - That the interrupts and the scheduler never divide, which a script checks in their machine code if objdump is installed.

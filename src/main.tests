@@ -372,7 +372,7 @@ fn Note.written(self, is_utf8: Bool) -> List<u8> {
     if is_utf8 { letters.extend("{Char(code)}") } else { letters.push(code) }
   }
 
-  if @is_quoted { concat(["\"", letters, ",\n", letters, "\""]) } else { letters }
+  if @is_quoted { concat(["\"", letters, ",", letters, "\""]) } else { letters }
 }
 
 test "other columns change nothing, whether they're in UTF-8 or Latin-1" (notes: [[Note; 3]; 3])

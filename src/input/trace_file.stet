@@ -79,9 +79,10 @@ fn each_sample(text: Str, handle: fn(Int, Micros, Rpm) fails Mistake) {
         handle(reader.line, time, sample.rpm)
       }
     }
-  }
 
-  if reader.end() is :invalid(kind) { fail csv.ParseError { line: reader.error_line(), kind } }
+    // A row ends with its line, or two stray quotes would hide the samples between them.
+    if reader.end() is :invalid(kind) { fail csv.ParseError { line: reader.error_line(), kind } }
+  }
 }
 
 fn check_header(reader: csv.LineReader) {

@@ -25,7 +25,7 @@ table Other | heading: Str | cell: Str {
   spaced    | " temp "     | " 91.5"
   unnamed   | ""           | ""
   lookalike | "RPM"        | "-1"
-  note      | `"ms, rpm"`  | "\"up, \"\"steep\"\"\n\n5,5\""
+  note      | `"ms, rpm"`  | `"up, ""steep"" 5,5"`
 }
 
 test "other columns change nothing, whatever they're called and wherever they are" (
@@ -89,7 +89,7 @@ test "a second column of times or speeds is refused" {
 }
 
 test "mistakes in the rows are placed by line" {
-  start = "ms,rpm,note\n\n0,5,\"a\nb\"\n"
+  start = "ms,rpm,note\n\n0,5,\"a,b\"\n\n"
   expect complaint(start + "0,5,") == "5: each sample must be later than the one before"
   expect complaint(start + "1,5,\"c\n2,5,") == "5: a quote isn't closed"
   expect complaint(start + "1,5,c\r2,5,") == "5: a CR isn't followed by an LF"
