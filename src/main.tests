@@ -183,6 +183,20 @@ test "a task is run after a comment that ends in a lone CR" with scenarios {
   expect_run(tasks, steady, CommandResult { exit_code: 1, stdout })
 }
 
+test "a comment that could hide a task is refused" with scenarios {
+  start = "teeth 60\nlimit 1500rpm/s\ntask a every 10ms\n  version only 1ms"
+  expect_run(
+    "{start}\n# heavy\u{c}task b every 10ms\u{c}  version only 20ms\n",
+    steady,
+    refusal("tasks:5: a comment can't hold U+000C, which may look like a line end"),
+  )
+  expect_run(
+    "\u{c}\n{start}  # light\u{2028}\n",
+    steady,
+    refusal("tasks:5: a comment can't hold U+2028, which may look like a line end"),
+  )
+}
+
 test "each kind of line end counts as one line" with scenarios {
   expect_run(
     "teeth 60\r\nlimit 1500rpm/s # on a hill\r\rtask a every 10ms\n  version only 0ms\r",
