@@ -75,6 +75,42 @@ fn add_line(edit text: Text, line: Str, end: LineEnd) {
   text.add(if would_join { " \n" } else { line + end.text })
 }
 
+// Apart from LF and CR, these are all the characters at which Unicode has to break a line.
+const other_breaks = "\u{b}\u{c}\u{85}\u{2028}\u{2029}"
+
+test "no line break hides a task in a comment, and no other character ends one" {
+  set_time_limit(120s)
+  for code in 0..0x2100 {
+    char = Char.of(u32(code)) else panic("these are below the surrogates")
+    text = "{whole}\n# heavy{char}task b every 1ms{char}version v 1us"
+    if char is '\n' | '\r' {
+      expect parse(text).tasks.map(task => task.name) == ["fuel", "pedal", "b"]
+    } else if other_breaks.contains("{char}") {
+      expect complaint(text).starts_with("10: a comment can't hold")
+    } else {
+      expect parse(text) == parse(whole)
+    }
+  }
+}
+
+test "such a break is refused anywhere in a comment, on any line" {
+  mark = each(other_breaks.char_list())
+  comment = each("#{mark}", "#{mark} é", "# é # {mark}")
+  for index in 0..9 {
+    var lines: List<Text> = whole.lines().map(line => "{line}")
+    lines[index].add(comment)
+    for end in LineEnd.all {
+      expect complaint(lines.join(end.text)).starts_with("{index + 1}: a comment can't hold")
+    }
+  }
+}
+
+test "outside a comment, a form feed is a space, and the other breaks are part of a word" {
+  expect complaint("\u{c}teeth\u{c}6\u{c}# six\nteeth 6") == "2: the teeth were already given"
+  expect complaint("teeth{each("\u{b}", "\u{85}", "\u{2028}", "\u{2029}")}6")
+    == "1: a line must begin with teeth, gap, limit, task or version"
+}
+
 test "the offset defaults to 0, and the deadline to the period" {
   expect trigger_of("every 90deg") == :angular(Angles { period: 90, offset: 0, deadline: 90 })
   expect trigger_of("every 9us at 2us") == :timed(Times { period: 9, offset: 2, deadline: 9 })
