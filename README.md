@@ -47,7 +47,8 @@ Only two of the six cylinders lose time to the gap. Let just their jobs take the
 - `at` is the offset, and defaults to 0. `within` is the deadline, measured from the task's own angle or time, and defaults to the period. An angle deadline is at most 720 degrees, and has to lie beyond the tooth that releases the task.
 - An angle task's line may end with `hurry`, after any `at` and `within` (see Gaps). It's bad input on a timed task, or if it's given twice.
 - Each `version` has a name, a cost and the speed where its band begins. List them from the slowest band up.
-- The file is UTF-8. A line, and any `#` comment on it, ends at an LF, a CR LF or a CR on its own, in any mix.
+- The file is UTF-8. A line, and any `#` comment on it, ends at an LF, a CR LF or a CR on its own, in any mix. Nothing else ends a line.
+- A comment that holds a form feed, a vertical tab, U+0085, U+2028 or U+2029 is bad input, even if nothing follows that character. Some editors show those as line ends, so they could hide a task.
 
 ## Gaps
 
@@ -117,7 +118,7 @@ A model that goes a microsecond at a time (src/model.tests) runs random mixes of
 - That a timed task's versions follow a changing speed through a whole run, and come from the right pulses.
 - That the first pulse's period is rightly worked out from the first sample's speed.
 - That adding samples to the end of a trace changes no job that was already released. Random drives are compared with each shorter trace.
-- Reading the files, passing each event to the log and the report, printing those, and the exit code. That includes which teeth a gap removes, which tasks hurry, which tasks are refused, each version's counts of jobs, a row's first time and most work left, and whether the trace is said to stay within the limit.
+- Reading the files, passing each event to the log and the report, printing those, and the exit code. That includes which teeth a gap removes, which tasks hurry, which tasks and comments are refused, each version's counts of jobs, a row's first time and most work left, and whether the trace is said to stay within the limit.
 - That each line of a trace after the header is one sample, unless it's blank or the trace is refused.
 - That neither the line ends in the file of tasks nor the encoding of a trace's other columns changes the answer.
 - That deadlines aren't needlessly early. Each assumes that the engine gains speed at the limit. Of the time that leaves, a table gives up less than 1%, and the timer's rounding up to a microsecond for each tooth. That holds after a gap too. The model uses the program's tables, so those are compared with the textbook formula.

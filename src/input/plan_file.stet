@@ -21,7 +21,7 @@ pub fn parse(text: Str) -> Plan {
   var wheel: Wheel? = none, limit: AccelerationLimit? = none
   var drafts = List<Draft>(), names = Set<Text>(), gaps = List<Gap>()
   for index, written in with_lf_ends(text.trim_prefix("\u{feff}")).lines() {
-    line = Line { number: index + 1, words: written.cut('#').0.words().list() }
+    line = Line(index + 1, written)
     match line.words {
       [] => {}
       ["teeth", word] => {
@@ -69,6 +69,20 @@ pub fn parse(text: Str) -> Plan {
 
 // A CR on its own ends a line here, but not in `Str.lines`.
 fn with_lf_ends(text: Str) -> Text { text.replace("\r\n", "\n").replace("\r", "\n") }
+
+fn Line.new(number: Int, written: Str) -> Line {
+  (content, comment) = written.cut('#')
+  line = Line { number, words: content.words().list() }
+  for char in (comment else "").chars {
+    // Some editors start a new line at these, so a task after one wouldn't look like a comment.
+    if char is '\u{b}' | '\u{c}' | '\u{85}' | '\u{2028}' | '\u{2029}' {
+      code = Int(char).hex(4).upper_ascii()
+      fail line.mistake("a comment can't hold U+{code}, which may look like a line end")
+    }
+  }
+
+  line
+}
 
 const gap_at_zero = "a gap can't take in 0 or 360 degrees"
 
