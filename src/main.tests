@@ -312,6 +312,25 @@ test "neither a hopeless job that's cut short nor exceeding the limit fails a ru
   )
 }
 
+test "the timer's rounding on a fine wheel can make a job miss" with scenarios {
+  stdout = """
+    task  version  released  met  missed  overtaken  unfinished
+    a     only           35   20      15          0           0
+
+    The trace stays within the limit of 1500 rpm/s.
+
+    15 deadlines were missed:
+             rpm    rpm/s  task  version  misses  first at ms  most work left
+    2100 to 2199  0 to 99  a     only         15       61.635           27 us
+
+    """
+  expect_run(
+    "teeth 1000\nlimit 1500rpm/s\ntask a every 360deg within 60deg\n  version only 4.52ms\n",
+    "ms,rpm\n0.000,2100\n1000.000,2100\n",
+    CommandResult { exit_code: 1, stdout },
+  )
+}
+
 const triple = "task injection every 120deg at 30deg within 45deg\n  version triple 4.4ms\n"
 
 test "two ditto marks are refused, and so is a note of several lines" with scenarios {
