@@ -1,7 +1,7 @@
 // Random plans and traces, for comparing the program with the model.
 //
 // They're drawn from a seed, because generated numbers lean toward zero, and an engine that hardly
-// turns shows nothing. Each keeps an engine busy for a few milliseconds. Fine wheels and high
+// turns shows nothing. Most keep an engine busy for a few milliseconds. Fine wheels and high
 // speeds give many pulses, and times on a coarse grid often share a tick with those or with each
 // other.
 import random { Rng }
@@ -9,7 +9,7 @@ import ./engine { Engine }
 import ./model { Sample }
 import ./model_output { in_ms }
 import ./plan { Angles, Plan, Task, Times, Trigger, Version }
-import ./samples { without_teeth }
+import ./samples { angle_task, without_teeth }
 
 pub data Drive { plan: Plan, samples: List<Sample> }
 
@@ -79,6 +79,27 @@ pub fn Drive.with_hurry(seed: u64) -> Drive {
 
 pub fn Drive.at_steady_speed(self, rpm: Int) -> Drive {
   Drive { ..self, samples: @samples.map(sample => Sample { ..sample, rpm }) }
+}
+
+// Six turns at one speed, from a crawl to the top, with a task that's released once in each. There
+// may be a gap just before its tooth, which may hold it back.
+pub fn Drive.cruising(seed: u64) -> Drive {
+  var rng = random.new(seed)
+  teeth = 1 + rng.below(one_of(edit rng, [10, 100, 1000]))
+  limit = 1 + rng.below(one_of(edit rng, [1, 3000, 1_000_000]))
+  rpm = 1 + rng.below(one_of(edit rng, [20, 3000, 20_000]))
+  tooth = 1 + rng.below(teeth)
+  span = min(1 + rng.below(one_of(edit rng, [1, 4, teeth])), tooth)
+  missing = List.filled_by(span - 1, index => tooth - 1 - index)
+  angle = (tooth - rng.below(span)) * 360 / teeth
+  deadline = tooth * 360 / teeth - angle + 1 + rng.below(one_of(edit rng, [3, 60, 720]))
+  Drive {
+    plan: Plan {
+      engine: without_teeth(Engine { teeth, limit }, missing),
+      tasks: [angle_task(360, angle, min(deadline, 720))],
+    },
+    samples: [Sample { time: 0, rpm }, Sample { time: 6 * 60_000_000 / rpm, rpm }],
+  }
 }
 
 pub fn Drive.task_file(self) -> Text {

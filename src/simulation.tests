@@ -333,31 +333,39 @@ test "a few random drives reach every verdict, and a tooth and the timer in one 
   expect seen.keys().sorted() == ["met", "missed", "overtaken", "tie", "unfinished"]
 }
 
-// Returns the least time that README.md promises a job at a steady speed, in microseconds. Its
-// deadline is `places` beyond its tooth.
-fn promised_time(engine: Engine, rpm: Int, places: F64) -> F64 {
-  one_rpm = F64(engine.teeth) / 60e6  // This is in places a microsecond.
-  gain = F64(engine.limit) * one_rpm / 1e6
+// Returns the least time that README.md promises a job at a steady speed, in microseconds.
+fn promised_time(job: Job, plan: Plan, rpm: Int) -> F64 {
+  :angular(angles) = plan.tasks[job.task].trigger else panic("the promise is for angle tasks")
+  angle = job.angle else panic("an angle task's job has its angle")
+  Engine { teeth, limit, is_missing: _ } = plan.engine
+  var tooth = (angle * teeth).ceil_div(360)
+  while is_gap(plan, tooth) { tooth += 1 }
+  places = F64((angle + angles.deadline) * teeth) / 360.0 - F64(tooth)
+
+  one_rpm = F64(teeth) / 60e6  // This is in places a microsecond.
+  gain = F64(limit) * one_rpm / 1e6
   start = F64(rpm) * one_rpm
   needed = 2.0 * places / (start + (start * start + 2.0 * gain * places).sqrt())
   0.99 * needed - places
 }
 
-// Runs a task that's released once a turn, for six turns at a steady speed.
-fn expect_promised_time(engine: Engine, rpm: Int, offset: Int, deadline: Int) {
-  jobs = jobs_of(Drive {
-    plan: Plan { engine, tasks: [angle_task(360, offset, deadline)] },
-    samples: [Sample { time: 0, rpm }, Sample { time: 6 * 60_000_000 / rpm, rpm }],
-  })
-
-  tooth = (offset * engine.teeth).ceil_div(360)
-  places = F64((offset + deadline) * engine.teeth - tooth * 360) / 360.0
+fn expect_promised_times(drive: Drive) {
+  jobs = jobs_of(drive)
   expect jobs.size >= 5
   for job in jobs {
-    expect F64(job.deadline - job.released) >= promised_time(engine, rpm, places)
+    expect F64(job.deadline - job.released) >= promised_time(job, drive.plan, drive.samples[0].rpm)
   }
 }
 
-test "on a fine wheel, a job gets the time that README.md promises" {
-  expect_promised_time(Engine { teeth: 1000, limit: 1500 }, 2100, 0, 60)
+test "on a fine wheel or at a low speed, a job gets the time that README.md promises" {
+  (teeth, rpm) = each((1000, 2100), (60, 200))
+  expect_promised_times(Drive {
+    plan: Plan { engine: Engine { teeth, limit: 1500 }, tasks: [angle_task(360, 0, 60)] },
+    samples: [Sample { time: 0, rpm }, Sample { time: 2_000_000, rpm }],
+  })
+}
+
+test "at any steady speed, on any wheel, a job gets the time that README.md promises" (seed: u64) {
+  set_time_limit(120s)
+  expect_promised_times(Drive.cruising(seed))
 }
