@@ -70,6 +70,24 @@ A CSV file with the columns `ms` and `rpm`, and any others that you like. The ot
 
 A quoted cell must close on the line where it opens, in any column and in the header too. Otherwise it's bad input, since a note of several lines can't be told from two ditto marks with samples between them.
 
+## How early a deadline can be
+
+At a steady speed, an angle job gets at least this much time from its release, with or without gaps:
+
+1. Take the shaft's real speed, and add what it could gain at the limit in half the time from the tooth before to the releasing tooth. The kernel can't tell a steady shaft from one that was already gaining.
+2. Work out how long it would take from the releasing tooth to the deadline's angle, starting at that speed and gaining at the limit.
+3. Take off 1% for the kernel's table. For the timer's rounding, take off two microseconds for each place between that tooth and the deadline, and one more.
+
+Say the limit is 1500 rpm/s, and the deadline is 60 degrees past the tooth:
+
+| teeth | real rpm | step 1 | step 2 | step 3 | least that a job gets |
+|-|-|-|-|-|-|
+| 60 | 200 | 203.75 rpm | 42447 us | 42001 us | 42391 us |
+| 60 | 2100 | 2100.36 rpm | 4753 us | 4684 us | 4741 us |
+| 1000 | 2100 | 2100.02 rpm | 4753 us | 4371 us | 4493 us |
+
+**The timer's rounding counts for more on a finer wheel,** since a microsecond is more of its period. That can give earlier deadlines, as above. It can also give a faster band before its speed is reached, which may hide the slower version's misses. With `teeth 360`, a version `from 2100rpm` is already chosen at 2084 rpm.
+
 ## How a job ends
 
 | | |
@@ -121,7 +139,7 @@ A model that goes a microsecond at a time (src/model.tests) runs random mixes of
 - Reading the files, passing each event to the log and the report, printing those, and the exit code. That includes which teeth a gap removes, which tasks hurry, which tasks and comments are refused, each version's counts of jobs, a row's first time and most work left, and whether the trace is said to stay within the limit.
 - That each line of a trace after the header is one sample, unless it's blank or the trace is refused.
 - That neither the line ends in the file of tasks nor the encoding of a trace's other columns changes the answer.
-- That deadlines aren't needlessly early. Each assumes that the engine gains speed at the limit. Of the time that leaves, a table gives up less than 1%, and the timer's rounding up to a microsecond for each tooth. That holds after a gap too. The model uses the program's tables, so those are compared with the textbook formula.
+- That deadlines aren't needlessly early. Whole runs at random steady speeds, from 1 to 20,000 rpm, are held to "How early a deadline can be", with random wheels, gaps and limits. The model uses the program's tables, so those are also compared with the textbook formula.
 - That the interrupts and the scheduler never divide, which a script checks in their machine code if objdump is installed.
 
 A ten-hour trace of the example truck, sampled every 10 ms, takes about 3 seconds and 190 MB. Gaps of many sizes need more tables: with 700 tasks at every degree, each with a different deadline, and some 40 gaps in 1000 places, starting takes about 15 seconds and 630 MB.

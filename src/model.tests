@@ -68,7 +68,7 @@ pub fn is_gap(plan: Plan, place: Int) -> Bool {
   plan.engine.is_missing.get((place + plan.engine.teeth) % plan.engine.teeth) == true
 }
 
-fn span_of(plan: Plan, tooth: Int) -> Int {
+pub fn span_of(plan: Plan, tooth: Int) -> Int {
   var span = 1
   while is_gap(plan, tooth - span) { span += 1 }
   span

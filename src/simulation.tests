@@ -1,6 +1,6 @@
 import ./drives { Drive }
 import ./engine { Engine }
-import ./model { Sample, SlowShaft, is_gap, simulate_slowly }
+import ./model { Sample, SlowShaft, is_gap, simulate_slowly, span_of }
 import ./plan { Angles, Rpm, Task, Version }
 import ./samples { angle_task, timed_task, truck }
 
@@ -344,9 +344,10 @@ fn promised_time(job: Job, plan: Plan, rpm: Int) -> F64 {
 
   one_rpm = F64(teeth) / 60e6  // This is in places a microsecond.
   gain = F64(limit) * one_rpm / 1e6
-  start = F64(rpm) * one_rpm
+  period = F64(span_of(plan, tooth)) / (F64(rpm) * one_rpm)
+  start = F64(rpm) * one_rpm + gain * period / 2.0
   needed = 2.0 * places / (start + (start * start + 2.0 * gain * places).sqrt())
-  0.99 * needed - places
+  0.99 * needed - 2.0 * places - 1.0
 }
 
 fn expect_promised_times(drive: Drive) {
@@ -357,12 +358,22 @@ fn expect_promised_times(drive: Drive) {
   }
 }
 
-test "on a fine wheel or at a low speed, a job gets the time that README.md promises" {
-  (teeth, rpm) = each((1000, 2100), (60, 200))
-  expect_promised_times(Drive {
+fn sixty_degrees(teeth: Int, rpm: Int) -> Drive {
+  Drive {
     plan: Plan { engine: Engine { teeth, limit: 1500 }, tasks: [angle_task(360, 0, 60)] },
-    samples: [Sample { time: 0, rpm }, Sample { time: 2_000_000, rpm }],
-  })
+    samples: [Sample { time: 0, rpm }, Sample { time: 6 * 60_000_000 / rpm, rpm }],
+  }
+}
+
+test "on a fine wheel or at a low speed, a job gets the time that README.md promises" {
+  set_time_limit(120s)
+  expect_promised_times(sixty_degrees(1000, 2100))
+  expect_promised_times(sixty_degrees(60, 200))
+
+  // Rounding costs the most just above a speed whose period is a whole number of ticks.
+  for period in 4..100 {
+    expect_promised_times(sixty_degrees(1000, 60_000 / period * 201 / 200))
+  }
 }
 
 test "at any steady speed, on any wheel, a job gets the time that README.md promises" (seed: u64) {
