@@ -70,6 +70,8 @@ A CSV file with the columns `ms` and `rpm`, and any others that you like. The ot
 
 A quoted cell must close on the line where it opens, in any column and in the header too. Otherwise it's bad input, since a note of several lines can't be told from two ditto marks with samples between them.
 
+The last line needs no line end, and is read as written. So a cut inside the last number can't be noticed: if `1000,1750` is cut to `1000,175`, the run ends at 175 rpm, and may pass.
+
 ## How early a deadline can be
 
 At a steady speed, an angle job gets at least this much time from its release, with or without gaps:

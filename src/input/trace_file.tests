@@ -16,6 +16,12 @@ test "samples become ramps, which carry the angle on" {
     ]
 }
 
+test "a last line with no line end is read as written" {
+  rpm = each(1750, 175)
+  expect parse("ms,rpm\n0,1000\n1000,{rpm}")
+    == [Ramp { start: 0, end: 1_000_000, from_rpm: 1000, to_rpm: rpm }]
+}
+
 test "other columns may share a name" {
   expect complaint("ms,rpm,temp,temp\n0,600,80,91\n10,700,80,92\n") == "accepted"
 }
