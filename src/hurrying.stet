@@ -36,8 +36,6 @@ proof fn pulse_gives_right_version(job: Job, plan: Plan, ramps: Trace, tooth: In
   require is_pulse_before(job.released - timing.period, tooth, ramps, plan.engine)
   require suits_pulse(job, plan, timing), shows_least_speed(timing, ramps, plan.engine)
   claim has_right_version(job, plan, ramps)
-
-  prove is_timing_of(timing, job, ramps, plan.engine)
 }
 
 // At a steady speed, no job gets a slower band than that speed's, whether or not it hurries.

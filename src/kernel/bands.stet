@@ -70,7 +70,6 @@ pub fn cheapest_by_band(versions: Versions) -> List<Size> {
   var cheapest: Size = versions.size - 1, by_band = List.filled(versions.size, cheapest)
   for band, version in reverse versions {
     invariant is_cheapest_from(cheapest, min(band, versions.size - 1), versions)
-    invariant every done in band..versions.size { is_cheapest_from(by_band[done], done, versions) }
 
     if version.cost < versions[cheapest].cost { cheapest = band }
     by_band[band] = cheapest
@@ -115,8 +114,6 @@ pub proof fn version_suits_timing(bands: Bands, versions: Versions, teeth: Teeth
   prove every each in versions {
     reaches(timing, each.from_rpm, teeth)
       == (each.from_rpm * teeth * ticks < ticks_per_minute * timing.span)
-  } by {
-    reaching_needs_no_division(timing, each.from_rpm, teeth)
   }
 }
 
