@@ -1,7 +1,7 @@
 # Notes
 
 ## Open questions
-None.
+- Should a CR on its own be refused inside a trace's quoted cell? It doesn't end a line there, so the cell is within one line, and is accepted. But some editors show it as a line end, so two ditto marks with only such a CR between their rows hide what looks like a sample.
 
 ## Rules that must always hold
 These hold on any wheel, with or without gaps.
