@@ -137,7 +137,7 @@ A model that goes a microsecond at a time (src/model.tests) runs random mixes of
 - That `hurry` changes no angle job's deadline, and that each job that isn't held back is released just as it would be without it. Random drives are run both ways, and their jobs are compared.
 - That a timed task's versions follow a changing speed through a whole run, and come from the right pulses.
 - That the first pulse's period is rightly worked out from the first sample's speed.
-- That adding samples to the end of a trace changes no job that was already released. Random drives are compared with each shorter trace.
+- That adding samples to the end of a trace changes no job that was already released. Random drives are cut at a random sample, and their jobs are compared.
 - Reading the files, passing each event to the log and the report, printing those, and the exit code. That includes which teeth a gap removes, which tasks hurry, which tasks and comments are refused, each version's counts of jobs, a row's first time and most work left, and whether the trace is said to stay within the limit.
 - That each line of a trace after the header is one sample, unless it's blank or the trace is refused.
 - That neither the line ends in the file of tasks nor the encoding of a trace's other columns changes the answer.

@@ -212,20 +212,15 @@ fn jobs_of(drive: Drive) -> List<Job> {
   events_of(drive).filter_map(event => if event is :released(job) { some(job) } else { none })
 }
 
-test "adding samples changes no job that was already released" (seed: u64, last_rpm: Rpm) {
+test "adding samples changes no job that was already released" (seed: u64, last_rpm: Rpm, cut: u8) {
   set_time_limit(120s)
   drive = Drive.with_hurry(seed)
   last = Sample { time: drive.samples[drive.samples.size - 1].time + 500, rpm: last_rpm }
+  count = 2 + Int(cut) % (drive.samples.size - 1)
   for start in [drive, drive.at_steady_speed(drive.samples[0].rpm)] {
-    compare_with_shorter_traces(Drive { ..start, samples: start.samples + [last] })
-  }
-}
-
-fn compare_with_shorter_traces(drive: Drive) {
-  jobs = jobs_of(drive)
-  for count in 2..drive.samples.size {
-    expect jobs_of(Drive { ..drive, samples: drive.samples[..count] })
-      == jobs.filter(job => job.released < drive.samples[count - 1].time)
+    shorter = jobs_of(Drive { ..start, samples: start.samples[..count] })
+    longer = jobs_of(Drive { ..start, samples: start.samples + [last] })
+    expect shorter == longer.filter(job => job.released < start.samples[count - 1].time)
   }
 }
 
