@@ -43,6 +43,7 @@ Only two of the six cylinders lose time to the gap. Let just their jobs take the
     task pedal every 10ms
       version only 700us
 
+- The limit is only on gaining speed, since braking can't make a deadline late.
 - `every` is a time, in `ms` or `us`, or a whole angle that divides the 720 degree cycle.
 - `at` is the offset, and defaults to 0. `within` is the deadline, measured from the task's own angle or time, and defaults to the period. An angle deadline is at most 720 degrees, and has to lie beyond the tooth that releases the task.
 - An angle task's line may end with `hurry`, after any `at` and `within` (see Gaps). It's bad input on a timed task, or if it's given twice.
@@ -69,6 +70,8 @@ A held-back job of a task with `hurry` *hurries*: it takes the cheapest among th
 A CSV file with the columns `ms` and `rpm`, and any others that you like. The others may hold UTF-8, Latin-1 or other bytes that aren't UTF-8, but such a byte in a time or a speed is bad input. Times rise from 0 to at most ten million seconds, with up to three decimals. Speeds are whole numbers up to 20,000, and change evenly from one sample to the next.
 
 A quoted cell must close on the line where it opens, in any column and in the header too. Otherwise it's bad input, since a note of several lines can't be told from two ditto marks with samples between them.
+
+A line ends in an LF or a CR LF. A CR on its own is bad input, unless it ends the file or is inside a quoted cell. There it's accepted, and ends no line. Some editors show it as a line end, so what follows it may look like a sample, though it's only part of the cell.
 
 The last line needs no line end, and is read as written. So a cut inside the last number can't be noticed: if `1000,1750` is cut to `1000,175`, the run ends at 175 rpm, and may pass.
 
