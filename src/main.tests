@@ -1,10 +1,10 @@
 // These tests run the real main on a simulated machine.
-import server/scenarios { CommandResult, run_command, write_file }
+import server/scenarios { CommandResult, run_command }
 import ./drives { Drive }
 import ./model { simulate_slowly }
 import ./model_output { held_back_table, job_table, limit_summary, log_line, miss_table, squeezed }
 
-const task_file = """
+const fuel_and_pedal = """
   teeth 60
   limit 1000rpm/s
   task fuel every 360deg within 90deg
@@ -14,19 +14,20 @@ const task_file = """
     version only 3ms
   """
 
-fn with_tool(scene: fn()) {
-  scenarios.run(
-    main,
-    autostart: false,
-    files: [
-      ("tasks", task_file),
-      ("slow", "ms,rpm\n0,1000\n65,1000\n"),
-      ("fast", "ms,rpm\n0,2000\n60,2000\n"),
-      ("jolt", "ms,rpm\n0,1000\n1,3000\n16,3000\n"),
-      ("empty", ""),
-    ],
-    scene,
-  )
+const slow = "ms,rpm\n0,1000\n65,1000\n"
+
+fn run_on(tasks: [u8], speeds: [u8], options: Str = "") -> CommandResult {
+  run_with_arguments("tasks trace {options}", tasks, speeds)
+}
+
+// The machine has just two files, named `tasks` and `trace`.
+fn run_with_arguments(arguments: Str, tasks: [u8], speeds: [u8]) -> CommandResult {
+  var ran: CommandResult? = none
+  scenarios.run(main, autostart: false, files: [("tasks", tasks), ("trace", speeds)], () => {
+    ran = run_command(arguments)
+  })
+
+  ran else panic("the scene runs the command")
 }
 
 test "the cheap version keeps up at a high speed" with scenarios {
@@ -41,7 +42,7 @@ test "the cheap version keeps up at a high speed" with scenarios {
     No deadline was missed.
 
     """
-  with_tool(() => { expect run_command("tasks fast") == CommandResult { stdout } })
+  expect run_on(fuel_and_pedal, "ms,rpm\n0,2000\n60,2000\n") == CommandResult { stdout }
 }
 
 // There are 15,000 us of work before fuel's deadline, which is at 14,867 us.
@@ -60,11 +61,9 @@ const slow_report = """
   """
 
 test "a miss is reported, and the exit code is 1" with scenarios {
-  with_tool(() => {
-    expect run_command("tasks slow") == CommandResult { exit_code: 1, stdout: slow_report }
-    regrouped = run_command("tasks slow --rpm-step 300 --acceleration-step 10")
-    expect regrouped.stdout.contains("900 to 1199  0 to 9  fuel")
-  })
+  expect run_on(fuel_and_pedal, slow) == CommandResult { exit_code: 1, stdout: slow_report }
+  regrouped = run_on(fuel_and_pedal, slow, options: "--rpm-step 300 --acceleration-step 10")
+  expect regrouped.stdout.contains("900 to 1199  0 to 9  fuel")
 }
 
 test "--log lists each release and end before the report" with scenarios {
@@ -80,18 +79,14 @@ test "--log lists each release and end before the report" with scenarios {
 
     {slow_report}
     """
-  with_tool(() => {
-    expect run_command("tasks slow --log") == CommandResult { exit_code: 1, stdout }
-  })
+  expect run_on(fuel_and_pedal, slow, options: "--log") == CommandResult { exit_code: 1, stdout }
 }
 
 test "a jolt beyond the limit is reported, with the job that it overtook" with scenarios {
-  with_tool(() => {
-    jolted = run_command("tasks jolt --log")
-    expect jolted.exit_code == 1
-    expect jolted.stdout.contains("14.867 fuel full overtaken at 5.333, 3000 rpm and 2000000 rpm/s")
-    expect jolted.stdout.contains("The trace exceeds the limit of 1000 rpm/s")
-  })
+  jolted = run_on(fuel_and_pedal, "ms,rpm\n0,1000\n1,3000\n16,3000\n", options: "--log")
+  expect jolted.exit_code == 1
+  expect jolted.stdout.contains("14.867 fuel full overtaken at 5.333, 3000 rpm and 2000000 rpm/s")
+  expect jolted.stdout.contains("The trace exceeds the limit of 1000 rpm/s")
 }
 
 test "the log, the report and the exit code are the model's" (
@@ -131,15 +126,11 @@ fn compare_with_model(drive: Drive, rpm_step: Step, gain_step: Step) {
     + miss_table(drive.plan, events, rpm_step, gain_step)
   has_misses = events.any(event => event is :ended(_, :missed(_) | :overtaken(_)))
 
-  (tasks, speeds) = (drive.task_file(), drive.trace_file())
-  scenarios.run(main, autostart: false, files: [("tasks", tasks), ("trace", speeds)], () => {
-    ran = run_command("tasks trace --log --rpm-step {rpm_step} --acceleration-step {gain_step}")
-    expect ran.stderr == "" and ran.exit_code == Int(has_misses)
-    lines = squeezed(ran.stdout)
-    for index in 0..max(lines.size, expected.size) {
-      expect lines.get(index) == expected.get(index)
-    }
-  })
+  options = "--log --rpm-step {rpm_step} --acceleration-step {gain_step}"
+  ran = run_on(drive.task_file(), drive.trace_file(), options)
+  expect ran.stderr == "" and ran.exit_code == Int(has_misses)
+  lines = squeezed(ran.stdout)
+  for index in 0..max(lines.size, expected.size) { expect lines.get(index) == expected.get(index) }
 }
 
 fn refusal(message: Str) -> CommandResult {
@@ -147,20 +138,12 @@ fn refusal(message: Str) -> CommandResult {
 }
 
 test "bad input is refused, with its file and line" with scenarios {
-  with_tool(() => {
-    expect run_command("tasks x") == refusal("x: no such file or folder")
-    expect run_command("tasks empty") == refusal("empty: it needs at least two samples")
-    expect run_command("slow tasks")
-      == refusal("slow:1: a line must begin with teeth, gap, limit, task or version")
-    expect run_command("tasks").exit_code == 2
-    expect run_command("tasks slow --rpm-step 0").exit_code == 2
-  })
-}
-
-fn expect_run(tasks: Str, speeds: Str, expected: CommandResult, options: Str = "") {
-  scenarios.run(main, autostart: false, files: [("tasks", tasks), ("trace", speeds)], () => {
-    expect run_command("tasks trace {options}") == expected
-  })
+  expect run_with_arguments("tasks x", fuel_and_pedal, slow) == refusal("x: no such file or folder")
+  expect run_on(fuel_and_pedal, "") == refusal("trace: it needs at least two samples")
+  expect run_with_arguments("trace tasks", fuel_and_pedal, slow)
+    == refusal("trace:1: a line must begin with teeth, gap, limit, task or version")
+  expect run_with_arguments("tasks", fuel_and_pedal, slow).exit_code == 2
+  expect run_on(fuel_and_pedal, slow, options: "--rpm-step 0").exit_code == 2
 }
 
 const steady = "ms,rpm\n0,1000\n100,1000\n"
@@ -180,29 +163,20 @@ test "a task is run after a comment that ends in a lone CR" with scenarios {
     1000 to 1099  0 to 99  b     only         10       10.000        11000 us
 
     """
-  expect_run(tasks, steady, CommandResult { exit_code: 1, stdout })
+  expect run_on(tasks, steady) == CommandResult { exit_code: 1, stdout }
 }
 
 test "a comment that could hide a task is refused" with scenarios {
   start = "teeth 60\nlimit 1500rpm/s\ntask a every 10ms\n  version only 1ms"
-  expect_run(
-    "{start}\n# heavy\u{c}task b every 10ms\u{c}  version only 20ms\n",
-    steady,
-    refusal("tasks:5: a comment can't hold U+000C, which may look like a line end"),
-  )
-  expect_run(
-    "\u{c}\n{start}  # light\u{2028}\n",
-    steady,
-    refusal("tasks:5: a comment can't hold U+2028, which may look like a line end"),
-  )
+  expect run_on("{start}\n# heavy\u{c}task b every 10ms\u{c}  version only 20ms\n", steady)
+    == refusal("tasks:5: a comment can't hold U+000C, which may look like a line end")
+  expect run_on("\u{c}\n{start}  # light\u{2028}\n", steady)
+    == refusal("tasks:5: a comment can't hold U+2028, which may look like a line end")
 }
 
 test "each kind of line end counts as one line" with scenarios {
-  expect_run(
-    "teeth 60\r\nlimit 1500rpm/s # on a hill\r\rtask a every 10ms\n  version only 0ms\r",
-    steady,
-    refusal("tasks:5: a period, a deadline or a cost can't be 0ms"),
-  )
+  tasks = "teeth 60\r\nlimit 1500rpm/s # on a hill\r\rtask a every 10ms\n  version only 0ms\r"
+  expect run_on(tasks, steady) == refusal("tasks:5: a period, a deadline or a cost can't be 0ms")
 }
 
 fn injection(teeth: Int, angles: Str, cost: Str) -> Text {
@@ -225,12 +199,9 @@ test "an overtaken job is blamed on the jolt, though that's over" with scenarios
     2000 to 2099  500000 to 500099  inj   only          1       11.500       overtaken
 
     """
-  expect_run(
-    injection(60, "at 0deg within 120deg", "15ms"),
-    "ms,rpm\n0,1000\n2,1000\n4,2000\n30,2000\n",
-    CommandResult { exit_code: 1, stdout },
-    options: "--log",
-  )
+  tasks = injection(60, "at 0deg within 120deg", "15ms")
+  speeds = "ms,rpm\n0,1000\n2,1000\n4,2000\n30,2000\n"
+  expect run_on(tasks, speeds, options: "--log") == CommandResult { exit_code: 1, stdout }
 }
 
 test "an overtaken job isn't blamed on the braking after a jolt" with scenarios {
@@ -246,11 +217,9 @@ test "an overtaken job isn't blamed on the braking after a jolt" with scenarios 
     1900 to 1999  1000000 to 1000099  inj   only          1       21.906       overtaken
 
     """
-  expect_run(
-    injection(4, "at 90deg within 90deg", "12ms"),
-    "ms,rpm\n0,1000\n13,1000\n14,2000\n34,1800\n",
-    CommandResult { exit_code: 1, stdout },
-  )
+  tasks = injection(4, "at 90deg within 90deg", "12ms")
+  speeds = "ms,rpm\n0,1000\n13,1000\n14,2000\n34,1800\n"
+  expect run_on(tasks, speeds) == CommandResult { exit_code: 1, stdout }
 }
 
 // In these two, the pulse before the release is at 15 ms, and the shaft arrives at 19.529 ms.
@@ -267,11 +236,9 @@ test "a stretch that ends at the earlier pulse's tick isn't blamed" with scenari
     3400 to 3499  200000 to 200099  inj   only          1       19.529       overtaken
 
     """
-  expect_run(
-    injection(4, "at 180deg within 90deg", "4.8ms"),
-    "ms,rpm\n0,0\n10,3000\n15,3000\n17,3400\n19.53,3400\n19.63,3500\n25,3500\n",
-    CommandResult { exit_code: 1, stdout },
-  )
+  tasks = injection(4, "at 180deg within 90deg", "4.8ms")
+  speeds = "ms,rpm\n0,0\n10,3000\n15,3000\n17,3400\n19.53,3400\n19.63,3500\n25,3500\n"
+  expect run_on(tasks, speeds) == CommandResult { exit_code: 1, stdout }
 }
 
 test "a stretch that starts at the arrival's tick is blamed" with scenarios {
@@ -287,11 +254,9 @@ test "a stretch that starts at the arrival's tick is blamed" with scenarios {
     3400 to 3499  1000000 to 1000099  inj   only          1       19.529       overtaken
 
     """
-  expect_run(
-    injection(4, "at 180deg within 90deg", "4.8ms"),
-    "ms,rpm\n0,0\n10,3000\n15,3000\n17,3400\n19.529,3400\n19.629,3500\n25,3500\n",
-    CommandResult { exit_code: 1, stdout },
-  )
+  tasks = injection(4, "at 180deg within 90deg", "4.8ms")
+  speeds = "ms,rpm\n0,0\n10,3000\n15,3000\n17,3400\n19.529,3400\n19.629,3500\n25,3500\n"
+  expect run_on(tasks, speeds) == CommandResult { exit_code: 1, stdout }
 }
 
 test "neither a hopeless job that's cut short nor exceeding the limit fails a run" with scenarios {
@@ -305,11 +270,8 @@ test "neither a hopeless job that's cut short nor exceeding the limit fails a ru
     No deadline was missed.
 
     """
-  expect_run(
-    "teeth 60\nlimit 1500rpm/s\ntask a every 200ms\n  version only 300ms\n",
-    "ms,rpm\n0,1000\n10,2000\n100,2000\n",
-    CommandResult { stdout },
-  )
+  tasks = "teeth 60\nlimit 1500rpm/s\ntask a every 200ms\n  version only 300ms\n"
+  expect run_on(tasks, "ms,rpm\n0,1000\n10,2000\n100,2000\n") == CommandResult { stdout }
 }
 
 test "the timer's rounding on a fine wheel can make a job miss" with scenarios {
@@ -324,28 +286,21 @@ test "the timer's rounding on a fine wheel can make a job miss" with scenarios {
     2100 to 2199  0 to 99  a     only         15       61.635           27 us
 
     """
-  expect_run(
-    "teeth 1000\nlimit 1500rpm/s\ntask a every 360deg within 60deg\n  version only 4.52ms\n",
-    "ms,rpm\n0.000,2100\n1000.000,2100\n",
-    CommandResult { exit_code: 1, stdout },
-  )
+  tasks = "teeth 1000\nlimit 1500rpm/s\ntask a every 360deg within 60deg\n  version only 4.52ms\n"
+  speeds = "ms,rpm\n0.000,2100\n1000.000,2100\n"
+  expect run_on(tasks, speeds) == CommandResult { exit_code: 1, stdout }
 }
 
 const triple = "task injection every 120deg at 30deg within 45deg\n  version triple 4.4ms\n"
 
 test "two ditto marks are refused, and so is a note of several lines" with scenarios {
   tasks = "teeth 60\nlimit 1500rpm/s\n{triple}"
-  expect_run(
-    tasks,
-    "ms,rpm,note\n0,1000,flat\n1000,1000,\"\n2000,1750,\"\n3000,1000,easing\n",
-    refusal("trace:3: a quote isn't closed"),
-  )
-  expect_run(
-    tasks,
-    "note,ms,rpm\r\n\r\n\"flat, dry\",0,1000\r\n\"foot of\r\nthe hill\",1000,1000\r\n"
-      + "easing,2000,1000\r\n",
-    refusal("trace:4: a quote isn't closed"),
-  )
+  ditto_marks = "ms,rpm,note\n0,1000,flat\n1000,1000,\"\n2000,1750,\"\n3000,1000,easing\n"
+  expect run_on(tasks, ditto_marks) == refusal("trace:3: a quote isn't closed")
+
+  long_note = "note,ms,rpm\r\n\r\n\"flat, dry\",0,1000\r\n\"foot of\r\nthe hill\",1000,1000\r\n"
+    + "easing,2000,1000\r\n"
+  expect run_on(tasks, long_note) == refusal("trace:4: a quote isn't closed")
 }
 
 test "quotes that close on their line hide no sample" with scenarios {
@@ -363,35 +318,28 @@ test "quotes that close on their line hide no sample" with scenarios {
     1700 to 1799    700 to 799  injection  triple        6     1940.635          127 us
 
     """
-  expect_run(
-    "teeth 60\nlimit 1500rpm/s\n\u{c}\n# The\tcylinders\n{triple}",
-    "ms,rpm,note\n0,1000,\"flat, dry\"\n1000,1000,\"\"\"\"\n2000,1750,\"\"\"\"\n3000,1000,easing",
-    CommandResult { exit_code: 1, stdout },
-  )
+  tasks = "teeth 60\nlimit 1500rpm/s\n\u{c}\n# The\tcylinders\n{triple}"
+  speeds =
+    "ms,rpm,note\n0,1000,\"flat, dry\"\n1000,1000,\"\"\"\"\n2000,1750,\"\"\"\"\n3000,1000,easing"
+  expect run_on(tasks, speeds) == CommandResult { exit_code: 1, stdout }
 }
 
 const degree_sign: [u8] = [0xb0]  // This is Latin-1.
 
 test "a trace runs the same with a column whose heading isn't UTF-8" with scenarios {
-  with_tool(() => {
-    write_file("plain", steady)
-    write_file("logged", concat(["ms,rpm,coolant ", degree_sign, "C\n0,1000,80\n100,1000,80\n"]))
-    plain = run_command("tasks plain --log")
-    expect plain.stderr == ""
-    expect run_command("tasks logged --log") == plain
-  })
+  logged = concat(["ms,rpm,coolant ", degree_sign, "C\n0,1000,80\n100,1000,80\n"])
+  plain = run_on(fuel_and_pedal, steady, options: "--log")
+  expect plain.stderr == ""
+  expect run_on(fuel_and_pedal, logged, options: "--log") == plain
 }
 
 test "a byte that isn't UTF-8 is refused in a speed, a time or the file of tasks" with scenarios {
-  with_tool(() => {
-    write_file("bad", concat(["ms,rpm\n0,1000\n100,10", degree_sign, "00\n"]))
-    expect run_command("tasks bad") == refusal("bad:3: rpm: must be a whole number")
-    write_file("bad", concat(["ms,rpm\n0,1000\n10", degree_sign, "00,1000\n"]))
-    expect run_command("tasks bad")
-      == refusal("bad:3: ms: must be a number with at most 3 decimal places")
-    write_file("bad", concat([task_file, "\n# 80 ", degree_sign, "C\n"]))
-    expect run_command("bad slow") == refusal("bad: it isn't UTF-8 text")
-  })
+  expect run_on(fuel_and_pedal, concat(["ms,rpm\n0,1000\n100,10", degree_sign, "00\n"]))
+    == refusal("trace:3: rpm: must be a whole number")
+  expect run_on(fuel_and_pedal, concat(["ms,rpm\n0,1000\n10", degree_sign, "00,1000\n"]))
+    == refusal("trace:3: ms: must be a number with at most 3 decimal places")
+  expect run_on(concat([fuel_and_pedal, "\n# 80 ", degree_sign, "C\n"]), slow)
+    == refusal("tasks: it isn't UTF-8 text")
 }
 
 type Accented = u8 where it >= 128
@@ -411,32 +359,27 @@ fn Note.written(self, is_utf8: Bool) -> List<u8> {
 test "other columns change nothing, whether they're in UTF-8 or Latin-1" (notes: [[Note; 3]; 3])
     with scenarios {
   set_time_limit(120s)
-  with_tool(() => {
-    for is_utf8 in [true, false] {
-      var file = List<u8>()
-      for row, (ms, rpm) in [("ms", "rpm"), ("0", "1000"), ("65", "1000")] {
-        cells = notes[row].map(note => note.written(is_utf8))
-        file += concat([cells[0], ",{ms},", cells[1], ",{rpm},", cells[2], "\n"])
-      }
-
-      write_file("noted", file)
-      expect run_command("tasks noted") == CommandResult { exit_code: 1, stdout: slow_report }
+  for is_utf8 in [true, false] {
+    var file = List<u8>()
+    for row, (ms, rpm) in [("ms", "rpm"), ("0", "1000"), ("65", "1000")] {
+      cells = notes[row].map(note => note.written(is_utf8))
+      file += concat([cells[0], ",{ms},", cells[1], ",{rpm},", cells[2], "\n"])
     }
-  })
+
+    expect run_on(fuel_and_pedal, file) == CommandResult { exit_code: 1, stdout: slow_report }
+  }
 }
 
 test "a stray byte is refused with its line, wherever it is in a time or a speed" with scenarios {
   set_time_limit(120s)
   row = "6.5,10"
   at = each(0..=row.size)
-  with_tool(() => {
-    for code in 128..256 {
-      write_file("bad", concat(["ms,rpm\n0,10\n", row[..at], [u8(code)], row[at..], "\n9,10\n"]))
-      ran = run_command("tasks bad")
-      expect ran.exit_code == 2 and ran.stdout == ""
-      expect ran.stderr.starts_with("crank: bad:3: {if at <= 3 { "ms" } else { "rpm" }}: must be")
-    }
-  })
+  for code in 128..256 {
+    speeds = concat(["ms,rpm\n0,10\n", row[..at], [u8(code)], row[at..], "\n9,10\n"])
+    ran = run_on(fuel_and_pedal, speeds)
+    expect ran.exit_code == 2 and ran.stdout == ""
+    expect ran.stderr.starts_with("crank: trace:3: {if at <= 3 { "ms" } else { "rpm" }}: must be")
+  }
 }
 
 test "a task is refused if a gap holds it back until its deadline" with scenarios {
@@ -446,11 +389,8 @@ test "a task is refused if a gap holds it back until its deadline" with scenario
     task spark every 360deg at 345deg within 15deg
       version only 100us
     """
-  expect_run(
-    tasks,
-    steady,
-    refusal("tasks:3: no tooth would release spark at 345deg before its deadline"),
-  )
+  expect run_on(tasks, steady)
+    == refusal("tasks:3: no tooth would release spark at 345deg before its deadline")
 }
 
 test "a gap that takes in 360 degrees is refused" with scenarios {
@@ -461,7 +401,7 @@ test "a gap that takes in 360 degrees is refused" with scenarios {
     task pedal every 10ms
       version only 100us
     """
-  expect_run(tasks, steady, refusal("tasks:2: a gap can't take in 0 or 360 degrees"))
+  expect run_on(tasks, steady) == refusal("tasks:2: a gap can't take in 0 or 360 degrees")
 }
 
 test "a tooth that's removed twice is refused" with scenarios {
@@ -473,7 +413,7 @@ test "a tooth that's removed twice is refused" with scenarios {
     task pedal every 10ms
       version only 100us
     """
-  expect_run(tasks, steady, refusal("tasks:3: this gap overlaps another"))
+  expect run_on(tasks, steady) == refusal("tasks:3: this gap overlaps another")
 }
 
 test "a gap isn't mistaken for slowing down" with scenarios {
@@ -503,7 +443,7 @@ test "a gap isn't mistaken for slowing down" with scenarios {
     No deadline was missed.
 
     """
-  expect_run(tasks, "ms,rpm\n0.000,1000\n130.000,1000\n", CommandResult { stdout })
+  expect run_on(tasks, "ms,rpm\n0.000,1000\n130.000,1000\n") == CommandResult { stdout }
 }
 
 test "a job that's held back can make another task miss" with scenarios {
@@ -532,7 +472,8 @@ test "a job that's held back can make another task miss" with scenarios {
     1000 to 1099  0 to 99  turbo  only          1       16.000         1000 us
 
     """
-  expect_run(tasks, "ms,rpm\n0.000,1000\n100.000,1000\n", CommandResult { exit_code: 1, stdout })
+  speeds = "ms,rpm\n0.000,1000\n100.000,1000\n"
+  expect run_on(tasks, speeds) == CommandResult { exit_code: 1, stdout }
 }
 
 test "held-back jobs are counted over several gaps, two of which touch" with scenarios {
@@ -565,7 +506,7 @@ test "held-back jobs are counted over several gaps, two of which touch" with sce
     No deadline was missed.
 
     """
-  expect_run(tasks, "ms,rpm\n0.000,1000\n40.000,1500\n85.500,1500\n", CommandResult { stdout })
+  expect run_on(tasks, "ms,rpm\n0.000,1000\n40.000,1500\n85.500,1500\n") == CommandResult { stdout }
 }
 
 test "a stall in a gap shows once the whole span is overdue" with scenarios {
@@ -602,12 +543,8 @@ test "a stall in a gap shows once the whole span is overdue" with scenarios {
     No deadline was missed.
 
     """
-  expect_run(
-    tasks,
-    "ms,rpm\n0.000,1000\n58.000,1000\n59.000,0\n63.000,0\n",
-    CommandResult { stdout },
-    options: "--log",
-  )
+  speeds = "ms,rpm\n0.000,1000\n58.000,1000\n59.000,0\n63.000,0\n"
+  expect run_on(tasks, speeds, options: "--log") == CommandResult { stdout }
 }
 
 test "an overtaken job is blamed on a jolt early in the gap" with scenarios {
@@ -633,21 +570,23 @@ test "an overtaken job is blamed on a jolt early in the gap" with scenarios {
     2000 to 2099  500000 to 500099  injection  only          1       61.000       overtaken
 
     """
-  expect_run(tasks, "ms,rpm\n0.000,1000\n46.000,1000\n48.000,2000\n75.000,2000\n", CommandResult {
-    exit_code: 1,
-    stdout,
-  })
+  speeds = "ms,rpm\n0.000,1000\n46.000,1000\n48.000,2000\n75.000,2000\n"
+  expect run_on(tasks, speeds) == CommandResult { exit_code: 1, stdout }
 }
+
+const hurried_injection = """
+  task injection every 120deg at 30deg within 60deg hurry
+    version triple 4.4ms
+    version double 2.9ms from 1600rpm
+    version single 1.5ms from 2100rpm
+  """
 
 test "only the held-back jobs of a task with hurry take its cheapest version" with scenarios {
   tasks = """
     teeth 60
     gap 2 at 30deg
     limit 1500rpm/s
-    task injection every 120deg at 30deg within 60deg hurry
-      version triple 4.4ms
-      version double 2.9ms from 1600rpm
-      version single 1.5ms from 2100rpm
+    {hurried_injection}
     task rail every 240deg at 36deg within 48deg
       version model 1.4ms
       version table 0.6ms from 1900rpm
@@ -683,7 +622,8 @@ test "only the held-back jobs of a task with hurry take its cheapest version" wi
     No deadline was missed.
 
     """
-  expect_run(tasks, "ms,rpm\n0.000,1500\n50.000,1500\n", CommandResult { stdout }, options: "--log")
+  speeds = "ms,rpm\n0.000,1500\n50.000,1500\n"
+  expect run_on(tasks, speeds, options: "--log") == CommandResult { stdout }
 }
 
 test "a job that shares a pulse with held-back ones doesn't hurry" with scenarios {
@@ -720,7 +660,8 @@ test "a job that shares a pulse with held-back ones doesn't hurry" with scenario
     No deadline was missed.
 
     """
-  expect_run(tasks, "ms,rpm\n0.000,1000\n4.800,1000\n", CommandResult { stdout }, options: "--log")
+  speeds = "ms,rpm\n0.000,1000\n4.800,1000\n"
+  expect run_on(tasks, speeds, options: "--log") == CommandResult { stdout }
 }
 
 const uneven_costs = """
@@ -750,30 +691,24 @@ test "the cheapest version goes by cost, and a tie goes to the last" with scenar
     No deadline was missed.
 
     """
-  expect_run(uneven_costs, "ms,rpm\n0.000,1000\n125.000,1000\n", CommandResult { stdout })
+  expect run_on(uneven_costs, "ms,rpm\n0.000,1000\n125.000,1000\n") == CommandResult { stdout }
 }
 
 test "no job hurries into a slower band, whether or not the whole trace is steady" with scenarios {
   last_rpm = each(2500, 2501, 2499)
-  with_tool(() => {
-    write_file("uneven", uneven_costs)
-    write_file("trace", "ms,rpm\n0,2500\n30,2500\n40,{last_rpm}\n")
-    log = run_command("uneven trace --log").stdout
-    expect log.contains("spark d released for 170 deg")
-    expect log.contains("spark d released for 350 deg")
-  })
+  speeds = "ms,rpm\n0,2500\n30,2500\n40,{last_rpm}\n"
+  log = run_on(uneven_costs, speeds, options: "--log").stdout
+  expect log.contains("spark d released for 170 deg")
+  expect log.contains("spark d released for 350 deg")
 }
 
 test "a later sample doesn't hide the misses of jobs that hurried" with scenarios {
+  slow_versions = "version cranking 0.5ms\n  version triple 4.4ms from 400rpm"
   tasks = """
     teeth 60
     gap 8 at 30deg
     limit 1500rpm/s
-    task injection every 120deg at 30deg within 60deg hurry
-      version cranking 0.5ms
-      version triple 4.4ms from 400rpm
-      version double 2.9ms from 1600rpm
-      version single 1.5ms from 2100rpm
+    {hurried_injection.replace("version triple 4.4ms", slow_versions)}
     """
   stdout = """
     task       version   released  met  missed  overtaken  unfinished
@@ -794,7 +729,7 @@ test "a later sample doesn't hide the misses of jobs that hurried" with scenario
 
     """
   speeds = "ms,rpm\n0.000,1500\n10000.000,1500\n" + each("", "10001.000,1501\n")
-  expect_run(tasks, speeds, CommandResult { exit_code: 1, stdout })
+  expect run_on(tasks, speeds) == CommandResult { exit_code: 1, stdout }
 }
 
 test "a job hurries from the band that it would have had, as the speed changes" with scenarios {
@@ -839,7 +774,7 @@ test "a job hurries from the band that it would have had, as the speed changes" 
     No deadline was missed.
 
     """
-  expect_run(tasks, speeds, CommandResult { stdout }, options: "--log")
+  expect run_on(tasks, speeds, options: "--log") == CommandResult { stdout }
 }
 
 test "a job that hurries is still held back, and can still miss" with scenarios {
@@ -847,10 +782,7 @@ test "a job that hurries is still held back, and can still miss" with scenarios 
     teeth 60
     gap 8 at 30deg
     limit 1500rpm/s
-    task injection every 120deg at 30deg within 60deg hurry
-      version triple 4.4ms
-      version double 2.9ms from 1600rpm
-      version single 1.5ms from 2100rpm
+    {hurried_injection}
     """
   stdout = """
     task       version  released  met  missed  overtaken  unfinished
@@ -870,7 +802,8 @@ test "a job that hurries is still held back, and can still miss" with scenarios 
     1600 to 1699  1300 to 1399  injection  single        2       47.441          295 us
 
     """
-  expect_run(tasks, "ms,rpm\n0.000,1550\n100.000,1680\n", CommandResult { exit_code: 1, stdout })
+  speeds = "ms,rpm\n0.000,1550\n100.000,1680\n"
+  expect run_on(tasks, speeds) == CommandResult { exit_code: 1, stdout }
 }
 
 test "hurry changes nothing on a wheel with no gap" with scenarios {
@@ -891,38 +824,30 @@ test "hurry changes nothing on a wheel with no gap" with scenarios {
     No deadline was missed.
 
     """
-  expect_run(tasks, "ms,rpm\n0.000,1000\n50.000,1000\n", CommandResult { stdout })
+  expect run_on(tasks, "ms,rpm\n0.000,1000\n50.000,1000\n") == CommandResult { stdout }
 }
 
 test "hurry on a timed task is refused" with scenarios {
   tasks = """
     teeth 60-2
     limit 1500rpm/s
-    task injection every 120deg at 30deg within 60deg hurry
-      version triple 4.4ms
-      version double 2.9ms from 1600rpm
-      version single 1.5ms from 2100rpm
+    {hurried_injection}
     task pedal every 10ms hurry
       version only 700us
     """
-  expect_run(tasks, "ms,rpm\n0,1000\n50,1000\n", refusal("tasks:7: only an angle task can hurry"))
+  expect run_on(tasks, "ms,rpm\n0,1000\n50,1000\n")
+    == refusal("tasks:7: only an angle task can hurry")
 }
 
 test "hurry before within is refused" with scenarios {
   tasks = """
     teeth 60-2
     limit 1500rpm/s
-    task injection every 120deg at 30deg within 60deg hurry
-      version triple 4.4ms
-      version double 2.9ms from 1600rpm
-      version single 1.5ms from 2100rpm
+    {hurried_injection}
 
     task rail every 240deg hurry within 48deg
       version model 1.4ms
     """
-  expect_run(
-    tasks,
-    "ms,rpm\n0,1000\n50,1000\n",
-    refusal("tasks:8: expected: task NAME every PERIOD [at OFFSET] [within DEADLINE] [hurry]"),
-  )
+  expect run_on(tasks, "ms,rpm\n0,1000\n50,1000\n")
+    == refusal("tasks:8: expected: task NAME every PERIOD [at OFFSET] [within DEADLINE] [hurry]")
 }
