@@ -1,27 +1,16 @@
 // These tests run the real main on a simulated machine.
 import server/scenarios { CommandResult, run_command }
 import ./drives { Drive }
+import ./end_to_end/inputs { fuel_and_pedal, hurried_injection, slow, slow_report }
 import ./model { simulate_slowly }
 import ./model_output { held_back_table, job_table, limit_summary, log_line, miss_table, squeezed }
 
-const fuel_and_pedal = """
-  teeth 60
-  limit 1000rpm/s
-  task fuel every 360deg within 90deg
-    version full 12ms
-    version cheap 2ms from 1500rpm
-  task pedal every 40ms at 1ms within 5ms
-    version only 3ms
-  """
-
-const slow = "ms,rpm\n0,1000\n65,1000\n"
-
-fn run_on(tasks: [u8], speeds: [u8], options: Str = "") -> CommandResult {
+pub fn run_on(tasks: [u8], speeds: [u8], options: Str = "") -> CommandResult {
   run_with_arguments("tasks trace {options}", tasks, speeds)
 }
 
 // The machine has just two files, named `tasks` and `trace`.
-fn run_with_arguments(arguments: Str, tasks: [u8], speeds: [u8]) -> CommandResult {
+pub fn run_with_arguments(arguments: Str, tasks: [u8], speeds: [u8]) -> CommandResult {
   var ran: CommandResult? = none
   scenarios.run(main, autostart: false, files: [("tasks", tasks), ("trace", speeds)], () => {
     ran = run_command(arguments)
@@ -44,21 +33,6 @@ test "the cheap version keeps up at a high speed" with scenarios {
     """
   expect run_on(fuel_and_pedal, "ms,rpm\n0,2000\n60,2000\n") == CommandResult { stdout }
 }
-
-// There are 15,000 us of work before fuel's deadline, which is at 14,867 us.
-const slow_report = """
-  task   version  released  met  missed  overtaken  unfinished
-  fuel   full            2    0       1          0           1
-  fuel   cheap           0    0       0          0           0
-  pedal  only            2    2       0          0           0
-
-  The trace stays within the limit of 1000 rpm/s.
-
-  1 deadline was missed:
-           rpm    rpm/s  task  version  misses  first at ms  most work left
-  1000 to 1099  0 to 99  fuel  full          1       14.867          133 us
-
-  """
 
 test "a miss is reported, and the exit code is 1" with scenarios {
   expect run_on(fuel_and_pedal, slow) == CommandResult { exit_code: 1, stdout: slow_report }
@@ -131,52 +105,6 @@ fn compare_with_model(drive: Drive, rpm_step: Step, gain_step: Step) {
   expect ran.stderr == "" and ran.exit_code == Int(has_misses)
   lines = squeezed(ran.stdout)
   for index in 0..max(lines.size, expected.size) { expect lines.get(index) == expected.get(index) }
-}
-
-fn refusal(message: Str) -> CommandResult {
-  CommandResult { exit_code: 2, stderr: "crank: {message}\n" }
-}
-
-test "bad input is refused, with its file and line" with scenarios {
-  expect run_with_arguments("tasks x", fuel_and_pedal, slow) == refusal("x: no such file or folder")
-  expect run_on(fuel_and_pedal, "") == refusal("trace: it needs at least two samples")
-  expect run_with_arguments("trace tasks", fuel_and_pedal, slow)
-    == refusal("trace:1: a line must begin with teeth, gap, limit, task or version")
-  expect run_with_arguments("tasks", fuel_and_pedal, slow).exit_code == 2
-  expect run_on(fuel_and_pedal, slow, options: "--rpm-step 0").exit_code == 2
-}
-
-const steady = "ms,rpm\n0,1000\n100,1000\n"
-
-test "a task is run after a comment that ends in a lone CR" with scenarios {
-  tasks = "teeth 60\nlimit 1500rpm/s\ntask a every 10ms\n  version only 1ms\n"
-    + "# heavy\rtask b every 10ms\r  version only 20ms\r"
-  stdout = """
-    task  version  released  met  missed  overtaken  unfinished
-    a     only           10   10       0          0           0
-    b     only           10    0      10          0           0
-
-    The trace stays within the limit of 1500 rpm/s.
-
-    10 deadlines were missed:
-             rpm    rpm/s  task  version  misses  first at ms  most work left
-    1000 to 1099  0 to 99  b     only         10       10.000        11000 us
-
-    """
-  expect run_on(tasks, steady) == CommandResult { exit_code: 1, stdout }
-}
-
-test "a comment that could hide a task is refused" with scenarios {
-  start = "teeth 60\nlimit 1500rpm/s\ntask a every 10ms\n  version only 1ms"
-  expect run_on("{start}\n# heavy\u{c}task b every 10ms\u{c}  version only 20ms\n", steady)
-    == refusal("tasks:5: a comment can't hold U+000C, which may look like a line end")
-  expect run_on("\u{c}\n{start}  # light\u{2028}\n", steady)
-    == refusal("tasks:5: a comment can't hold U+2028, which may look like a line end")
-}
-
-test "each kind of line end counts as one line" with scenarios {
-  tasks = "teeth 60\r\nlimit 1500rpm/s # on a hill\r\rtask a every 10ms\n  version only 0ms\r"
-  expect run_on(tasks, steady) == refusal("tasks:5: a period, a deadline or a cost can't be 0ms")
 }
 
 fn injection(teeth: Int, angles: Str, cost: Str) -> Text {
@@ -289,131 +217,6 @@ test "the timer's rounding on a fine wheel can make a job miss" with scenarios {
   tasks = "teeth 1000\nlimit 1500rpm/s\ntask a every 360deg within 60deg\n  version only 4.52ms\n"
   speeds = "ms,rpm\n0.000,2100\n1000.000,2100\n"
   expect run_on(tasks, speeds) == CommandResult { exit_code: 1, stdout }
-}
-
-const triple = "task injection every 120deg at 30deg within 45deg\n  version triple 4.4ms\n"
-
-test "two ditto marks are refused, and so is a note of several lines" with scenarios {
-  tasks = "teeth 60\nlimit 1500rpm/s\n{triple}"
-  ditto_marks = "ms,rpm,note\n0,1000,flat\n1000,1000,\"\n2000,1750,\"\n3000,1000,easing\n"
-  expect run_on(tasks, ditto_marks) == refusal("trace:3: a quote isn't closed")
-
-  long_note = "note,ms,rpm\r\n\r\n\"flat, dry\",0,1000\r\n\"foot of\r\nthe hill\",1000,1000\r\n"
-    + "easing,2000,1000\r\n"
-  expect run_on(tasks, long_note) == refusal("trace:4: a quote isn't closed")
-}
-
-test "quotes that close on their line hide no sample" with scenarios {
-  stdout = """
-    task       version  released  met  missed  overtaken  unfinished
-    injection  triple        188  174      14          0           0
-
-    The trace stays within the limit of 1500 rpm/s.
-
-    14 deadlines were missed:
-             rpm         rpm/s  task       version  misses  first at ms  most work left
-    1600 to 1699  -800 to -701  injection  triple        2     2068.119            8 us
-    1600 to 1699    700 to 799  injection  triple        1     1928.884            8 us
-    1700 to 1799  -800 to -701  injection  triple        5     2009.994          127 us
-    1700 to 1799    700 to 799  injection  triple        6     1940.635          127 us
-
-    """
-  tasks = "teeth 60\nlimit 1500rpm/s\n\u{c}\n# The\tcylinders\n{triple}"
-  speeds =
-    "ms,rpm,note\n0,1000,\"flat, dry\"\n1000,1000,\"\"\"\"\n2000,1750,\"\"\"\"\n3000,1000,easing"
-  expect run_on(tasks, speeds) == CommandResult { exit_code: 1, stdout }
-}
-
-const degree_sign: [u8] = [0xb0]  // This is Latin-1.
-
-test "a trace runs the same with a column whose heading isn't UTF-8" with scenarios {
-  logged = concat(["ms,rpm,coolant ", degree_sign, "C\n0,1000,80\n100,1000,80\n"])
-  plain = run_on(fuel_and_pedal, steady, options: "--log")
-  expect plain.stderr == ""
-  expect run_on(fuel_and_pedal, logged, options: "--log") == plain
-}
-
-test "a byte that isn't UTF-8 is refused in a speed, a time or the file of tasks" with scenarios {
-  expect run_on(fuel_and_pedal, concat(["ms,rpm\n0,1000\n100,10", degree_sign, "00\n"]))
-    == refusal("trace:3: rpm: must be a whole number")
-  expect run_on(fuel_and_pedal, concat(["ms,rpm\n0,1000\n10", degree_sign, "00,1000\n"]))
-    == refusal("trace:3: ms: must be a number with at most 3 decimal places")
-  expect run_on(concat([fuel_and_pedal, "\n# 80 ", degree_sign, "C\n"]), slow)
-    == refusal("tasks: it isn't UTF-8 text")
-}
-
-type Accented = u8 where it >= 128
-
-// Text in a column that isn't read, by its codes in Latin-1.
-data Note { codes: List<Accented>, is_quoted: Bool }
-
-fn Note.written(self, is_utf8: Bool) -> List<u8> {
-  var letters = List<u8>()
-  for code in @codes {
-    if is_utf8 { letters.extend("{Char(code)}") } else { letters.push(code) }
-  }
-
-  if @is_quoted { concat(["\"", letters, ",", letters, "\""]) } else { letters }
-}
-
-test "other columns change nothing, whether they're in UTF-8 or Latin-1" (notes: [[Note; 3]; 3])
-    with scenarios {
-  set_time_limit(120s)
-  for is_utf8 in [true, false] {
-    var file = List<u8>()
-    for row, (ms, rpm) in [("ms", "rpm"), ("0", "1000"), ("65", "1000")] {
-      cells = notes[row].map(note => note.written(is_utf8))
-      file += concat([cells[0], ",{ms},", cells[1], ",{rpm},", cells[2], "\n"])
-    }
-
-    expect run_on(fuel_and_pedal, file) == CommandResult { exit_code: 1, stdout: slow_report }
-  }
-}
-
-test "a stray byte is refused with its line, wherever it is in a time or a speed" with scenarios {
-  set_time_limit(120s)
-  row = "6.5,10"
-  at = each(0..=row.size)
-  for code in 128..256 {
-    speeds = concat(["ms,rpm\n0,10\n", row[..at], [u8(code)], row[at..], "\n9,10\n"])
-    ran = run_on(fuel_and_pedal, speeds)
-    expect ran.exit_code == 2 and ran.stdout == ""
-    expect ran.stderr.starts_with("crank: trace:3: {if at <= 3 { "ms" } else { "rpm" }}: must be")
-  }
-}
-
-test "a task is refused if a gap holds it back until its deadline" with scenarios {
-  tasks = """
-    teeth 60-2
-    limit 1500rpm/s
-    task spark every 360deg at 345deg within 15deg
-      version only 100us
-    """
-  expect run_on(tasks, steady)
-    == refusal("tasks:3: no tooth would release spark at 345deg before its deadline")
-}
-
-test "a gap that takes in 360 degrees is refused" with scenarios {
-  tasks = """
-    limit 1500rpm/s
-    gap 2 at 354deg
-    teeth 60
-    task pedal every 10ms
-      version only 100us
-    """
-  expect run_on(tasks, steady) == refusal("tasks:2: a gap can't take in 0 or 360 degrees")
-}
-
-test "a tooth that's removed twice is refused" with scenarios {
-  tasks = """
-    teeth 60
-    gap 2 at 36deg
-    gap 2 at 30deg
-    limit 1500rpm/s
-    task pedal every 10ms
-      version only 100us
-    """
-  expect run_on(tasks, steady) == refusal("tasks:3: this gap overlaps another")
 }
 
 test "a gap isn't mistaken for slowing down" with scenarios {
@@ -573,13 +376,6 @@ test "an overtaken job is blamed on a jolt early in the gap" with scenarios {
   speeds = "ms,rpm\n0.000,1000\n46.000,1000\n48.000,2000\n75.000,2000\n"
   expect run_on(tasks, speeds) == CommandResult { exit_code: 1, stdout }
 }
-
-const hurried_injection = """
-  task injection every 120deg at 30deg within 60deg hurry
-    version triple 4.4ms
-    version double 2.9ms from 1600rpm
-    version single 1.5ms from 2100rpm
-  """
 
 test "only the held-back jobs of a task with hurry take its cheapest version" with scenarios {
   tasks = """
@@ -825,29 +621,4 @@ test "hurry changes nothing on a wheel with no gap" with scenarios {
 
     """
   expect run_on(tasks, "ms,rpm\n0.000,1000\n50.000,1000\n") == CommandResult { stdout }
-}
-
-test "hurry on a timed task is refused" with scenarios {
-  tasks = """
-    teeth 60-2
-    limit 1500rpm/s
-    {hurried_injection}
-    task pedal every 10ms hurry
-      version only 700us
-    """
-  expect run_on(tasks, "ms,rpm\n0,1000\n50,1000\n")
-    == refusal("tasks:7: only an angle task can hurry")
-}
-
-test "hurry before within is refused" with scenarios {
-  tasks = """
-    teeth 60-2
-    limit 1500rpm/s
-    {hurried_injection}
-
-    task rail every 240deg hurry within 48deg
-      version model 1.4ms
-    """
-  expect run_on(tasks, "ms,rpm\n0,1000\n50,1000\n")
-    == refusal("tasks:8: expected: task NAME every PERIOD [at OFFSET] [within DEADLINE] [hurry]")
 }
