@@ -29,6 +29,15 @@ pub const slow_report = """
 
 pub const steady = "ms,rpm\n0,1000\n100,1000\n"
 
+pub const pedal = """
+  teeth 60
+  limit 1500rpm/s
+  task pedal every 10000us at 0us within 10000us
+    version slow 900us from 0rpm
+    version fast 300us from 1500rpm
+
+  """
+
 pub const triple = "task injection every 120deg at 30deg within 45deg\n  version triple 4.4ms\n"
 
 pub const hurried_injection = """

@@ -1,7 +1,7 @@
 // Unusual line ends, quotes and encodings that are accepted, and don't change the answer.
 import server/scenarios { CommandResult }
 import /src/main { run_on }
-import ./inputs { degree_sign, fuel_and_pedal, slow_report, steady, triple }
+import ./inputs { degree_sign, fuel_and_pedal, pedal, slow_report, steady, triple }
 
 test "a task is run after a comment that ends in a lone CR" with scenarios {
   tasks = "teeth 60\nlimit 1500rpm/s\ntask a every 10ms\n  version only 1ms\n"
@@ -40,6 +40,37 @@ test "quotes that close on their line hide no sample" with scenarios {
   speeds =
     "ms,rpm,note\n0,1000,\"flat, dry\"\n1000,1000,\"\"\"\"\n2000,1750,\"\"\"\"\n3000,1000,easing"
   expect run_on(tasks, speeds) == CommandResult { exit_code: 1, stdout }
+}
+
+test "a lone CR in a quoted cell is accepted, and ends no line" with scenarios {
+  speeds = "ms,rpm,note\n0,1000,flat\n10,1000,\"foot of\rthe hill\"\n30,1000,easing\n"
+  stdout = """
+    task   version  released  met  missed  overtaken  unfinished
+    pedal  slow            3    3       0          0           0
+    pedal  fast            0    0       0          0           0
+
+    The trace stays within the limit of 1500 rpm/s.
+
+    No deadline was missed.
+
+    """
+  expect run_on(pedal, speeds) == CommandResult { stdout }
+}
+
+test "byte-order marks, CR LFs, spaces and repeated other columns are accepted" with scenarios {
+  tasks = "\u{feff}" + pedal.replace("\n", "\r\n")
+  speeds = "\u{feff}rpm, temp, temp, ms\r\n2000, 80, 91, 0\r\n2000, 80, 92, 25.5\r\n"
+  stdout = """
+    task   version  released  met  missed  overtaken  unfinished
+    pedal  slow            0    0       0          0           0
+    pedal  fast            3    3       0          0           0
+
+    The trace stays within the limit of 1500 rpm/s.
+
+    No deadline was missed.
+
+    """
+  expect run_on(tasks, speeds) == CommandResult { stdout }
 }
 
 test "a trace runs the same with a column whose heading isn't UTF-8" with scenarios {

@@ -9,6 +9,31 @@ test "a miss is reported, and the exit code is 1" with scenarios {
   expect regrouped.stdout.contains("900 to 1199  0 to 9  fuel")
 }
 
+test "ranges of any width begin at a multiple of it, even below zero" with scenarios {
+  tasks = """
+    teeth 60
+    limit 1500rpm/s
+    task pedal every 100000us at 0us within 100000us
+      version only 100250us from 0rpm
+    """
+  speeds = "ms,rpm\n0.000,1000\n200.000,1260\n400.000,1130\n"
+  stdout = """
+    task   version  released  met  missed  overtaken  unfinished
+    pedal  only            4    0       4          0           0
+
+    The trace stays within the limit of 1500 rpm/s.
+
+    4 deadlines were missed:
+             rpm         rpm/s  task   version  misses  first at ms  most work left
+    1000 to 1249  -800 to -401  pedal  only          2      300.000          250 us
+    1000 to 1249  1200 to 1599  pedal  only          1      100.000          250 us
+    1250 to 1499  1200 to 1599  pedal  only          1      200.000          250 us
+
+    """
+  expect run_on(tasks, speeds, options: "--rpm-step 250 --acceleration-step 400")
+    == CommandResult { exit_code: 1, stdout }
+}
+
 test "--log lists each release and end before the report" with scenarios {
   stdout = """
     0.000 fuel full released for 0 deg, deadline 14.867

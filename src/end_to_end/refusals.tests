@@ -2,7 +2,7 @@
 // rest of the messages.
 import server/scenarios { CommandResult }
 import /src/main { run_on, run_with_arguments }
-import ./inputs { degree_sign, fuel_and_pedal, hurried_injection, slow, steady, triple }
+import ./inputs { degree_sign, fuel_and_pedal, hurried_injection, pedal, slow, steady, triple }
 
 fn refusal(message: Str) -> CommandResult {
   CommandResult { exit_code: 2, stderr: "crank: {message}\n" }
@@ -87,6 +87,16 @@ test "hurry before within is refused" with scenarios {
     """
   expect run_on(tasks, "ms,rpm\n0,1000\n50,1000\n")
     == refusal("tasks:8: expected: task NAME every PERIOD [at OFFSET] [within DEADLINE] [hurry]")
+}
+
+test "a second column of speeds is refused" with scenarios {
+  expect run_on(pedal, "ms,rpm,rpm\n0,1000,990\n30,1000,990\n")
+    == refusal("trace:1: two columns have the same name")
+}
+
+test "a repeated time is refused, and a blank line counts toward its number" with scenarios {
+  expect run_on(pedal, "ms,rpm\n0,1000\n10,1000\n\n10,1100\n30,1100\n")
+    == refusal("trace:5: each sample must be later than the one before")
 }
 
 test "two ditto marks are refused, and so is a note of several lines" with scenarios {
