@@ -173,18 +173,18 @@ fn events_of(drive: Drive) -> List<Event> {
 
 test "angle and timed tasks together give just the events of a tick-by-tick model" (seed: u64) {
   set_time_limit(120s)
-  compare_with_model(Drive(seed))
+  expect_model_events(Drive(seed))
 }
 
 test "a wheel with gaps gives just the model's events too" (seed: u64) {
   set_time_limit(120s)
-  compare_with_model(Drive.with_gaps(seed))
+  expect_model_events(Drive.with_gaps(seed))
 }
 
 test "gaps give the model's events over more than a whole cycle" {
   set_time_limit(120s)
   samples: List<Sample> = [Sample { time: 0, rpm: 20_000 }, Sample { time: 10_000, rpm: 14_000 }]
-  compare_with_model(Drive { ..Drive.with_gaps(u64(each(0..12))), samples })
+  expect_model_events(Drive { ..Drive.with_gaps(u64(each(0..12))), samples })
 }
 
 test "at a steady speed on a band's edge, no gap gives a job the slower version" (seed: u64) {
@@ -204,8 +204,8 @@ test "tasks that hurry give just the model's events, whether or not the speed is
 ) {
   set_time_limit(120s)
   drive = Drive.with_hurry(seed)
-  compare_with_model(drive)
-  compare_with_model(drive.at_steady_speed(drive.samples[0].rpm))
+  expect_model_events(drive)
+  expect_model_events(drive.at_steady_speed(drive.samples[0].rpm))
 }
 
 fn jobs_of(drive: Drive) -> List<Job> {
@@ -273,7 +273,7 @@ test "at a steady speed, no job hurries into a slower band, however cheap that i
   expect jobs_of(drive.at_steady_speed(rpm)).all(job => job.version == 1)
 }
 
-fn compare_with_model(drive: Drive) {
+fn expect_model_events(drive: Drive) {
   events = events_of(drive)
   expected = simulate_slowly(drive.plan, drive.samples)
 

@@ -8,7 +8,7 @@ import /src/model_output {
 }
 import /src/report { Step }
 
-fn compare_with_model(drive: Drive, rpm_step: Step, gain_step: Step) {
+fn expect_model_output(drive: Drive, rpm_step: Step, gain_step: Step) {
   events = simulate_slowly(drive.plan, drive.samples)
   blank: List<Text> = [""]
   expected = events.map(event => log_line(drive.plan, event))
@@ -34,20 +34,20 @@ test "the log, the report and the exit code are the model's" (
   gain_step: Step,
 ) with scenarios {
   set_time_limit(120s)
-  compare_with_model(Drive(seed), rpm_step, gain_step)
+  expect_model_output(Drive(seed), rpm_step, gain_step)
 }
 
 test "on a wheel with gaps, they're the model's too" (seed: u64) with scenarios {
   set_time_limit(120s)
-  compare_with_model(Drive.with_gaps(seed), 100, 100)
+  expect_model_output(Drive.with_gaps(seed), 100, 100)
 }
 
 test "with tasks that hurry, they're the model's too" (seed: u64) with scenarios {
   set_time_limit(120s)
-  compare_with_model(Drive.with_hurry(seed), 100, 100)
+  expect_model_output(Drive.with_hurry(seed), 100, 100)
 }
 
 test "a drive with over a thousand misses is reported as the model says" with scenarios {
   set_time_limit(120s)
-  compare_with_model(Drive(1_722_021), 1, 1)
+  expect_model_output(Drive(1_722_021), 1, 1)
 }

@@ -1,4 +1,5 @@
 import /src/samples { two_versions }
+import ./mistake { complaint }
 
 const whole = """
   # A comment
@@ -14,11 +15,6 @@ const whole = """
 
 fn trigger_of(clauses: Str) -> Trigger {
   parse("teeth 60\nlimit 1rpm/s\ntask t {clauses}\nversion v 1us").tasks[0].trigger
-}
-
-fn complaint(text: Str) -> Text {
-  _ = parse(text) catch mistake { return "{mistake.line else 0}: {mistake.message}" }
-  "accepted"
 }
 
 test "every part of the format is read" {
@@ -66,7 +62,7 @@ test "any mix of line ends gives the same tasks, and the same line for a mistake
   }
 
   expect parse(text) == parse(whole)
-  expect complaint(text + "teeth 6") == "{line_count + 1}: the teeth were already given"
+  expect complaint(parse, text + "teeth 6") == "{line_count + 1}: the teeth were already given"
 }
 
 fn add_line(edit text: Text, line: Str, end: LineEnd) {
@@ -86,7 +82,7 @@ test "no line break hides a task in a comment, and no other character ends one" 
     if char is '\n' | '\r' {
       expect parse(text).tasks.map(task => task.name) == ["fuel", "pedal", "b"]
     } else if other_breaks.contains("{char}") {
-      expect complaint(text).starts_with("10: a comment can't hold")
+      expect complaint(parse, text).starts_with("10: a comment can't hold")
     } else {
       expect parse(text) == parse(whole)
     }
@@ -100,14 +96,15 @@ test "such a break is refused anywhere in a comment, on any line" {
     var lines: List<Text> = whole.lines().map(line => "{line}")
     lines[index].add(comment)
     for end in LineEnd.all {
-      expect complaint(lines.join(end.text)).starts_with("{index + 1}: a comment can't hold")
+      expect complaint(parse, lines.join(end.text)).starts_with("{index + 1}: a comment can't hold")
     }
   }
 }
 
 test "outside a comment, a form feed is a space, and the other breaks are part of a word" {
-  expect complaint("\u{c}teeth\u{c}6\u{c}# six\nteeth 6") == "2: the teeth were already given"
-  expect complaint("teeth{each("\u{b}", "\u{85}", "\u{2028}", "\u{2029}")}6")
+  expect complaint(parse, "\u{c}teeth\u{c}6\u{c}# six\nteeth 6")
+    == "2: the teeth were already given"
+  expect complaint(parse, "teeth{each("\u{b}", "\u{85}", "\u{2028}", "\u{2029}")}6")
     == "1: a line must begin with teeth, gap, limit, task or version"
 }
 
@@ -126,10 +123,10 @@ test "hurry may end an angle task's line, after any other clauses" {
 }
 
 test "hurry is refused on a timed task, twice, or before another clause" {
-  expect complaint("task a every 1ms{each("", " at 1ms within 1ms")} hurry")
+  expect complaint(parse, "task a every 1ms{each("", " at 1ms within 1ms")} hurry")
     == "1: only an angle task can hurry"
   clauses = each("hurry hurry", "hurry at 6deg", "at 6deg hurry within 6deg", "within hurry")
-  expect complaint("task a every 6deg {clauses}") == "1: {task_usage}"
+  expect complaint(parse, "task a every 6deg {clauses}") == "1: {task_usage}"
 }
 
 test "a task or a version may be named hurry" {
@@ -142,16 +139,17 @@ test "a task or a version may be named hurry" {
 }
 
 test "mistakes about the engine" {
-  expect complaint("") == "0: it needs a line such as: teeth 60"
-  expect complaint("teeth 60") == "0: it needs a line such as: limit 1500rpm/s"
-  expect complaint("teeth 60\nlimit 1rpm/s") == "0: it has no tasks"
-  expect complaint("teeth {each(0, 1001)}") == "1: a wheel has 1 to 1000 teeth"
-  expect complaint("teeth 6\nteeth 6") == "2: the teeth were already given"
-  expect complaint("limit 1rpm/s\nlimit 1rpm/s") == "2: the limit was already given"
-  expect complaint("limit 0rpm/s") == "1: the limit must be from 1rpm/s to 1000000rpm/s"
-  expect complaint("limit 15") == "1: expected a whole number such as 60rpm/s, not 15"
-  expect complaint("limit 15 rpm/s") == "1: expected a line such as: limit 1500rpm/s"
-  expect complaint("wheel 60") == "1: a line must begin with teeth, gap, limit, task or version"
+  expect complaint(parse, "") == "0: it needs a line such as: teeth 60"
+  expect complaint(parse, "teeth 60") == "0: it needs a line such as: limit 1500rpm/s"
+  expect complaint(parse, "teeth 60\nlimit 1rpm/s") == "0: it has no tasks"
+  expect complaint(parse, "teeth {each(0, 1001)}") == "1: a wheel has 1 to 1000 teeth"
+  expect complaint(parse, "teeth 6\nteeth 6") == "2: the teeth were already given"
+  expect complaint(parse, "limit 1rpm/s\nlimit 1rpm/s") == "2: the limit was already given"
+  expect complaint(parse, "limit 0rpm/s") == "1: the limit must be from 1rpm/s to 1000000rpm/s"
+  expect complaint(parse, "limit 15") == "1: expected a whole number such as 60rpm/s, not 15"
+  expect complaint(parse, "limit 15 rpm/s") == "1: expected a line such as: limit 1500rpm/s"
+  expect complaint(parse, "wheel 60")
+    == "1: a line must begin with teeth, gap, limit, task or version"
 }
 
 fn on_wheel(lines: Str) -> Text { "{lines}\nlimit 1rpm/s\ntask t every 1ms\nversion v 1us" }
@@ -172,70 +170,71 @@ test "gaps are read in either form and in any order, and may touch" {
 }
 
 test "mistakes in a gap" {
-  expect complaint(each("teeth 60-0", "teeth 60--1", "teeth 60-", "teeth 60-2-2", "gap 0 at 6deg"))
-    == "1: a gap must lack a whole number of teeth, and at least 1"
-  expect complaint(each("teeth -5", "teeth 1001-2")) == "1: a wheel has 1 to 1000 teeth"
-  expect complaint("gap 2") == "1: expected a line such as: gap 2 at 30deg"
-  expect complaint("gap 2 at 30") == "1: expected a whole number such as 60deg, not 30"
-  expect complaint("gap 2 at 360deg") == "1: 360deg isn't from 0deg to 359deg"
-  expect complaint("gap 2 at -1deg") == "1: -1deg isn't from 0deg to 359deg"
+  line = each("teeth 60-0", "teeth 60--1", "teeth 60-", "teeth 60-2-2", "gap 0 at 6deg")
+  expect complaint(parse, line) == "1: a gap must lack a whole number of teeth, and at least 1"
+  expect complaint(parse, each("teeth -5", "teeth 1001-2")) == "1: a wheel has 1 to 1000 teeth"
+  expect complaint(parse, "gap 2") == "1: expected a line such as: gap 2 at 30deg"
+  expect complaint(parse, "gap 2 at 30") == "1: expected a whole number such as 60deg, not 30"
+  expect complaint(parse, "gap 2 at 360deg") == "1: 360deg isn't from 0deg to 359deg"
+  expect complaint(parse, "gap 2 at -1deg") == "1: -1deg isn't from 0deg to 359deg"
 }
 
 test "the tooth at 0 degrees can't be removed" {
-  expect complaint(each("teeth 1-1", "teeth 60-60", "teeth 60-61")) == "1: {gap_at_zero}"
+  expect complaint(parse, each("teeth 1-1", "teeth 60-60", "teeth 60-61")) == "1: {gap_at_zero}"
   gap = each("1 at 0deg", "1 at 355deg", "2 at 354deg", "9223372036854775807 at 6deg")
-  expect complaint(on_wheel("gap {gap}\nteeth 60")) == "1: {gap_at_zero}"
+  expect complaint(parse, on_wheel("gap {gap}\nteeth 60")) == "1: {gap_at_zero}"
 }
 
 test "a tooth that's removed twice is blamed on the later gap line, or the only one" {
   overlap = "this gap overlaps another"
-  expect complaint(on_wheel("gap 2 at 36deg\ngap 2 at 30deg\nteeth 60")) == "2: {overlap}"
-  expect complaint(on_wheel("gap 2 at 342deg\nteeth 60-2")) == "1: {overlap}"
-  expect complaint(on_wheel("teeth 60-2\ngap 1 at 354deg")) == "2: {overlap}"
+  expect complaint(parse, on_wheel("gap 2 at 36deg\ngap 2 at 30deg\nteeth 60")) == "2: {overlap}"
+  expect complaint(parse, on_wheel("gap 2 at 342deg\nteeth 60-2")) == "1: {overlap}"
+  expect complaint(parse, on_wheel("teeth 60-2\ngap 1 at 354deg")) == "2: {overlap}"
 }
 
 test "a deadline has to be beyond a gap, on either turn" {
   degree = each(66, 426)
   start = "{whole}\ngap 2 at 66deg\ntask a every 720deg at {degree}deg within"
-  expect complaint("{start} 12deg\nversion v 1us")
+  expect complaint(parse, "{start} 12deg\nversion v 1us")
     == "11: no tooth would release a at {degree}deg before its deadline"
-  expect complaint("{start} 13deg\nversion v 1us") == "accepted"
+  expect complaint(parse, "{start} 13deg\nversion v 1us") == "accepted"
 }
 
 test "mistakes in a task" {
-  expect complaint(each("task a", "task a every 1ms within")) == "1: {task_usage}"
-  expect complaint("task a every 7deg") == "1: 7deg doesn't divide the 720deg cycle"
-  expect complaint("task a every 6deg at 720deg") == "1: 720deg isn't from 0deg to 719deg"
-  expect complaint("task a every 6deg within 721deg") == "1: 721deg isn't from 1deg to 720deg"
-  expect complaint("task a every 6deg at 1ms")
+  expect complaint(parse, each("task a", "task a every 1ms within")) == "1: {task_usage}"
+  expect complaint(parse, "task a every 7deg") == "1: 7deg doesn't divide the 720deg cycle"
+  expect complaint(parse, "task a every 6deg at 720deg") == "1: 720deg isn't from 0deg to 719deg"
+  expect complaint(parse, "task a every 6deg within 721deg")
+    == "1: 721deg isn't from 1deg to 720deg"
+  expect complaint(parse, "task a every 6deg at 1ms")
     == "1: expected a whole number such as 60deg, not 1ms"
-  expect complaint("task a every 0ms") == "1: a period, a deadline or a cost can't be 0ms"
-  expect complaint("task a every -1us") == "1: -1us isn't from 0 to ten million seconds"
-  expect complaint("task a every 1.0005ms")
+  expect complaint(parse, "task a every 0ms") == "1: a period, a deadline or a cost can't be 0ms"
+  expect complaint(parse, "task a every -1us") == "1: -1us isn't from 0 to ten million seconds"
+  expect complaint(parse, "task a every 1.0005ms")
     == "1: expected a time such as 250us or 2.5ms, not 1.0005ms"
-  expect complaint("task a\u{1b} every 1ms") == "1: a name can't have control characters"
-  expect complaint("{whole}\ntask fuel every 1ms") == "10: there's already a task named fuel"
-  expect complaint("{whole}\ntask a every 1ms") == "10: a has no versions"
+  expect complaint(parse, "task a\u{1b} every 1ms") == "1: a name can't have control characters"
+  expect complaint(parse, "{whole}\ntask fuel every 1ms") == "10: there's already a task named fuel"
+  expect complaint(parse, "{whole}\ntask a every 1ms") == "10: a has no versions"
 }
 
 test "a deadline has to be beyond the tooth that releases the task" {
-  expect complaint("{whole}\ntask a every 8deg within 4deg\nversion v 1us")
+  expect complaint(parse, "{whole}\ntask a every 8deg within 4deg\nversion v 1us")
     == "10: no tooth would release a at 8deg before its deadline"
-  expect complaint("{whole}\ntask a every 8deg within 5deg\nversion v 1us") == "accepted"
-  expect complaint("{whole}\ntask a every 720deg at 719deg within 1deg\nversion v 1us")
+  expect complaint(parse, "{whole}\ntask a every 8deg within 5deg\nversion v 1us") == "accepted"
+  expect complaint(parse, "{whole}\ntask a every 720deg at 719deg within 1deg\nversion v 1us")
     == "10: no tooth would release a at 719deg before its deadline"
 }
 
 test "mistakes in a version" {
-  expect complaint("version v 1us") == "1: a version must follow its task"
-  expect complaint("task a every 1ms\nversion v 1us from 1rpm")
+  expect complaint(parse, "version v 1us") == "1: a version must follow its task"
+  expect complaint(parse, "task a every 1ms\nversion v 1us from 1rpm")
     == "2: a task's first version must be from 0rpm"
-  expect complaint("{whole}\nversion v") == "10: expected: version NAME COST [from SPEED]"
-  expect complaint("{whole}\nversion v 1us")
+  expect complaint(parse, "{whole}\nversion v") == "10: expected: version NAME COST [from SPEED]"
+  expect complaint(parse, "{whole}\nversion v 1us")
     == "10: this version must be from a higher speed than only"
-  expect complaint("{whole}\nversion only 1us from 1rpm")
+  expect complaint(parse, "{whole}\nversion only 1us from 1rpm")
     == "10: pedal already has a version named only"
-  expect complaint("{whole}\nversion v 1us from 20001rpm")
+  expect complaint(parse, "{whole}\nversion v 1us from 20001rpm")
     == "10: a speed must be from 0rpm to 20000rpm"
 }
 
@@ -244,5 +243,5 @@ test "a damaged file is read or refused, and never panics" (position: u16, new_b
   var bytes = copy text.bytes
   index = Int(position) % bytes.size
   if new_byte is some(byte) { bytes[index] = byte } else { bytes.truncate(index) }
-  _ = complaint(bytes.utf8_lossy())
+  _ = complaint(parse, bytes.utf8_lossy())
 }

@@ -1,7 +1,4 @@
-fn complaint(text: Str) -> Text {
-  _ = parse(text) catch mistake { return "{mistake.line else 0}: {mistake.message}" }
-  "accepted"
-}
+import ./mistake { complaint }
 
 test "samples become ramps, which carry the angle on" {
   expect parse(
@@ -23,7 +20,7 @@ test "a last line with no line end is read as written" {
 }
 
 test "other columns may share a name" {
-  expect complaint("ms,rpm,temp,temp\n0,600,80,91\n10,700,80,92\n") == "accepted"
+  expect complaint(parse, "ms,rpm,temp,temp\n0,600,80,91\n10,700,80,92\n") == "accepted"
 }
 
 table Other | heading: Str | cell: Str {
@@ -83,45 +80,46 @@ test "each line is one sample, unless the first with a stray quote is refused" (
   }
 
   if bad_line is some(line) {
-    expect complaint(text).cut(':').0 == "{line}"
+    expect complaint(parse, text).cut(':').0 == "{line}"
   } else {
     expect parse(text).map(ramp => ramp.end) == times
   }
 }
 
 test "a second column of times or speeds is refused" {
-  expect complaint("ms,rpm,{each("ms", " ms", "rpm", "rpm ")}\n0,5,0\n1,5,1")
+  expect complaint(parse, "ms,rpm,{each("ms", " ms", "rpm", "rpm ")}\n0,5,0\n1,5,1")
     == "1: two columns have the same name"
 }
 
 test "mistakes in the rows are placed by line" {
   start = "ms,rpm,note\n\n0,5,\"a,b\"\n\n"
-  expect complaint(start + "0,5,") == "5: each sample must be later than the one before"
-  expect complaint(start + "1,5,\"c\n2,5,") == "5: a quote isn't closed"
-  expect complaint(start + "1,5,c\r2,5,") == "5: a CR isn't followed by an LF"
+  expect complaint(parse, start + "0,5,") == "5: each sample must be later than the one before"
+  expect complaint(parse, start + "1,5,\"c\n2,5,") == "5: a quote isn't closed"
+  expect complaint(parse, start + "1,5,c\r2,5,") == "5: a CR isn't followed by an LF"
 }
 
 test "mistakes in the times" {
-  expect complaint(each("", "ms,rpm", "ms,rpm\n0,5")) == "0: it needs at least two samples"
-  expect complaint("ms,rpm\n1,5\n2,5") == "2: the first sample must be at 0 ms"
-  expect complaint("ms,rpm\n0,5\n0,6") == "3: each sample must be later than the one before"
-  expect complaint("ms,rpm\n0,5\n2,5\n{each(1, 2)},5")
+  expect complaint(parse, each("", "ms,rpm", "ms,rpm\n0,5")) == "0: it needs at least two samples"
+  expect complaint(parse, "ms,rpm\n1,5\n2,5") == "2: the first sample must be at 0 ms"
+  expect complaint(parse, "ms,rpm\n0,5\n0,6") == "3: each sample must be later than the one before"
+  expect complaint(parse, "ms,rpm\n0,5\n2,5\n{each(1, 2)},5")
     == "4: each sample must be later than the one before"
-  expect complaint("ms,rpm\n0,5\n{each("-1", "10000000000.001")},5")
+  expect complaint(parse, "ms,rpm\n0,5\n{each("-1", "10000000000.001")},5")
     == "3: a time must be from 0 to ten million seconds"
-  expect complaint("ms,rpm\n0,20000\n9999999999.999,20000\n10000000000,0") == "accepted"
+  expect complaint(parse, "ms,rpm\n0,20000\n9999999999.999,20000\n10000000000,0") == "accepted"
 }
 
 test "mistakes in the cells" {
-  expect complaint("ms,rpm\n0,{each(-1, 20_001)}") == "2: rpm: must be 0 to 20000"
-  expect complaint("ms, rpm\n0, x") == "2: rpm: must be a whole number"
-  expect complaint("ms,speed\n0,5") == "2: rpm: there's no column with this name"
-  expect complaint("ms,rpm\n0,5,5") == "2: a row has a different number of cells than the header"
+  expect complaint(parse, "ms,rpm\n0,{each(-1, 20_001)}") == "2: rpm: must be 0 to 20000"
+  expect complaint(parse, "ms, rpm\n0, x") == "2: rpm: must be a whole number"
+  expect complaint(parse, "ms,speed\n0,5") == "2: rpm: there's no column with this name"
+  expect complaint(parse, "ms,rpm\n0,5,5")
+    == "2: a row has a different number of cells than the header"
 }
 
 test "a damaged file is read or refused, and never panics" (position: u16, new_byte: u8?) {
   var bytes = copy "ms,rpm\n0,600\n1.5,700\n2000,0\n".bytes
   index = Int(position) % bytes.size
   if new_byte is some(byte) { bytes[index] = byte } else { bytes.truncate(index) }
-  _ = complaint(bytes.utf8_lossy())
+  _ = complaint(parse, bytes.utf8_lossy())
 }
