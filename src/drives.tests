@@ -16,7 +16,7 @@ pub data Drive { plan: Plan, samples: List<Sample> }
 pub fn Drive.new(seed: u64) -> Drive {
   var rng = random.new(seed)
   engine = Engine {
-    teeth: one_of(edit rng, [1, 7, 36, 60, 120, 600, 997, 1000]),
+    places: one_of(edit rng, [1, 7, 36, 60, 120, 600, 997, 1000]),
     limit: one_of(edit rng, [1, 1500, 50_000, 1_000_000]),
   }
 
@@ -46,12 +46,12 @@ pub fn Drive.new(seed: u64) -> Drive {
 // where a short drive meets them.
 pub fn Drive.with_gaps(seed: u64) -> Drive {
   var drive = Drive(seed), rng = random.new(~seed), missing = List<Int>()
-  teeth = drive.plan.engine.teeth
+  places = drive.plan.engine.places
   for _ in 0..1 + rng.below(4) {
     count = 1 + rng.below(one_of(edit rng, [1, 3, 3, 12]))
     degree = 1 + rng.below(one_of(edit rng, [1, 45, 359]))
-    first = if rng.below(4) == 0 { max(teeth - count, 1) } else { (degree * teeth).ceil_div(360) }
-    for place in first..min(first + count, teeth) { missing.push_unique(place) }
+    first = if rng.below(4) == 0 { max(places - count, 1) } else { (degree * places).ceil_div(360) }
+    for place in first..min(first + count, places) { missing.push_unique(place) }
   }
 
   drive.plan.engine = without_teeth(drive.plan.engine, missing)
@@ -59,7 +59,7 @@ pub fn Drive.with_gaps(seed: u64) -> Drive {
   // Each deadline stays beyond its tooth, even if the gaps all touch.
   for edit task in drive.plan.tasks {
     :angular(angles) = task.trigger else continue
-    deadline = angles.deadline + (missing.size * 360).ceil_div(teeth)
+    deadline = angles.deadline + (missing.size * 360).ceil_div(places)
     task.trigger = :angular(Angles { ..angles, deadline })
   }
 
@@ -85,17 +85,17 @@ pub fn Drive.at_steady_speed(self, rpm: Int) -> Drive {
 // may be a gap just before its tooth, which may hold it back.
 pub fn Drive.cruising(seed: u64) -> Drive {
   var rng = random.new(seed)
-  teeth = 1 + rng.below(one_of(edit rng, [10, 100, 1000]))
+  places = 1 + rng.below(one_of(edit rng, [10, 100, 1000]))
   limit = 1 + rng.below(one_of(edit rng, [1, 3000, 1_000_000]))
   rpm = 1 + rng.below(one_of(edit rng, [20, 3000, 20_000]))
-  tooth = 1 + rng.below(teeth)
-  span = min(1 + rng.below(one_of(edit rng, [1, 4, teeth])), tooth)
+  tooth = 1 + rng.below(places)
+  span = min(1 + rng.below(one_of(edit rng, [1, 4, places])), tooth)
   missing = List.filled_by(span - 1, index => tooth - 1 - index)
-  angle = (tooth - rng.below(span)) * 360 / teeth
-  deadline = tooth * 360 / teeth - angle + 1 + rng.below(one_of(edit rng, [3, 60, 720]))
+  angle = (tooth - rng.below(span)) * 360 / places
+  deadline = tooth * 360 / places - angle + 1 + rng.below(one_of(edit rng, [3, 60, 720]))
   Drive {
     plan: Plan {
-      engine: without_teeth(Engine { teeth, limit }, missing),
+      engine: without_teeth(Engine { places, limit }, missing),
       tasks: [angle_task(360, angle, min(deadline, 720))],
     },
     samples: [Sample { time: 0, rpm }, Sample { time: 6 * 60_000_000 / rpm, rpm }],
@@ -123,16 +123,16 @@ pub fn Drive.task_file(self) -> Text {
 fn wheel_lines(engine: Engine) -> Text {
   var gaps = "", suffix = "", place = 0
   for run in engine.is_missing.chunks_by(is_missing => is_missing) {
-    if run[0] and place + run.size == engine.teeth {
+    if run[0] and place + run.size == engine.places {
       suffix = "-{run.size}"
     } else if run[0] {
-      gaps.add("gap {run.size} at {place * 360 / engine.teeth}deg\n")
+      gaps.add("gap {run.size} at {place * 360 / engine.places}deg\n")
     }
 
     place += run.size
   }
 
-  "{gaps}teeth {engine.teeth}{suffix}\n"
+  "{gaps}teeth {engine.places}{suffix}\n"
 }
 
 pub fn Drive.trace_file(self) -> Text {
@@ -152,7 +152,7 @@ fn draw_trigger(edit rng: Rng, engine: Engine) -> Trigger {
   :angular(Angles {
     period: one_of(edit rng, [3, 6, 6, 10, 30, 45, 720]),
     offset: one_of(edit rng, [0, 0, 1, 6, 25, 719]),
-    deadline: 360 / engine.teeth + 1 + rng.below(30),
+    deadline: 360 / engine.places + 1 + rng.below(30),
   })
 }
 

@@ -6,38 +6,38 @@
 //
 // Places are numbered from 0 at the start of the run, and on through every turn.
 
-pub const steps_per_tooth = 360
+pub const steps_per_place = 360
 pub const degrees_per_cycle = 720  // A four-stroke engine repeats every two turns.
 
 // These ranges are far beyond any truck, and keep the exact arithmetic within 128 bits.
-pub type Teeth = Int where 1 <= it <= 1000
+pub type Places = Int where 1 <= it <= 1000
 pub type AccelerationLimit = Int where 1 <= it <= 1_000_000
 
 // The number of places from one real tooth to the next.
 pub type Span = Int where 1 <= it <= 1000
 
 pub data Engine {
-  teeth: Teeth,                 // This counts evenly spaced places, with or without a tooth.
+  places: Places,               // This counts those in a turn. The input calls it `teeth`.
   limit: AccelerationLimit,     // This is the most rpm that the engine should gain in a second.
   is_missing: List<Bool> = [],  // This goes by place, as far as the last gap in a turn.
-} where is_missing.size <= teeth and is_missing.first() != true  // There's a tooth at 0 degrees.
+} where is_missing.size <= places and is_missing.first() != true  // There's a tooth at 0 degrees.
 
 pub fn Engine.has_gap(self) -> Bool { @is_missing.has(true) }
 
 // Returns the first place at or after an angle, which is in steps.
-pub fn place_for(angle: Int) -> Int { angle.ceil_div(steps_per_tooth) }
+pub fn place_for(angle: Int) -> Int { angle.ceil_div(steps_per_place) }
 
 pub fn Engine.has_tooth(self, place: Int) -> Bool { @places_to_tooth(place) == 0 }
 
 // Returns how far it is to the first tooth at or after this place.
 pub fn Engine.places_to_tooth(self, place: Int) -> Size {
-  claim place + result == first_tooth_from(self, place), result < @teeth
+  claim place + result == first_tooth_from(self, place), result < @places
 
   if @is_missing.is_empty() { return 0 }  // This saves a whole wheel a division for each pulse.
-  start = place.floor_mod(@teeth)
+  start = place.floor_mod(@places)
   var at = start
   while @is_missing.get(at) == true {
-    invariant start <= at <= @teeth
+    invariant start <= at <= @places
     invariant first_tooth_from(self, place + at - start) == first_tooth_from(self, place)
 
     at += 1
@@ -48,9 +48,9 @@ pub fn Engine.places_to_tooth(self, place: Int) -> Size {
 
 // Returns the number of places since the tooth before this place.
 pub fn Engine.span_at(self, place: Int) -> Span {
-  claim place - result == last_tooth_before(self, place), result <= @teeth
+  claim place - result == last_tooth_before(self, place), result <= @places
 
-  start = (place.floor_mod(@teeth) - 1).floor_mod(@teeth)
+  start = (place.floor_mod(@places) - 1).floor_mod(@places)
   var at = start
   while @is_missing.get(at) == true {
     invariant 0 <= at <= start
@@ -65,12 +65,12 @@ pub fn Engine.span_at(self, place: Int) -> Span {
 pub spec fn is_tooth(engine: Engine, place: Int) -> Bool {
   opaque
 
-  in_turn = place.floor_mod(engine.teeth)
+  in_turn = place.floor_mod(engine.places)
   not (in_turn < engine.is_missing.size and engine.is_missing[in_turn])
 }
 
 pub spec fn first_tooth_from(engine: Engine, place: Int) -> Int {
-  decreases (-place).floor_mod(engine.teeth)
+  decreases (-place).floor_mod(engine.places)
   claim place <= result, is_tooth(engine, result)
   claim every skipped in place..result { not is_tooth(engine, skipped) }
 
@@ -78,7 +78,7 @@ pub spec fn first_tooth_from(engine: Engine, place: Int) -> Int {
 }
 
 pub spec fn last_tooth_before(engine: Engine, place: Int) -> Int {
-  decreases (place - 1).floor_mod(engine.teeth)
+  decreases (place - 1).floor_mod(engine.places)
   claim result < place, is_tooth(engine, result)
   claim every skipped in result + 1..place { not is_tooth(engine, skipped) }
 
@@ -86,7 +86,7 @@ pub spec fn last_tooth_before(engine: Engine, place: Int) -> Int {
 }
 
 pub proof fn each_turn_is_alike(engine: Engine, place: Int, turns: Int) {
-  spec shift = turns * engine.teeth
+  spec shift = turns * engine.places
   claim is_tooth(engine, place + shift) == is_tooth(engine, place)
   claim first_tooth_from(engine, place + shift) == first_tooth_from(engine, place) + shift
   claim last_tooth_before(engine, place + shift) == last_tooth_before(engine, place) + shift
@@ -98,7 +98,7 @@ pub proof fn each_turn_is_alike(engine: Engine, place: Int, turns: Int) {
 }
 
 proof fn tooth_comes_round(engine: Engine, place: Int, turns: Int) {
-  claim is_tooth(engine, place + turns * engine.teeth) == is_tooth(engine, place)
+  claim is_tooth(engine, place + turns * engine.places) == is_tooth(engine, place)
 }
 
 pub proof fn next_tooth_looks_back(engine: Engine, tooth: Int) {

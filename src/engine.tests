@@ -10,6 +10,6 @@ test "a gap comes round on every turn, and before the start" {
 }
 
 test "a lone tooth spans a whole turn" {
-  engine = without_teeth(Engine { teeth: 1000, limit: 1 }, List.filled_by(999, at => at + 1))
+  engine = without_teeth(Engine { places: 1000, limit: 1 }, List.filled_by(999, at => at + 1))
   expect engine.places_to_tooth(1) == 999 and engine.span_at(1000) == 1000
 }

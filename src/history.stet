@@ -22,7 +22,7 @@ spec fn is_angle_of(plan: Plan, task: Int, angle: Int) -> Bool {
 
 // Returns the first real tooth at or after the angle, in steps.
 spec fn tooth_for(angle: Int, plan: Plan) -> Int {
-  first_tooth_from(plan.engine, (angle * plan.engine.teeth).ceil_div(360)) * 360
+  first_tooth_from(plan.engine, (angle * plan.engine.places).ceil_div(360)) * 360
 }
 
 spec fn is_right_event(event: Event, plan: Plan, ramps: Trace) -> Bool {
@@ -81,7 +81,7 @@ spec fn has_released(events: [Event], plan: Plan, next_tooth: Int) -> Bool {
     every angle: Int {
       releases_for(events, task, angle) == Int(
         is_angle_of(plan, task, angle)
-          and angle * plan.engine.teeth <= last_tooth_before(plan.engine, next_tooth) * 360
+          and angle * plan.engine.places <= last_tooth_before(plan.engine, next_tooth) * 360
       )
     }
   }
@@ -90,7 +90,7 @@ spec fn has_released(events: [Event], plan: Plan, next_tooth: Int) -> Bool {
 // `pulse` is the time of the tooth that the crank expects, or else the end of the trace.
 spec fn is_next_pulse(pulse: Int, sensor: Sensor, crank: Crank, ramps: Trace) -> Bool {
   shaft = motion_of(ramps, crank.plan.engine)
-  tooth = crank.next_tooth() * steps_per_tooth
+  tooth = crank.next_tooth() * steps_per_place
   crank.is_in_step_with(shaft)
     and if pulse == end_of(ramps) {
       not is_past(shaft, tooth, pulse)
@@ -104,13 +104,13 @@ spec fn is_next_pulse(pulse: Int, sensor: Sensor, crank: Crank, ramps: Trace) ->
 
 proof fn pulse_releases_right_job(job: Job, plan: Plan, ramps: Trace, tooth: Int) {
   require job.angle is some(angle) and wheel.is_pass(plan, job.task, angle, tooth)
-  require passes(motion_of(ramps, plan.engine), tooth * steps_per_tooth, job.released)
+  require passes(motion_of(ramps, plan.engine), tooth * steps_per_place, job.released)
   require job.released <= job.deadline
   require crank.is_due_before_arrival(job, plan, motion_of(ramps, plan.engine), tooth)
   claim is_right_job(job, plan, ramps)
 
   shaft = motion_of(ramps, plan.engine)
-  earlier = last_tooth_before(plan.engine, tooth) * steps_per_tooth
+  earlier = last_tooth_before(plan.engine, tooth) * steps_per_place
   prove every tick in 0..shaft.angles.size {
     if keeps_limit_since(ramps, plan.engine, earlier, tick) {
       is_within_limit(shaft, plan.engine, earlier, tick)
@@ -136,7 +136,7 @@ proof fn last_tooth_is_last_passed(crank: Crank, ramps: Trace) {
   require crank.is_in_step_with(motion_of(ramps, crank.plan.engine))
   require not is_past(motion_of(ramps, crank.plan.engine), crank.next_tooth() * 360, end_of(ramps))
   claim every angle: Int {
-    (angle * crank.plan.engine.teeth <= crank.last_tooth() * 360)
+    (angle * crank.plan.engine.places <= crank.last_tooth() * 360)
       == is_past(motion_of(ramps, crank.plan.engine), tooth_for(angle, crank.plan), end_of(ramps))
   }
 

@@ -13,9 +13,9 @@ pub spec fn has_right_version(job: Job, plan: Plan, ramps: Trace) -> Bool {
 // This is what the timer measures at the pulse that releases the job.
 spec fn is_timing_of(timing: Timing, job: Job, ramps: Trace, engine: Engine) -> Bool {
   angle = job.angle else return false
-  tooth = first_tooth_from(engine, (angle * engine.teeth).ceil_div(360))
+  tooth = first_tooth_from(engine, (angle * engine.places).ceil_div(360))
   timing.span == tooth - last_tooth_before(engine, tooth)
-    and passes(motion_of(ramps, engine), tooth * steps_per_tooth, job.released)
+    and passes(motion_of(ramps, engine), tooth * steps_per_place, job.released)
     and is_pulse_before(job.released - timing.period, tooth, ramps, engine)
 }
 
@@ -23,15 +23,15 @@ spec fn is_timing_of(timing: Timing, job: Job, ramps: Trace, engine: Engine) -> 
 // sample's speed.
 spec fn is_pulse_before(time: Int, tooth: Int, ramps: Trace, engine: Engine) -> Bool {
   if tooth == 0 {
-    return time == -period_at(ramps[0].from_rpm, engine.teeth, engine.span_at(0))
+    return time == -period_at(ramps[0].from_rpm, engine.places, engine.span_at(0))
   }
 
-  passes(motion_of(ramps, engine), last_tooth_before(engine, tooth) * steps_per_tooth, time)
+  passes(motion_of(ramps, engine), last_tooth_before(engine, tooth) * steps_per_place, time)
 }
 
 proof fn pulse_gives_right_version(job: Job, plan: Plan, ramps: Trace, tooth: Int, timing: Timing) {
   require job.angle is some(angle) and wheel.is_pass(plan, job.task, angle, tooth)
-  require passes(motion_of(ramps, plan.engine), tooth * steps_per_tooth, job.released)
+  require passes(motion_of(ramps, plan.engine), tooth * steps_per_place, job.released)
   require timing.span == tooth - last_tooth_before(plan.engine, tooth)
   require is_pulse_before(job.released - timing.period, tooth, ramps, plan.engine)
   require suits_pulse(job, plan, timing), shows_least_speed(timing, ramps, plan.engine)

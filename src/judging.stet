@@ -9,7 +9,7 @@ spec fn is_late(ending: Ending, plan: Plan, shaft: Motion) -> Bool {
 // This is in steps, and is none for a timed task.
 spec fn due_angle(job: Job, plan: Plan) -> Int? {
   :angular(angles) = (try plan.tasks.get(job.task)).trigger else return none
-  ((try job.angle) + angles.deadline) * plan.engine.teeth
+  ((try job.angle) + angles.deadline) * plan.engine.places
 }
 
 spec fn is_right_verdict(verdict: Verdict, ending: Ending, plan: Plan, ramps: Trace) -> Bool {
@@ -101,14 +101,14 @@ proof fn ramps_are_in_order(ramps: Trace) {
 proof fn ramp_sees_shaft(ramps: Trace, engine: Engine, ramp: Ramp, angle: Int, time: Int) {
   require ramps.has(ramp), ramp.start <= time <= ramp.end
   claim is_past(motion_of(ramps, engine), angle, time)
-    == (travel_at(ramp, time) * 3 * engine.teeth > angle * 1_000_000 * ramp.duration())
+    == (travel_at(ramp, time) * 3 * engine.places > angle * 1_000_000 * ramp.duration())
 
   shaft = motion_of(ramps, engine)
-  prove is_on_ramp(shaft, ramp, engine.teeth)
+  prove is_on_ramp(shaft, ramp, engine.places)
   same_side(
     shaft.angles[time],
     shaft.scale,
-    travel_at(ramp, time) * 3 * engine.teeth,
+    travel_at(ramp, time) * 3 * engine.places,
     1_000_000 * ramp.duration(),
     angle,
   )

@@ -30,8 +30,8 @@ fn load<T: Owned>(
 ) -> T {
   text = read_text(file.path()) catch e { fail BadInput { message: "{e.unquoted()}" } }
   parse(text) catch mistake {
-    place = if mistake.line is some(line) { "{file.text()}:{line}" } else { "{file.text()}" }
-    fail BadInput { message: "{place}: {mistake.message}" }
+    location = if mistake.line is some(line) { "{file.text()}:{line}" } else { "{file.text()}" }
+    fail BadInput { message: "{location}: {mistake.message}" }
   }
 }
 

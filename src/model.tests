@@ -65,7 +65,7 @@ type Model {
 }
 
 pub fn is_gap(plan: Plan, place: Int) -> Bool {
-  plan.engine.is_missing.get((place + plan.engine.teeth) % plan.engine.teeth) == true
+  plan.engine.is_missing.get((place + plan.engine.places) % plan.engine.places) == true
 }
 
 pub fn span_of(plan: Plan, tooth: Int) -> Int {
@@ -76,18 +76,18 @@ pub fn span_of(plan: Plan, tooth: Int) -> Int {
 
 pub fn simulate_slowly(plan: Plan, samples: [Sample]) -> List<Event> {
   // Before the start, the shaft held its speed. If it was at rest, its last pulse was ages ago.
-  teeth_per_minute = samples[0].rpm * plan.engine.teeth
+  places_per_minute = samples[0].rpm * plan.engine.places
   span = span_of(plan, 0)
-  period = if teeth_per_minute == 0 {
+  period = if places_per_minute == 0 {
     1 << 40
   } else {
-    (60_000_000 * span).ceil_div(teeth_per_minute)
+    (60_000_000 * span).ceil_div(places_per_minute)
   }
 
   var model = Model { plan, shaft: SlowShaft(samples), last_pulse: -period, period, span }
   end = samples[samples.size - 1].time
   for now in 0..end {
-    if model.shaft.is_past_after(now, model.tooth, plan.engine.teeth) {
+    if model.shaft.is_past_after(now, model.tooth, plan.engine.places) {
       model.release_angle_tasks(now)
       model.end_jobs(now)  // A deadline can fall in the tick of its release.
     }
@@ -102,20 +102,20 @@ pub fn simulate_slowly(plan: Plan, samples: [Sample]) -> List<Event> {
 }
 
 fn Model.release_angle_tasks(edit self, now: Int) {
-  teeth = @plan.engine.teeth
+  places = @plan.engine.places
   earlier_pulse = if @tooth == 0 { 0 } else { @last_pulse }
   @period = now - @last_pulse
   @span = span_of(@plan, @tooth)
   @last_pulse = now
   first_degree = @degree
-  while @degree * teeth <= @tooth * 360 { @degree += 1 }
+  while @degree * places <= @tooth * 360 { @degree += 1 }
   for task in 0..@plan.tasks.size {
     :angular(angles) = @plan.tasks[task].trigger else continue
     for angle in first_degree..@degree {
       if angle % angles.period != angles.offset % angles.period { continue }
       due = angle + angles.deadline
-      allowed = @predict(due * teeth - @tooth * 360)
-      hurries = angles.hurries and is_gap(@plan, (angle * teeth + 359) / 360)
+      allowed = @predict(due * places - @tooth * 360)
+      hurries = angles.hurries and is_gap(@plan, (angle * places + 359) / 360)
       usual = @band(task, @period, @span)
       version = if hurries { @cheapest(task, usual) } else { usual }
       job = @job(task, now, version, allowed)
@@ -147,7 +147,8 @@ fn Model.release_timed_tasks(edit self, now: Int) {
 // Returns the fastest band that the period reaches.
 fn Model.band(self, task: Size, period: Int, span: Int) -> Size {
   @plan.tasks[task].versions.find_last_where(each => {
-    each.from_rpm == 0 or period <= (60_000_000 * span).ceil_div(each.from_rpm * @plan.engine.teeth)
+    each.from_rpm == 0
+      or period <= (60_000_000 * span).ceil_div(each.from_rpm * @plan.engine.places)
   }) else panic("the first band begins at rest")
 }
 
@@ -165,8 +166,8 @@ fn Model.job(self, task: Size, now: Int, version: Size, allowed: Int) -> Job {
 
 // The open jobs are kept by deadline, and then in order of release.
 fn Model.release(edit self, job: Job, pass: Pass?) {
-  place = @open.count(other => other.job.deadline <= job.deadline)
-  @open.insert(place, OpenJob { job, work_left: job.cost, pass })
+  position = @open.count(other => other.job.deadline <= job.deadline)
+  @open.insert(position, OpenJob { job, work_left: job.cost, pass })
   @events.push(:released(job))
 }
 

@@ -80,7 +80,7 @@ pub fn held_back_table(plan: Plan, events: [Event]) -> List<Text> {
 
 fn is_held_back(plan: Plan, task: Int, job: Job) -> Bool {
   angle = job.angle else return false
-  job.task == task and is_gap(plan, (angle * plan.engine.teeth + 359) / 360)
+  job.task == task and is_gap(plan, (angle * plan.engine.places + 359) / 360)
 }
 
 pub fn limit_summary(limit: Int, samples: [Sample]) -> List<Text> {

@@ -1,5 +1,5 @@
 // What the developers ask the kernel to run.
-import ./engine { Engine, degrees_per_cycle, place_for, steps_per_tooth }
+import ./engine { Engine, degrees_per_cycle, place_for, steps_per_place }
 
 pub type Rpm = Int where 0 <= it <= 20_000
 
@@ -40,9 +40,9 @@ pub fn Angles.has(self, degree: Int) -> Bool { (i128(degree) - @offset).floor_mo
 pub fn Angles.blind_angle(self, engine: Engine) -> Degree? {
   for degree in 0..degrees_per_cycle {
     if not @has(degree) { continue }
-    place = place_for(degree * engine.teeth)
+    place = place_for(degree * engine.places)
     tooth = place + engine.places_to_tooth(place)
-    if (degree + @deadline) * engine.teeth <= tooth * steps_per_tooth { return degree }
+    if (degree + @deadline) * engine.places <= tooth * steps_per_place { return degree }
   }
 
   none

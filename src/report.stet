@@ -47,7 +47,7 @@ spec fn is_in_range(value: Int, start: Int, step: Step) -> Bool {
 
 // The first place at or after the job's angle has no tooth.
 spec fn is_held_back(job: Job, engine: Engine) -> Bool {
-  job.angle is some(angle) and not is_tooth(engine, (angle * engine.teeth).ceil_div(360))
+  job.angle is some(angle) and not is_tooth(engine, (angle * engine.places).ceil_div(360))
 }
 
 pub fn Tally.new(plan: Plan, steps: Steps) -> Tally {
@@ -84,7 +84,7 @@ pub fn Tally.add(edit self, ending: Ending, verdict: Verdict) {
         == before.misses + Int(is_counted and verdict is :missed(_) | :overtaken(_))
   }
 
-  if ending.job.angle is some(angle) and not @engine.has_tooth(place_for(angle * @engine.teeth)) {
+  if ending.job.angle is some(angle) and not @engine.has_tooth(place_for(angle * @engine.places)) {
     edit held = @held_back[ending.job.task]
     held.jobs += 1
     if verdict is :missed(_) | :overtaken(_) { held.misses += 1 }

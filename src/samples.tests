@@ -2,7 +2,7 @@
 import ./engine { Engine }
 import ./plan { Angles, Arc, Degree, Interval, Micros, Task, Times, Version, Versions }
 
-pub const truck = Engine { teeth: 60, limit: 1000 }
+pub const truck = Engine { places: 60, limit: 1000 }
 
 pub fn without_teeth(engine: Engine, places: [Int]) -> Engine {
   last = places.max() else return engine

@@ -1,7 +1,7 @@
 // The real shaft, of which the kernel only sees pulses. Its angle is exact, so it never drifts.
 must not panic
 
-import ./engine { AccelerationLimit, Teeth }
+import ./engine { AccelerationLimit, Places }
 import ./plan { Micros, Rpm, longest_run }
 
 const ticks_per_second = 1_000_000
@@ -46,33 +46,35 @@ pub fn Ramp.exceeds(self, limit: AccelerationLimit) -> Bool {
 }
 
 // The angle is in steps since the start of the run.
-pub fn Ramp.is_past(self, angle: Int, teeth: Teeth, time: Int) -> Bool {
+pub fn Ramp.is_past(self, angle: Int, places: Places, time: Int) -> Bool {
   require @start <= time <= @end
 
   // Both sides are multiplied by the duration, to keep them whole.
   elapsed = time - @start
   travel = i128(@travel + 2 * @from_rpm * elapsed) * @duration() + i128(@gain() * elapsed) * elapsed
-  travel * (3 * teeth) > i128(angle) * 1_000_000 * @duration()
+  travel * (3 * places) > i128(angle) * 1_000_000 * @duration()
 }
 
 // Returns the tick in which the shaft goes past the angle, or none if this ramp ends first.
-pub fn Ramp.passing_time(self, angle: Int, teeth: Teeth) -> Int? {
-  require not @is_past(angle, teeth, @start)
-  claim (result is not none) == @is_past(angle, teeth, @end)
+pub fn Ramp.passing_time(self, angle: Int, places: Places) -> Int? {
+  require not @is_past(angle, places, @start)
+  claim (result is not none) == @is_past(angle, places, @end)
   claim if result is some(tick) {
-    @start <= tick < @end and not @is_past(angle, teeth, tick) and @is_past(angle, teeth, tick + 1)
+    @start <= tick < @end
+      and not @is_past(angle, places, tick)
+      and @is_past(angle, places, tick + 1)
   }
 
-  if not @is_past(angle, teeth, @end) { return none }
-  var time = @start + @estimate_time_to(angle, teeth).to_int_clamped(0, @duration() - 1)
-  while @is_past(angle, teeth, time) { time -= 1 }
-  while not @is_past(angle, teeth, time + 1) { time += 1 }
+  if not @is_past(angle, places, @end) { return none }
+  var time = @start + @estimate_time_to(angle, places).to_int_clamped(0, @duration() - 1)
+  while @is_past(angle, places, time) { time -= 1 }
+  while not @is_past(angle, places, time + 1) { time += 1 }
   time
 }
 
 // Solves the quadratic in floats, which only tells the exact search where to begin.
-fn Ramp.estimate_time_to(self, angle: Int, teeth: Teeth) -> F64 {
-  remaining = F64(i128(angle) * 1_000_000 - i128(@travel) * (3 * teeth)) / F64(3 * teeth)
+fn Ramp.estimate_time_to(self, angle: Int, places: Places) -> F64 {
+  remaining = F64(i128(angle) * 1_000_000 - i128(@travel) * (3 * places)) / F64(3 * places)
   if remaining <= 0.0 { return 0.0 }
   speed = F64(@from_rpm)
   final_speed_squared = speed * speed + F64(@gain()) / F64(@duration()) * remaining

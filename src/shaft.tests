@@ -39,7 +39,7 @@ test "speed and acceleration are rounded down, but the limit is compared exactly
 test "pulses agree with adding up the speed a tick at a time" (
   speeds: [Rpm; 3],
   duration: Short,
-  teeth: Teeth,
+  places: Places,
 ) {
   first = ramp(speeds[0], speeds[1], duration)
   var turned: i128 = 0, tooth = 0
@@ -49,12 +49,12 @@ test "pulses agree with adding up the speed a tick at a time" (
       // This is the speed in the middle of the tick, times twice the duration.
       turned += 2 * duration * stretch.from_rpm
         + (stretch.to_rpm - stretch.from_rpm) * (2 * tick + 1)
-      if turned * teeth > revolution * tooth {
-        expect stretch.passing_time(tooth * 360, teeth) == stretch.start + tick
+      if turned * places > revolution * tooth {
+        expect stretch.passing_time(tooth * 360, places) == stretch.start + tick
         tooth += 1
       }
     }
 
-    expect stretch.passing_time(tooth * 360, teeth) is none
+    expect stretch.passing_time(tooth * 360, places) is none
   }
 }

@@ -1,5 +1,5 @@
 // Drives the kernel with the shaft's pulses, and judges each job against the real shaft.
-import ./engine { Engine, first_tooth_from, last_tooth_before, place_for, steps_per_tooth }
+import ./engine { Engine, first_tooth_from, last_tooth_before, place_for, steps_per_place }
 import ./kernel/bands { Timing, is_cheapest_from, period_at, reaches }
 import ./kernel/crank { Crank, hurries, next_tooth_is_real, suits_pulse }
 import ./kernel/predictor {
@@ -208,23 +208,23 @@ type Sensor { ramp: Size = 0, tooth: Size = 0 }
 fn Sensor.next_pulse(edit self, plan: Plan, ramps: Trace) -> Int? {
   proved require @ramp < ramps.size
   claim if result is some(time) {
-    passes(motion_of(ramps, plan.engine), old @tooth * steps_per_tooth, time)
+    passes(motion_of(ramps, plan.engine), old @tooth * steps_per_place, time)
       and time < end_of(ramps)
       and @tooth == first_tooth_from(plan.engine, old @tooth + 1)
       and @ramp < ramps.size
   } else {
-    not is_past(motion_of(ramps, plan.engine), old @tooth * steps_per_tooth, end_of(ramps))
+    not is_past(motion_of(ramps, plan.engine), old @tooth * steps_per_place, end_of(ramps))
   }
 
   while ramps.get(@ramp) is some(ramp) {
-    if ramp.passing_time(@tooth * steps_per_tooth, plan.engine.teeth) is some(time) {
-      proof ramp_sees_shaft(ramps, plan.engine, ramp, @tooth * steps_per_tooth, time)
-      proof ramp_sees_shaft(ramps, plan.engine, ramp, @tooth * steps_per_tooth, time + 1)
+    if ramp.passing_time(@tooth * steps_per_place, plan.engine.places) is some(time) {
+      proof ramp_sees_shaft(ramps, plan.engine, ramp, @tooth * steps_per_place, time)
+      proof ramp_sees_shaft(ramps, plan.engine, ramp, @tooth * steps_per_place, time + 1)
       @tooth += 1 + plan.engine.places_to_tooth(@tooth + 1)
       return time
     }
 
-    proof ramp_sees_shaft(ramps, plan.engine, ramp, @tooth * steps_per_tooth, ramp.end)
+    proof ramp_sees_shaft(ramps, plan.engine, ramp, @tooth * steps_per_place, ramp.end)
     @ramp += 1
   }
 
@@ -236,23 +236,23 @@ fn judge(plan: Plan, ramps: Trace, peaks: Peaks, ending: Ending) -> Verdict {
   claim is_right_verdict(result, ending, plan, ramps)
 
   if plan.tasks[ending.job.task].trigger is :angular(angles) and ending.job.angle is some(angle) {
-    teeth = plan.engine.teeth
-    due = (angle + angles.deadline) * teeth
+    places = plan.engine.places
+    due = (angle + angles.deadline) * places
     last_ramp = ramp_leading_to(ramps, ending.time)
     prove due_angle(ending.job, plan) == due
     proof ramp_sees_shaft(ramps, plan.engine, last_ramp, due, ending.time)
-    if last_ramp.is_past(due, teeth, ending.time) {
+    if last_ramp.is_past(due, places, ending.time) {
       last = ramp_passing(ramps, plan.engine, due)
       ramp = ramps[last]
-      arrival = ramp.passing_time(due, teeth) else panic("this ramp ends past the angle")
+      arrival = ramp.passing_time(due, places) else panic("this ramp ends past the angle")
       proof ramp_sees_shaft(ramps, plan.engine, ramp, due, arrival)
       proof ramp_sees_shaft(ramps, plan.engine, ramp, due, arrival + 1)
       prove passes(motion_of(ramps, plan.engine), due, arrival)
 
       // The deadline was predicted from the tooth period before the release, so the jolt that beat
       // it can be as early as that period's start.
-      place = place_for(angle * teeth)
-      earlier_tooth = (place - plan.engine.span_at(place)) * steps_per_tooth
+      place = place_for(angle * places)
+      earlier_tooth = (place - plan.engine.span_at(place)) * steps_per_place
       first = ramp_passing(ramps, plan.engine, earlier_tooth)
       acceleration = peaks.highest(ramps, first, last + 1)
       at = Conditions { ..conditions(ramp, arrival), acceleration }
@@ -275,7 +275,7 @@ fn ramp_passing(ramps: Trace, engine: Engine, angle: Int) -> Size {
 
   proof shaft_is_a_motion(ramps, engine)
   proof ramps_are_in_order(ramps)
-  found = ramps.partition_point(ramp => not ramp.is_past(angle, engine.teeth, ramp.end))
+  found = ramps.partition_point(ramp => not ramp.is_past(angle, engine.places, ramp.end))
   proof if ramps.get(found - 1) is some(ramp) {
     ramp_sees_shaft(ramps, engine, ramp, angle, ramp.end)
   }

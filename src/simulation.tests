@@ -116,7 +116,7 @@ const revolution = 2 * leg_time * 60_000_000
 test "on any trace, each pass is released once, in time, and judged by the real shaft" (
   first: [Hundreds; 2],
   rest: List<Hundreds>,
-  teeth: WheelSize,
+  places: WheelSize,
   angles: Angles,
   deadline: Reach,
   keeps_limit: Bool,
@@ -133,7 +133,7 @@ test "on any trace, each pass is released once, in time, and judged by the real 
   }
 
   plan = Plan {
-    engine: Engine { teeth, limit },
+    engine: Engine { places, limit },
     tasks: [angle_task(angles.period, angles.offset, deadline)],
   }
 
@@ -141,8 +141,8 @@ test "on any trace, each pass is released once, in time, and judged by the real 
 
   var expected = List<(Int, Int)>()
   for degree in angles.offset % angles.period..100_000 by angles.period {
-    tooth = (degree * teeth).ceil_div(360)
-    ticks = turned.partition_point(angle => angle * teeth <= tooth * revolution)
+    tooth = (degree * places).ceil_div(360)
+    ticks = turned.partition_point(angle => angle * places <= tooth * revolution)
     if ticks == turned.size { break }
     expected.push((degree, ticks - 1))
   }
@@ -251,8 +251,8 @@ fn compare_releases(calm: Drive, hurried: Drive) -> ignorable Int {
     expect Job { ..job, version: usual.version, cost: usual.cost } == usual
     expect job.cost <= usual.cost
     expect job.version >= usual.version
-    is_held_back =
-      job.angle is some(angle) and is_gap(calm.plan, (angle * calm.plan.engine.teeth).ceil_div(360))
+    is_held_back = job.angle is some(angle)
+      and is_gap(calm.plan, (angle * calm.plan.engine.places).ceil_div(360))
     expect is_held_back or job == usual
   }
 
@@ -297,12 +297,12 @@ fn expect_model_events(drive: Drive) {
 // The shaft keeps the limit from the real tooth before the angle up to the deadline, whatever it
 // does at other times.
 fn keeps_limit_around(drive: Drive, shaft: SlowShaft, angle: Int, deadline: Int) -> Bool {
-  Engine { teeth, limit, is_missing: _ } = drive.plan.engine
+  Engine { places, limit, is_missing: _ } = drive.plan.engine
   var span = 1
-  while is_gap(drive.plan, (angle * teeth).ceil_div(360) - span) { span += 1 }
+  while is_gap(drive.plan, (angle * places).ceil_div(360) - span) { span += 1 }
   for leg in 1..drive.samples.size {
     (from, to) = (drive.samples[leg - 1], drive.samples[leg])
-    is_near = from.time < deadline and shaft.has_reached(angle - span * 360 / teeth - 1, to.time)
+    is_near = from.time < deadline and shaft.has_reached(angle - span * 360 / places - 1, to.time)
     if is_near and (to.rpm - from.rpm) * 1_000_000 > limit * (to.time - from.time) { return false }
   }
 
@@ -332,17 +332,17 @@ test "a few random drives reach every verdict, and a tooth and the timer in one 
 fn promised_time(job: Job, plan: Plan, rpm: Int) -> F64 {
   :angular(angles) = plan.tasks[job.task].trigger else panic("the promise is for angle tasks")
   angle = job.angle else panic("an angle task's job has its angle")
-  Engine { teeth, limit, is_missing: _ } = plan.engine
-  var tooth = (angle * teeth).ceil_div(360)
+  Engine { places, limit, is_missing: _ } = plan.engine
+  var tooth = (angle * places).ceil_div(360)
   while is_gap(plan, tooth) { tooth += 1 }
-  places = F64((angle + angles.deadline) * teeth) / 360.0 - F64(tooth)
+  places_ahead = F64((angle + angles.deadline) * places) / 360.0 - F64(tooth)
 
-  one_rpm = F64(teeth) / 60e6  // This is in places a microsecond.
+  one_rpm = F64(places) / 60e6  // This is in places a microsecond.
   gain = F64(limit) * one_rpm / 1e6
   period = F64(span_of(plan, tooth)) / (F64(rpm) * one_rpm)
   start = F64(rpm) * one_rpm + gain * period / 2.0
-  needed = 2.0 * places / (start + (start * start + 2.0 * gain * places).sqrt())
-  0.99 * needed - 2.0 * places - 1.0
+  needed = 2.0 * places_ahead / (start + (start * start + 2.0 * gain * places_ahead).sqrt())
+  0.99 * needed - 2.0 * places_ahead - 1.0
 }
 
 fn expect_promised_times(drive: Drive) {
@@ -353,9 +353,9 @@ fn expect_promised_times(drive: Drive) {
   }
 }
 
-fn sixty_degrees(teeth: Int, rpm: Int) -> Drive {
+fn sixty_degrees(places: Int, rpm: Int) -> Drive {
   Drive {
-    plan: Plan { engine: Engine { teeth, limit: 1500 }, tasks: [angle_task(360, 0, 60)] },
+    plan: Plan { engine: Engine { places, limit: 1500 }, tasks: [angle_task(360, 0, 60)] },
     samples: [Sample { time: 0, rpm }, Sample { time: 6 * 60_000_000 / rpm, rpm }],
   }
 }

@@ -31,10 +31,10 @@ spec fn travel_at(ramp: Ramp, time: Int) -> Int {
   (ramp.travel + 2 * ramp.from_rpm * elapsed) * ramp.duration() + ramp.gain() * elapsed * elapsed
 }
 
-spec fn is_on_ramp(motion: Motion, ramp: Ramp, teeth: Int) -> Bool {
+spec fn is_on_ramp(motion: Motion, ramp: Ramp, places: Int) -> Bool {
   motion.scale > 0 and ramp.end < motion.angles.size and every tick in ramp.start..ramp.end + 1 {
     motion.angles[tick] * 1_000_000 * ramp.duration()
-      == travel_at(ramp, tick) * 3 * teeth * motion.scale
+      == travel_at(ramp, tick) * 3 * places * motion.scale
   }
 }
 
@@ -43,7 +43,7 @@ spec fn is_on_ramps(motion: Motion, ramps: Trace, engine: Engine, count: Int) ->
   1 <= count <= ramps.size
     and motion.angles.size == ramps[count - 1].end + 1
     and starts_at(motion, ramps[0].from_rpm, engine)
-    and every i in 0..count { is_on_ramp(motion, ramps[i], engine.teeth) }
+    and every i in 0..count { is_on_ramp(motion, ramps[i], engine.places) }
 }
 
 spec fn is_motion_of(motion: Motion, ramps: Trace, engine: Engine) -> Bool {
@@ -67,20 +67,20 @@ spec fn motion_along(ramps: Trace, engine: Engine, count: Int) -> Motion {
     return Motion {
       angles: [0],
       scale: 1_000_000,
-      speed_before: ramps[0].from_rpm * 6 * engine.teeth,
+      speed_before: ramps[0].from_rpm * 6 * engine.places,
     }
   }
 
-  extended(motion_along(ramps, engine, count - 1), ramps[count - 1], engine.teeth)
+  extended(motion_along(ramps, engine, count - 1), ramps[count - 1], engine.places)
 }
 
 // Each ramp makes the scale finer, so that its own angles are whole too.
-spec fn extended(motion: Motion, ramp: Ramp, teeth: Int) -> Motion {
+spec fn extended(motion: Motion, ramp: Ramp, places: Int) -> Motion {
   finer = 1_000_000 * ramp.duration()
   Motion {
     angles: motion.angles.map(angle => angle * finer)
       + range_list(ramp.start + 1, ramp.end + 1)
-        .map(tick => travel_at(ramp, tick) * 3 * teeth * motion.scale),
+        .map(tick => travel_at(ramp, tick) * 3 * places * motion.scale),
     scale: motion.scale * finer,
     speed_before: motion.speed_before * finer,
   }
@@ -94,39 +94,39 @@ proof fn every_trace_has_a_motion(ramps: Trace, engine: Engine, count: Int) {
   ramp = ramps[count - 1]
   if count > 1 {
     every_trace_has_a_motion(ramps, engine, count - 1)
-    ends_where_next_begins(earlier, ramps[count - 2], ramp, engine.teeth)
+    ends_where_next_begins(earlier, ramps[count - 2], ramp, engine.places)
   }
 
-  extension_is_on_new_ramp(earlier, ramp, engine.teeth)
+  extension_is_on_new_ramp(earlier, ramp, engine.places)
   prove every i in 0..count - 1 {
-    is_on_ramp(extended(earlier, ramp, engine.teeth), ramps[i], engine.teeth)
+    is_on_ramp(extended(earlier, ramp, engine.places), ramps[i], engine.places)
   } by {
-    extension_stays_on_ramp(earlier, ramp, ramps[i], engine.teeth)
+    extension_stays_on_ramp(earlier, ramp, ramps[i], engine.places)
   }
 }
 
-spec fn is_at_start_of(motion: Motion, ramp: Ramp, teeth: Int) -> Bool {
+spec fn is_at_start_of(motion: Motion, ramp: Ramp, places: Int) -> Bool {
   motion.scale > 0
     and motion.angles.size == ramp.start + 1
-    and motion.angles[ramp.start] * 1_000_000 == ramp.travel * 3 * teeth * motion.scale
+    and motion.angles[ramp.start] * 1_000_000 == ramp.travel * 3 * places * motion.scale
 }
 
-proof fn ends_where_next_begins(motion: Motion, ramp: Ramp, next: Ramp, teeth: Int) {
-  require is_on_ramp(motion, ramp, teeth), next.follows(ramp), motion.angles.size == ramp.end + 1
-  claim is_at_start_of(motion, next, teeth)
+proof fn ends_where_next_begins(motion: Motion, ramp: Ramp, next: Ramp, places: Int) {
+  require is_on_ramp(motion, ramp, places), next.follows(ramp), motion.angles.size == ramp.end + 1
+  claim is_at_start_of(motion, next, places)
 
   prove travel_at(ramp, ramp.end) == next.travel * ramp.duration()
 }
 
-proof fn extension_is_on_new_ramp(motion: Motion, ramp: Ramp, teeth: Int) {
-  require is_at_start_of(motion, ramp, teeth)
-  claim is_on_ramp(extended(motion, ramp, teeth), ramp, teeth)
-  claim extended(motion, ramp, teeth).angles.size == ramp.end + 1
+proof fn extension_is_on_new_ramp(motion: Motion, ramp: Ramp, places: Int) {
+  require is_at_start_of(motion, ramp, places)
+  claim is_on_ramp(extended(motion, ramp, places), ramp, places)
+  claim extended(motion, ramp, places).angles.size == ramp.end + 1
 }
 
-proof fn extension_stays_on_ramp(motion: Motion, next: Ramp, ramp: Ramp, teeth: Int) {
-  require is_on_ramp(motion, ramp, teeth)
-  claim is_on_ramp(extended(motion, next, teeth), ramp, teeth)
+proof fn extension_stays_on_ramp(motion: Motion, next: Ramp, ramp: Ramp, places: Int) {
+  require is_on_ramp(motion, ramp, places)
+  claim is_on_ramp(extended(motion, next, places), ramp, places)
 }
 
 // Returns the position of the ramp that a tick belongs to, among the first `count`.
@@ -138,11 +138,11 @@ spec fn ramp_of(ramps: Trace, tick: Int, count: Int) -> Int {
 }
 
 // In each tick, the shaft turns at the speed that the trace gives for the middle of that tick.
-pub proof fn turns_at_trace_speed(motion: Motion, ramp: Ramp, teeth: Int, tick: Int) {
-  require is_on_ramp(motion, ramp, teeth), ramp.start <= tick < ramp.end
+pub proof fn turns_at_trace_speed(motion: Motion, ramp: Ramp, places: Int, tick: Int) {
+  require is_on_ramp(motion, ramp, places), ramp.start <= tick < ramp.end
   claim speed(motion, tick) * 1_000_000 * (2 * ramp.duration())
     == (ramp.from_rpm * (2 * (ramp.end - tick) - 1) + ramp.to_rpm * (2 * (tick - ramp.start) + 1))
-      * 6 * teeth * motion.scale
+      * 6 * places * motion.scale
 }
 
 proof fn shaft_never_reverses(motion: Motion, ramps: Trace, engine: Engine) {
@@ -150,12 +150,12 @@ proof fn shaft_never_reverses(motion: Motion, ramps: Trace, engine: Engine) {
   claim never_reverses(motion)
 
   prove every tick in 0..motion.angles.size - 1 { speed(motion, tick) >= 0 } by {
-    turns_forward(motion, ramps[ramp_of(ramps, tick, ramps.size)], engine.teeth, tick)
+    turns_forward(motion, ramps[ramp_of(ramps, tick, ramps.size)], engine.places, tick)
   }
 }
 
-proof fn turns_forward(motion: Motion, ramp: Ramp, teeth: Int, tick: Int) {
-  require is_on_ramp(motion, ramp, teeth), ramp.start <= tick < ramp.end, teeth > 0
+proof fn turns_forward(motion: Motion, ramp: Ramp, places: Int, tick: Int) {
+  require is_on_ramp(motion, ramp, places), ramp.start <= tick < ramp.end, places > 0
   claim speed(motion, tick) >= 0
 }
 
@@ -185,18 +185,18 @@ proof fn tick_keeps_limit(ramps: Trace, engine: Engine, tooth: Int, tick: Int) {
   } else {
     ends_of_ramp_keep_limit(motion, ramps[at], engine)
     if at > 0 { ends_of_ramp_keep_limit(motion, ramps[at - 1], engine) }
-    mul_nonnegative(engine.limit * 3 * engine.teeth, motion.scale)
+    mul_nonnegative(engine.limit * 3 * engine.places, motion.scale)
   }
 }
 
 proof fn inside_of_ramp_keeps_limit(motion: Motion, ramp: Ramp, engine: Engine, tick: Int) {
-  require is_on_ramp(motion, ramp, engine.teeth), ramp.start < tick < ramp.end
+  require is_on_ramp(motion, ramp, engine.places), ramp.start < tick < ramp.end
   require ramp.gain() * 1_000_000 <= engine.limit * ramp.duration()
   claim gains_little(motion, engine, tick)
 
   gain_is_limited(
     speed(motion, tick) - speed(motion, tick - 1),
-    6 * engine.teeth * motion.scale,
+    6 * engine.places * motion.scale,
     ramp.gain(),
     ramp.duration(),
     engine.limit,
@@ -205,20 +205,20 @@ proof fn inside_of_ramp_keeps_limit(motion: Motion, ramp: Ramp, engine: Engine, 
 }
 
 proof fn ends_of_ramp_keep_limit(motion: Motion, ramp: Ramp, engine: Engine) {
-  require is_on_ramp(motion, ramp, engine.teeth)
+  require is_on_ramp(motion, ramp, engine.places)
   require ramp.gain() * 1_000_000 <= engine.limit * ramp.duration()
-  claim (speed(motion, ramp.start) * 1_000_000 - ramp.from_rpm * 6 * engine.teeth * motion.scale)
+  claim (speed(motion, ramp.start) * 1_000_000 - ramp.from_rpm * 6 * engine.places * motion.scale)
       * 1_000_000
-    <= engine.limit * 3 * engine.teeth * motion.scale
-  claim (ramp.to_rpm * 6 * engine.teeth * motion.scale - speed(motion, ramp.end - 1) * 1_000_000)
+    <= engine.limit * 3 * engine.places * motion.scale
+  claim (ramp.to_rpm * 6 * engine.places * motion.scale - speed(motion, ramp.end - 1) * 1_000_000)
       * 1_000_000
-    <= engine.limit * 3 * engine.teeth * motion.scale
+    <= engine.limit * 3 * engine.places * motion.scale
 
-  unit = 3 * engine.teeth * motion.scale
+  unit = 3 * engine.places * motion.scale
 
   // The middles of the first and last ticks are each half a tick from a sample.
-  turns_at_trace_speed(motion, ramp, engine.teeth, ramp.start)
-  turns_at_trace_speed(motion, ramp, engine.teeth, ramp.end - 1)
+  turns_at_trace_speed(motion, ramp, engine.places, ramp.start)
+  turns_at_trace_speed(motion, ramp, engine.places, ramp.end - 1)
   gain_is_limited(
     speed(motion, ramp.start) * 1_000_000 - ramp.from_rpm * 2 * unit,
     unit,

@@ -3,8 +3,8 @@ import server/scenarios { CommandResult }
 import /src/main { run_on }
 import ./inputs { fuel_and_pedal }
 
-fn injection(teeth: Int, angles: Str, cost: Str) -> Text {
-  "teeth {teeth}\nlimit 1500rpm/s\ntask inj every 720deg {angles}\n  version only {cost}\n"
+fn injection(places: Int, angles: Str, cost: Str) -> Text {
+  "teeth {places}\nlimit 1500rpm/s\ntask inj every 720deg {angles}\n  version only {cost}\n"
 }
 
 test "a jolt beyond the limit is reported, with the job that it overtook" with scenarios {

@@ -1,5 +1,5 @@
 // Reads the file of tasks, whose format is in README.md.
-import /src/engine { AccelerationLimit, Engine, Teeth, degrees_per_cycle, place_for }
+import /src/engine { AccelerationLimit, Engine, Places, degrees_per_cycle, place_for }
 import /src/plan { Angles, Arc, Degree, Interval, Micros, Plan, Rpm, Task, Times, Trigger, Version }
 import ./mistake { Mistake }
 
@@ -12,7 +12,7 @@ data Line { number: Int, words: List<Str> }
 data Draft { line: Int, name: Text, trigger: Trigger, versions: List<Version> = [] }
 
 // What the `teeth` line says.
-data Wheel { teeth: Teeth, missing_at_end: Int }
+data Wheel { places: Places, missing_at_end: Int }
 
 // A `gap` line, which may come before the `teeth` line.
 data Gap { line: Int, count: Int, degree: Int }
@@ -57,7 +57,7 @@ pub fn parse(text: Str) -> Plan {
 
   given = wheel else fail Mistake { line: none, message: "it needs a line such as: teeth 60" }
   engine = Engine {
-    teeth: given.teeth,
+    places: given.places,
     is_missing: given.missing_teeth(gaps),
     limit: limit
       else fail Mistake { line: none, message: "it needs a line such as: limit 1500rpm/s" },
@@ -88,11 +88,11 @@ const gap_at_zero = "a gap can't take in 0 or 360 degrees"
 
 // Reads a word such as 60 or 60-2.
 fn Line.wheel(self, word: Str) -> Wheel {
-  (places, missing): (Str, Str?) = if word.starts_with("-") { (word, none) } else { word.cut('-') }
-  teeth = Teeth.of(@quantity(places, "")) else fail @mistake("a wheel has 1 to 1000 teeth")
+  (total, missing): (Str, Str?) = if word.starts_with("-") { (word, none) } else { word.cut('-') }
+  places = Places.of(@quantity(total, "")) else fail @mistake("a wheel has 1 to 1000 teeth")
   missing_at_end = if missing is some(count) { @gap_size(count) } else { 0 }
-  if missing_at_end >= teeth { fail @mistake(gap_at_zero) }
-  Wheel { teeth, missing_at_end }
+  if missing_at_end >= places { fail @mistake(gap_at_zero) }
+  Wheel { places, missing_at_end }
 }
 
 fn Line.gap(self, count: Str, angle: Str) -> Gap {
@@ -108,10 +108,10 @@ fn Line.gap_size(self, word: Str) -> Int {
 
 // The wheel's own gap goes first, so that a clash is always blamed on the later `gap` line.
 fn Wheel.missing_teeth(self, gaps: [Gap]) -> List<Bool> {
-  var is_missing = List.filled_by(@teeth, place => place >= @teeth - @missing_at_end)
+  var is_missing = List.filled_by(@places, place => place >= @places - @missing_at_end)
   for Gap { line, count, degree } in gaps {
-    first = place_for(degree * @teeth)
-    if first == 0 or count > @teeth - first { fail Mistake { line, message: gap_at_zero } }
+    first = place_for(degree * @places)
+    if first == 0 or count > @places - first { fail Mistake { line, message: gap_at_zero } }
     for place in first..first + count {
       if is_missing[place] { fail Mistake { line, message: "this gap overlaps another" } }
       is_missing[place] = true

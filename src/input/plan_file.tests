@@ -19,7 +19,7 @@ fn trigger_of(clauses: Str) -> Trigger {
 
 test "every part of the format is read" {
   expect parse(each(whole, "\u{feff}" + whole.replace("\n", "\r\n"))) == Plan {
-    engine: Engine { teeth: 60, limit: 1500 },
+    engine: Engine { places: 60, limit: 1500 },
     tasks: [
       Task {
         name: "fuel",
@@ -156,7 +156,7 @@ fn on_wheel(lines: Str) -> Text { "{lines}\nlimit 1rpm/s\ntask t every 1ms\nvers
 
 fn missing_places(lines: Str) -> List<Int> {
   engine = parse(on_wheel(lines)).engine
-  List.filled_by(engine.teeth, place => place).filter(place => not engine.has_tooth(place))
+  List.filled_by(engine.places, place => place).filter(place => not engine.has_tooth(place))
 }
 
 test "gaps are read in either form and in any order, and may touch" {

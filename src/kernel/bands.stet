@@ -1,5 +1,5 @@
 // Chooses a task's version. An interrupt only multiplies and compares, whatever the span.
-import /src/engine { Span, Teeth }
+import /src/engine { Span, Places }
 import /src/plan { Rpm, Versions }
 import ./predictor { Period }
 
@@ -14,12 +14,12 @@ pub data Timing { period: Size, span: Span }
 // Returns the timing that has the slower band, whatever the bands are.
 pub fn slower(a: Timing, b: Timing) -> Timing {
   claim every rpm: Rpm {
-    every teeth: Teeth {
-      reaches(result, rpm, teeth) == (reaches(a, rpm, teeth) and reaches(b, rpm, teeth))
+    every places: Places {
+      reaches(result, rpm, places) == (reaches(a, rpm, places) and reaches(b, rpm, places))
     }
   } by {
-    faster_reaches_too(a, b, rpm, teeth)
-    faster_reaches_too(b, a, rpm, teeth)  // Either may be the slower.
+    faster_reaches_too(a, b, rpm, places)
+    faster_reaches_too(b, a, rpm, places)  // Either may be the slower.
   }
 
   if a.span == b.span { return Timing { ..a, period: max(a.period, b.period) } }
@@ -27,26 +27,26 @@ pub fn slower(a: Timing, b: Timing) -> Timing {
 }
 
 // Returns the longest period that the timer can measure at a steady speed.
-pub fn period_at(rpm: Rpm, teeth: Teeth, span: Span) -> Period {
-  if rpm == 0 { period_at_rest } else { (ticks_per_minute * span).ceil_div(rpm * teeth) }
+pub fn period_at(rpm: Rpm, places: Places, span: Span) -> Period {
+  if rpm == 0 { period_at_rest } else { (ticks_per_minute * span).ceil_div(rpm * places) }
 }
 
 // Each version after the first has its speed in places a minute, and an edge, which is the longest
 // period that selects it over one place.
 pub type Bands { speeds: List<u32>, edges: List<Period> }
 
-pub spec fn Bands.is_for(self, versions: Versions, teeth: Teeth) -> Bool {
+pub spec fn Bands.is_for(self, versions: Versions, places: Places) -> Bool {
   @speeds.size == @edges.size == versions.size - 1
-    and every at, speed in @speeds { speed == versions[at + 1].from_rpm * teeth }
-    and every at, edge in @edges { edge == period_at(versions[at + 1].from_rpm, teeth, 1) }
+    and every at, speed in @speeds { speed == versions[at + 1].from_rpm * places }
+    and every at, edge in @edges { edge == period_at(versions[at + 1].from_rpm, places, 1) }
 }
 
-pub fn Bands.new(versions: Versions, teeth: Teeth) -> Bands {
-  claim result.is_for(versions, teeth)
+pub fn Bands.new(versions: Versions, places: Places) -> Bands {
+  claim result.is_for(versions, places)
 
   Bands {
-    speeds: versions[1..].map(version => u32(version.from_rpm * teeth)),
-    edges: versions[1..].map(version => period_at(version.from_rpm, teeth, 1)),
+    speeds: versions[1..].map(version => u32(version.from_rpm * places)),
+    edges: versions[1..].map(version => period_at(version.from_rpm, places, 1)),
   }
 }
 
@@ -78,14 +78,19 @@ pub fn cheapest_by_band(versions: Versions) -> List<Size> {
   by_band
 }
 
-pub spec fn reaches(timing: Timing, rpm: Rpm, teeth: Teeth) -> Bool {
-  rpm == 0 or timing.period <= (60_000_000 * timing.span).ceil_div(rpm * teeth)
+pub spec fn reaches(timing: Timing, rpm: Rpm, places: Places) -> Bool {
+  rpm == 0 or timing.period <= (60_000_000 * timing.span).ceil_div(rpm * places)
 }
 
 // This is the fastest version whose band the timing reaches.
-pub spec fn is_version_for(version: Int, versions: Versions, teeth: Teeth, timing: Timing) -> Bool {
+pub spec fn is_version_for(
+  version: Int,
+  versions: Versions,
+  places: Places,
+  timing: Timing,
+) -> Bool {
   0 <= version < versions.size
-    and every at, each in versions { (at <= version) == reaches(timing, each.from_rpm, teeth) }
+    and every at, each in versions { (at <= version) == reaches(timing, each.from_rpm, places) }
 }
 
 // Of the versions from this band up, none is cheaper, and no later one is as cheap.
@@ -100,9 +105,14 @@ pub spec fn is_cheapest_by_band(by_band: [Size], versions: Versions) -> Bool {
     and every band, version in by_band { is_cheapest_from(version, band, versions) }
 }
 
-pub proof fn version_suits_timing(bands: Bands, versions: Versions, teeth: Teeth, timing: Timing) {
-  require bands.is_for(versions, teeth), timing.span <= teeth
-  claim is_version_for(bands.version_for(timing), versions, teeth, timing)
+pub proof fn version_suits_timing(
+  bands: Bands,
+  versions: Versions,
+  places: Places,
+  timing: Timing,
+) {
+  require bands.is_for(versions, places), timing.span <= places
+  claim is_version_for(bands.version_for(timing), versions, places, timing)
 
   if timing.span == 1 {
     long_edges_come_first(bands.edges, timing.period)
@@ -112,22 +122,22 @@ pub proof fn version_suits_timing(bands: Bands, versions: Versions, teeth: Teeth
   ticks = min(timing.period, period_at_rest) - 1
   low_speeds_come_first(bands.speeds, ticks, timing.span)
   prove every each in versions {
-    reaches(timing, each.from_rpm, teeth)
-      == (each.from_rpm * teeth * ticks < ticks_per_minute * timing.span)
+    reaches(timing, each.from_rpm, places)
+      == (each.from_rpm * places * ticks < ticks_per_minute * timing.span)
   }
 }
 
-pub proof fn reaching_needs_no_division(timing: Timing, rpm: Rpm, teeth: Teeth) {
-  claim reaches(timing, rpm, teeth)
-    == (rpm * teeth * (timing.period - 1) < ticks_per_minute * timing.span)
-  claim if rpm > 0 and timing.span <= teeth and timing.period >= period_at_rest {
-    not reaches(timing, rpm, teeth)
+pub proof fn reaching_needs_no_division(timing: Timing, rpm: Rpm, places: Places) {
+  claim reaches(timing, rpm, places)
+    == (rpm * places * (timing.period - 1) < ticks_per_minute * timing.span)
+  claim if rpm > 0 and timing.span <= places and timing.period >= period_at_rest {
+    not reaches(timing, rpm, places)
   }
 }
 
-pub proof fn steady_period_reaches(band: Rpm, rpm: Rpm, teeth: Teeth, span: Span) {
+pub proof fn steady_period_reaches(band: Rpm, rpm: Rpm, places: Places, span: Span) {
   claim if band <= rpm {
-    reaches(Timing { period: period_at(rpm, teeth, span), span }, band, teeth)
+    reaches(Timing { period: period_at(rpm, places, span), span }, band, places)
   }
 }
 
@@ -148,12 +158,12 @@ proof fn low_speeds_come_first(speeds: [u32], ticks: Int, span: Span) {
   }
 }
 
-proof fn faster_reaches_too(slow: Timing, fast: Timing, rpm: Rpm, teeth: Teeth) {
+proof fn faster_reaches_too(slow: Timing, fast: Timing, rpm: Rpm, places: Places) {
   claim if (slow.period - 1) * fast.span >= (fast.period - 1) * slow.span
-      and reaches(slow, rpm, teeth) {
-    reaches(fast, rpm, teeth)
+      and reaches(slow, rpm, places) {
+    reaches(fast, rpm, places)
   }
 
-  reaching_needs_no_division(slow, rpm, teeth)
-  reaching_needs_no_division(fast, rpm, teeth)
+  reaching_needs_no_division(slow, rpm, places)
+  reaching_needs_no_division(fast, rpm, places)
 }

@@ -1,7 +1,7 @@
 import /src/plan { Version, longest_run }
 
-fn bands_from(speeds: [Rpm], teeth: Teeth) -> Bands {
-  Bands(speeds.map(from_rpm => Version { name: "v", cost: 1, from_rpm }), teeth)
+fn bands_from(speeds: [Rpm], places: Places) -> Bands {
+  Bands(speeds.map(from_rpm => Version { name: "v", cost: 1, from_rpm }), places)
 }
 
 test "each band begins at its own speed" {
@@ -33,15 +33,15 @@ test "the longest stall gets the first version, on the finest wheel" {
 
 test "the version is the fastest one whose speed the engine may have reached" (
   edges: List<Rpm>,
-  teeth: Teeth,
+  places: Places,
   ticks: u16,
   long_span: Span,
 ) {
   var speeds = (edges + [0]).sorted()
   speeds.dedup()
   for span in [1, long_span] {
-    expected = speeds.find_last_where(rpm => rpm * teeth * ticks < 60_000_000 * span)
-    expect bands_from(speeds, teeth).version_for(Timing { period: Int(ticks) + 1, span })
+    expected = speeds.find_last_where(rpm => rpm * places * ticks < 60_000_000 * span)
+    expect bands_from(speeds, places).version_for(Timing { period: Int(ticks) + 1, span })
       == expected
   }
 }

@@ -3,7 +3,7 @@
 // Only the count of pulses decides what's released, so no change of speed can skip or repeat a
 // pass.
 import /src/engine {
-  Span, degrees_per_cycle, first_tooth_from, is_tooth, last_tooth_before, steps_per_tooth,
+  Span, degrees_per_cycle, first_tooth_from, is_tooth, last_tooth_before, steps_per_place,
 }
 import /src/plan { Plan, Rpm }
 import ./bands {
@@ -29,25 +29,25 @@ pub type Crank {
   pub readonly last_pulse: Int,
   pub readonly timing: Timing,  // This is the latest pulse's.
 }
-  claim @tooth < @marks.size, @marks.size == 2 * @plan.engine.teeth
+  claim @tooth < @marks.size, @marks.size == 2 * @plan.engine.places
   claim every tooth, marks in @marks {
     has_each_pass_once(marks, @plan, tooth) and is_sound(marks, @plan, tooth)
   }
   claim @spans_after.size == @marks.size
   claim every place, span in @spans_after {
-    place + span == first_tooth_from(@plan.engine, place + 1) and span <= @plan.engine.teeth
+    place + span == first_tooth_from(@plan.engine, place + 1) and span <= @plan.engine.places
   }
   claim is_tooth(@plan.engine, @tooth),
     @tooth - @next_span == last_tooth_before(@plan.engine, @tooth)
-  claim @next_span <= @plan.engine.teeth, @timing.span <= @plan.engine.teeth
+  claim @next_span <= @plan.engine.places, @timing.span <= @plan.engine.places
   claim @bands.size == @plan.tasks.size
-  claim every task, each in @bands { each.is_for(@plan.tasks[task].versions, @plan.engine.teeth) }
+  claim every task, each in @bands { each.is_for(@plan.tasks[task].versions, @plan.engine.places) }
   claim @cheapest.size == @plan.tasks.size
   claim every task, by_band in @cheapest {
     is_cheapest_by_band(by_band, @plan.tasks[task].versions)
   }
 
-pub spec fn Crank.next_tooth(self) -> Int { @cycle * 2 * @plan.engine.teeth + @tooth }
+pub spec fn Crank.next_tooth(self) -> Int { @cycle * 2 * @plan.engine.places + @tooth }
 pub spec fn Crank.last_tooth(self) -> Int { last_tooth_before(@plan.engine, @next_tooth()) }
 
 // This has the time since the last pulse, and the span of the next.
@@ -58,14 +58,14 @@ pub spec fn Crank.is_wait_at(self, wait: Timing, now: Int) -> Bool {
 // The shaft was past the last tooth by the end of the tick that's recorded for it. This also suits
 // a shaft that has always been at rest, and never gave that pulse.
 pub spec fn Crank.is_in_step_with(self, motion: Motion) -> Bool {
-  is_past(motion, @last_tooth() * steps_per_tooth, @last_pulse + 1)
+  is_past(motion, @last_tooth() * steps_per_place, @last_pulse + 1)
 }
 
 // The motion never turns backward, agrees with the last pulse, and gives the next one at `now`.
 pub spec fn Crank.could_be_seeing(self, motion: Motion, now: Int) -> Bool {
   never_reverses(motion)
     and @is_in_step_with(motion)
-    and passes(motion, @next_tooth() * steps_per_tooth, now)
+    and passes(motion, @next_tooth() * steps_per_place, now)
 }
 
 // Up to its deadline, the shaft is short of the angle where this tooth's job is due, for as long as
@@ -78,10 +78,10 @@ pub spec fn is_due_before_arrival(job: Job, plan: Plan, motion: Motion, tooth: I
       if is_within_limit(
         motion,
         plan.engine,
-        last_tooth_before(plan.engine, tooth) * steps_per_tooth,
+        last_tooth_before(plan.engine, tooth) * steps_per_place,
         tick,
       ) {
-        motion.angle_at(tick) < (angle + angles.deadline) * plan.engine.teeth * motion.scale
+        motion.angle_at(tick) < (angle + angles.deadline) * plan.engine.places * motion.scale
       }
     }
 }
@@ -89,7 +89,7 @@ pub spec fn is_due_before_arrival(job: Job, plan: Plan, motion: Motion, tooth: I
 // The job has its own task's version for this timing, and that version's cost.
 pub spec fn has_version_for(job: Job, plan: Plan, timing: Timing) -> Bool {
   job.task < plan.tasks.size
-    and is_version_for(job.version, plan.tasks[job.task].versions, plan.engine.teeth, timing)
+    and is_version_for(job.version, plan.tasks[job.task].versions, plan.engine.places, timing)
     and job.cost == plan.tasks[job.task].versions[job.version].cost
 }
 
@@ -101,7 +101,7 @@ pub spec fn hurries(job: Job, plan: Plan) -> Bool {
 pub spec fn has_cheapest_version(job: Job, plan: Plan, timing: Timing) -> Bool {
   task = plan.tasks.get(job.task) else return false
   task.versions.get(job.version)?.cost == job.cost and any band in 0..task.versions.size {
-    is_version_for(band, task.versions, plan.engine.teeth, timing)
+    is_version_for(band, task.versions, plan.engine.places, timing)
       and is_cheapest_from(job.version, band, task.versions)
   }
 }
@@ -119,11 +119,11 @@ pub spec fn suits_pulse(job: Job, plan: Plan, timing: Timing) -> Bool {
 pub fn Crank.new(plan: Plan, rpm: Rpm) -> Crank {
   claim result.plan == plan, result.next_tooth() == 0, result.last_pulse < 0
   claim result.is_wait_at(result.timing, 0)
-  claim result.timing.period == period_at(rpm, plan.engine.teeth, result.timing.span)
+  claim result.timing.period == period_at(rpm, plan.engine.places, result.timing.span)
   claim every band: Rpm {
-    if band <= rpm { reaches(result.timing, band, plan.engine.teeth) }
+    if band <= rpm { reaches(result.timing, band, plan.engine.places) }
   } by {
-    bands.steady_period_reaches(band, rpm, plan.engine.teeth, result.timing.span)
+    bands.steady_period_reaches(band, rpm, plan.engine.places, result.timing.span)
   }
 
   // So what `on_pulse` claims of its deadlines covers the first pulse too.
@@ -132,15 +132,15 @@ pub fn Crank.new(plan: Plan, rpm: Rpm) -> Crank {
   }
 
   span = plan.engine.span_at(0)
-  period = period_at(rpm, plan.engine.teeth, span)
+  period = period_at(rpm, plan.engine.places, span)
   Crank {
     plan,
-    marks: wheel.marks_by_tooth(plan),
+    marks: wheel.marks_by_place(plan),
     spans_after: List.filled_by(
-      2 * plan.engine.teeth,
+      2 * plan.engine.places,
       place => 1 + plan.engine.places_to_tooth(place + 1),
     ),
-    bands: plan.tasks.map(task => Bands(task.versions, plan.engine.teeth)),
+    bands: plan.tasks.map(task => Bands(task.versions, plan.engine.places)),
     cheapest: plan.tasks.map(task => cheapest_by_band(task.versions)),
     next_span: span,
     last_pulse: -period,
@@ -216,7 +216,7 @@ pub fn Crank.on_pulse(edit self, now: Int, edit released: Buffer<Job>) {
     proof bands.version_suits_timing(
       @bands[mark.task],
       @plan.tasks[mark.task].versions,
-      @plan.engine.teeth,
+      @plan.engine.places,
       timing,
     )
     job = Job {
@@ -264,7 +264,7 @@ pub fn Crank.version_at(self, task: Size, now: Int) -> Size {
   claim is_version_for(
     result,
     @plan.tasks[task].versions,
-    @plan.engine.teeth,
+    @plan.engine.places,
     slower(@timing, @wait_at(now)),
   )
 
@@ -272,7 +272,7 @@ pub fn Crank.version_at(self, task: Size, now: Int) -> Size {
   proof bands.version_suits_timing(
     @bands[task],
     @plan.tasks[task].versions,
-    @plan.engine.teeth,
+    @plan.engine.places,
     timing,
   )
   @bands[task].version_for(timing)

@@ -2,7 +2,7 @@ import /src/engine { Engine }
 import /src/plan { Angles }
 import /src/samples { angle_task, truck, without_teeth }
 
-type FewTeeth = Int where 1 <= it <= 13
+type FewPlaces = Int where 1 <= it <= 13
 
 // Returns all that's released by pulses with these periods, after a first one at time 0.
 fn jobs_for(plan: Plan, periods: [Int]) -> List<Job> {
@@ -37,7 +37,7 @@ test "an angle at the end of the cycle isn't released before its first pass" {
 }
 
 test "the first pulse's deadline is safe, from a crawl to the top speed" {
-  plan = Plan { engine: Engine { teeth: 60, limit: 1500 }, tasks: [angle_task(720, 0, 90)] }
+  plan = Plan { engine: Engine { places: 60, limit: 1500 }, tasks: [angle_task(720, 0, 90)] }
   for rpm in [1, 650, 9000, 17_777, 20_000] {
     var crank = Crank(plan, rpm), released = crank.job_buffer()
     crank.on_pulse(0, edit released)
@@ -60,21 +60,21 @@ test "silence counts as a long period" {
 }
 
 test "each pass is released once, whatever the pulses' timing" (
-  teeth: FewTeeth,
+  places: FewPlaces,
   angles: Angles,
-  gaps: List<u16>,
+  periods: List<u16>,
 ) {
   set_time_limit(120s)
 
   // The deadline is a whole cycle, so that even a wheel with one tooth can serve it.
   task = angle_task(angles.period, angles.offset, 720)
-  plan = Plan { engine: Engine { teeth, limit: 1000 }, tasks: [task] }
+  plan = Plan { engine: Engine { places, limit: 1000 }, tasks: [task] }
   var expected = List<Int?>()
-  for degree in 0..=gaps.size * 360 / teeth {
+  for degree in 0..=periods.size * 360 / places {
     if degree % angles.period == angles.offset % angles.period { expected.push(degree) }
   }
 
-  expect jobs_for(plan, gaps.map(gap => Int(gap) + 1)).map(job => job.angle) == expected
+  expect jobs_for(plan, periods.map(period => Int(period) + 1)).map(job => job.angle) == expected
 }
 
 test "the tooth after a gap releases the passes in it, in order" {

@@ -20,7 +20,11 @@ proof fn mark_hurries_in_every_cycle(plan: Plan, mark: Mark, cycle: Int) {
   claim is_hurried(plan, mark.task, cycle * degrees_per_cycle + mark.degree)
     == is_hurried(plan, mark.task, mark.degree)
 
-  engine.each_turn_is_alike(plan.engine, (mark.degree * plan.engine.teeth).ceil_div(360), 2 * cycle)
+  engine.each_turn_is_alike(
+    plan.engine,
+    (mark.degree * plan.engine.places).ceil_div(360),
+    2 * cycle,
+  )
 }
 
 proof fn span_leads_to_next_tooth(crank: Crank) {
@@ -56,9 +60,9 @@ proof fn job_is_due_before_arrival(
   claim is_due_before_arrival(job, crank.plan, motion, crank.next_tooth())
 
   engine.each_turn_is_alike(crank.plan.engine, crank.tooth, 2 * crank.cycle)
-  tooth = crank.next_tooth() * steps_per_tooth
+  tooth = crank.next_tooth() * steps_per_place
   prove every tick in 0..min(job.deadline + 1, motion.angles.size) {
-    if is_within_limit(motion, crank.plan.engine, crank.last_tooth() * steps_per_tooth, tick) {
+    if is_within_limit(motion, crank.plan.engine, crank.last_tooth() * steps_per_place, tick) {
       motion.angle_at(tick) < (tooth + mark.predictor.distance) * motion.scale
     }
   } by {

@@ -28,7 +28,7 @@ pub spec fn never_reverses(motion: Motion) -> Bool {
 pub spec fn starts_at(motion: Motion, rpm: Int, engine: Engine) -> Bool {
   motion.scale > 0
     and motion.angles.first() == 0
-    and motion.speed_before * 1_000_000 == rpm * 6 * engine.teeth * motion.scale
+    and motion.speed_before * 1_000_000 == rpm * 6 * engine.places * motion.scale
 }
 
 // From when it passes the angle up to the time `end`, the shaft never gains speed faster than the
@@ -39,12 +39,12 @@ pub spec fn is_within_limit(motion: Motion, engine: Engine, angle: Int, end: Int
   }
 }
 
-// An rpm is 6 degrees a second, a degree is `teeth` steps, and a second is a million ticks.
+// An rpm is 6 degrees a second, a degree is `places` steps, and a second is a million ticks.
 pub spec fn gains_little(motion: Motion, engine: Engine, tick: Int) -> Bool {
   require tick < motion.angles.size - 1
 
   (speed(motion, tick) - speed(motion, tick - 1)) * 1_000_000 * 1_000_000
-    <= engine.limit * 6 * engine.teeth * motion.scale
+    <= engine.limit * 6 * engine.places * motion.scale
 }
 
 spec fn gains_at_most(motion: Motion, limit: Int, start: Int, end: Int) -> Bool {
@@ -73,8 +73,8 @@ pub proof fn deadline_is_never_late(
   tick: Int,
 ) {
   require never_reverses(motion)
-  require is_within_limit(motion, predictor.engine, tooth - predictor.span * steps_per_tooth, tick)
-  require is_past(motion, tooth - predictor.span * steps_per_tooth, now - period + 1)
+  require is_within_limit(motion, predictor.engine, tooth - predictor.span * steps_per_place, tick)
+  require is_past(motion, tooth - predictor.span * steps_per_place, now - period + 1)
   require passes(motion, tooth, now)
   require tick <= now + predictor.safe_time(period), tick < motion.angles.size
   claim motion.angle_at(tick) < (tooth + predictor.distance) * motion.scale
@@ -86,7 +86,7 @@ pub proof fn deadline_is_never_late(
 
   bucket = bucket_of(min(period, longest_time))
   window = window_of(predictor.engine, predictor.span, bucket)
-  spanned = predictor.span * steps_per_tooth
+  spanned = predictor.span * steps_per_place
   time = tick - now
   half = half_limit(predictor.engine)
   behind = motion.angle_at(now) - motion.angle_at(now - window)

@@ -3,7 +3,7 @@
 //
 // The exact answer needs a division and a square root, so it's tabulated before the engine starts.
 // An interrupt finds its entry with a count of leading zeros and two shifts.
-import /src/engine { Engine, Span, degrees_per_cycle, steps_per_tooth }
+import /src/engine { Engine, Span, degrees_per_cycle, steps_per_place }
 
 part physics
 
@@ -35,7 +35,7 @@ pub type Predictor {
   }
 
 pub fn Predictor.new(engine: Engine, span: Span, distance: Distance) -> Predictor {
-  require distance <= degrees_per_cycle * engine.teeth
+  require distance <= degrees_per_cycle * engine.places
   claim result.engine == engine, result.span == span, result.distance == distance
 
   var times = List<u32>()
@@ -69,20 +69,20 @@ fn shortest_period(bucket: Bucket) -> Time {
 // It's no longer than a standing start takes to cover the span. A longer period says nothing more,
 // since the shaft may have stood still for the rest of it.
 fn window_of(engine: Engine, span: Span, bucket: Bucket) -> Time {
-  standing_start = (span * steps_per_tooth * ticks_per_second_squared / half_limit(engine)).isqrt()
+  standing_start = (span * steps_per_place * ticks_per_second_squared / half_limit(engine)).isqrt()
   min(max(shortest_period(bucket) - 1, 0), standing_start)
 }
 
 const ticks_per_second_squared = 1_000_000_000_000
 
 // Returns half of the acceleration limit, in steps a second squared. An rpm is 6 degrees a second.
-fn half_limit(engine: Engine) -> Int { 3 * engine.limit * engine.teeth }
+fn half_limit(engine: Engine) -> Int { 3 * engine.limit * engine.places }
 
 // With an acceleration of at most a, a shaft that turned less than the span in the window is now
 // slower than v = span / window + a * window / 2. This tests v * time + a * time^2 / 2 <=
 // distance, with the fractions multiplied out.
 fn is_safe(engine: Engine, span: Span, distance: Distance, window: Time, time: Time) -> Bool {
-  spare = i128(distance) * window - span * steps_per_tooth * time
+  spare = i128(distance) * window - span * steps_per_place * time
   i128(half_limit(engine)) * window * time * (window + time) <= spare * ticks_per_second_squared
 }
 

@@ -1,10 +1,10 @@
-const truck = Engine { teeth: 60, limit: 1000 }
+const truck = Engine { places: 60, limit: 1000 }
 
 // The textbook answer, in microseconds, for a shaft that accelerates at the limit all along.
 fn earliest_arrival(engine: Engine, span: Int, distance: Int, period: Int) -> F64 {
   acceleration = F64(engine.limit) * 6.0 / 1e12
-  spanned = 360.0 * F64(span) / F64(engine.teeth)
-  degrees = F64(distance) / F64(engine.teeth)
+  spanned = 360.0 * F64(span) / F64(engine.places)
+  degrees = F64(distance) / F64(engine.places)
   moving = min(F64(period), (2.0 * spanned / acceleration).sqrt())
   speed = spanned / moving + acceleration * moving / 2.0
   2.0 * degrees / (speed + (speed * speed + 2.0 * acceleration * degrees).sqrt())
@@ -49,11 +49,11 @@ test "a prediction after a gap is just as close" (
   steps: Distance,
   period: Period,
 ) {
-  expect_close_prediction(engine, (places - 1) % engine.teeth + 1, steps, period)
+  expect_close_prediction(engine, (places - 1) % engine.places + 1, steps, period)
 }
 
 fn expect_close_prediction(engine: Engine, span: Span, steps: Distance, period: Period) {
-  distance = (steps - 1) % (720 * engine.teeth) + 1  // A deadline is at most a cycle away.
+  distance = (steps - 1) % (720 * engine.places) + 1  // A deadline is at most a cycle away.
   predicted = F64(Predictor(engine, span, distance).safe_time(period))
   exact = earliest_arrival(engine, span, distance, period)
   expect predicted <= exact

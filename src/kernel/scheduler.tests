@@ -1,6 +1,6 @@
 type Few = Int where 0 <= it <= 12
 
-data Arrival { gap: Few, cost: Few, allowed: Few }
+data Arrival { delay: Few, cost: Few, allowed: Few }
 
 fn job(task: Size, released: Int, cost: Interval, deadline: Int) -> Job {
   Job { task, version: task % 3, cost, released, deadline }
@@ -55,7 +55,7 @@ test "a job is stopped at its deadline, even if it never began" {
 test "the scheduler agrees with one that decides at every tick" (arrivals: List<Arrival>) {
   var jobs = List<Job>(), time = 0
   for task, arrival in arrivals {
-    time += arrival.gap / 2
+    time += arrival.delay / 2
     jobs.push(job(task, time, arrival.cost + 1, time + 2 * arrival.allowed))
   }
 

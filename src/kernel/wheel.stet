@@ -1,6 +1,6 @@
 // The table of what each tooth releases, over one engine cycle. It's built before the engine
 // starts.
-import /src/engine { Engine, Span, is_tooth, last_tooth_before, place_for, steps_per_tooth }
+import /src/engine { Engine, Span, is_tooth, last_tooth_before, place_for, steps_per_place }
 import /src/plan { Plan }
 import ./predictor { Distance, Predictor }
 
@@ -16,7 +16,7 @@ pub spec fn is_pass(plan: Plan, task: Int, degree: Int, tooth: Int) -> Bool {
     and plan.tasks[task].trigger is :angular(angles)
     and (degree - angles.offset).floor_mod(angles.period) == 0
     and is_tooth(plan.engine, tooth)
-    and last_tooth_before(plan.engine, tooth) * 360 < degree * plan.engine.teeth <= tooth * 360
+    and last_tooth_before(plan.engine, tooth) * 360 < degree * plan.engine.places <= tooth * 360
 }
 
 // The predictor measures from the tooth to the deadline of the task's pass at this degree.
@@ -31,8 +31,8 @@ pub spec fn aims_at_deadline(
     and plan.tasks[task].trigger is :angular(angles)
     and predictor.engine == plan.engine
     and predictor.span == tooth - last_tooth_before(plan.engine, tooth)
-    and tooth * steps_per_tooth + predictor.distance
-      == (degree + angles.deadline) * plan.engine.teeth
+    and tooth * steps_per_place + predictor.distance
+      == (degree + angles.deadline) * plan.engine.places
 }
 
 // The task has `hurry`, and the first place at or after the degree has no tooth.
@@ -40,7 +40,7 @@ pub spec fn is_hurried(plan: Plan, task: Int, degree: Int) -> Bool {
   0 <= task < plan.tasks.size
     and plan.tasks[task].trigger is :angular(angles)
     and angles.hurries
-    and not is_tooth(plan.engine, (degree * plan.engine.teeth).ceil_div(360))
+    and not is_tooth(plan.engine, (degree * plan.engine.places).ceil_div(360))
 }
 
 pub spec fn has_each_pass_once(marks: [Mark], plan: Plan, tooth: Int) -> Bool {
@@ -61,15 +61,15 @@ pub spec fn is_sound(marks: [Mark], plan: Plan, tooth: Int) -> Bool {
 
 // Returns, for each tooth, the marks that lie after the tooth before it and up to itself. A missing
 // tooth keeps its place in the list, and has none.
-pub fn marks_by_tooth(plan: Plan) -> List<List<Mark>> {
-  claim result.size == 2 * plan.engine.teeth
+pub fn marks_by_place(plan: Plan) -> List<List<Mark>> {
+  claim result.size == 2 * plan.engine.places
   claim every tooth, marks in result {
     has_each_pass_once(marks, plan, tooth) and is_sound(marks, plan, tooth)
   }
 
-  var predictors = Predictors { engine: plan.engine }, teeth = List<List<Mark>>()
-  for tooth in 0..2 * plan.engine.teeth { teeth.push(marks_at(plan, tooth, edit predictors)) }
-  teeth
+  var predictors = Predictors { engine: plan.engine }, by_place = List<List<Mark>>()
+  for tooth in 0..2 * plan.engine.places { by_place.push(marks_at(plan, tooth, edit predictors)) }
+  by_place
 }
 
 fn marks_at(plan: Plan, tooth: Int, edit predictors: Predictors) -> List<Mark> {
@@ -78,14 +78,14 @@ fn marks_at(plan: Plan, tooth: Int, edit predictors: Predictors) -> List<Mark> {
   claim has_each_pass_once(result, plan, tooth), is_sound(result, plan, tooth)
 
   if not plan.engine.has_tooth(tooth) { return [] }
-  teeth = plan.engine.teeth
+  places = plan.engine.places
   span = plan.engine.span_at(tooth)
-  here = tooth * steps_per_tooth
-  first_degree = (here - span * steps_per_tooth).floor_div(teeth) + 1
-  end_degree = here.floor_div(teeth) + 1
+  here = tooth * steps_per_place
+  first_degree = (here - span * steps_per_place).floor_div(places) + 1
+  end_degree = here.floor_div(places) + 1
   prove every degree: Int {
     (first_degree <= degree < end_degree)
-      == (last_tooth_before(plan.engine, tooth) * 360 < degree * teeth <= tooth * 360)
+      == (last_tooth_before(plan.engine, tooth) * 360 < degree * places <= tooth * 360)
   }
 
   var marks = List<Mark>()
@@ -97,9 +97,9 @@ fn marks_at(plan: Plan, tooth: Int, edit predictors: Predictors) -> List<Mark> {
       invariant is_complete_before(marks, plan, tooth, task, degree)
 
       if not angles.has(degree) { continue }
-      distance = Distance.of((degree + angles.deadline) * teeth - here)
+      distance = Distance.of((degree + angles.deadline) * places - here)
         else panic("a plan has no blind angles")
-      hurries = angles.hurries and not plan.engine.has_tooth(place_for(degree * teeth))
+      hurries = angles.hurries and not plan.engine.has_tooth(place_for(degree * places))
       marks.push(Mark { task, degree, predictor: predictors.get(span, distance), hurries })
     }
   }
