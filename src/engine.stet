@@ -1,13 +1,20 @@
 // The engine's fixed facts, and the units that the whole program counts in.
 //
-// Time is in microseconds, which are the ticks of the kernel's timer. Angles are in *steps*, of
-// which there are 360 from one tooth's *place* to the next. A degree is then as many steps as the
-// wheel has places, so places and degrees both fall on whole steps, whatever the wheel.
+// Time is in microseconds, which are the ticks of the kernel's timer.
 //
-// Places are numbered from 0 at the start of the run, and on through every turn.
+// The wheel has evenly spaced *places*, each with or without a tooth. They're numbered from 0 at
+// the start of the run, and on through every turn. In a name, `place` is any such number, and
+// `tooth` is the number of a place that has a tooth.
+//
+// A task's or a job's angle is in degrees. The shaft's is in *steps*, of which there are 360 from
+// one place to the next. A degree is then as many steps as the wheel has places, so places and
+// degrees both fall on whole steps, whatever the wheel.
 
 pub const steps_per_place = 360
 pub const degrees_per_cycle = 720  // A four-stroke engine repeats every two turns.
+
+// The claims share this constant with the code. With any other, a turn wouldn't be 360 degrees.
+claim steps_per_place == 360
 
 // These ranges are far beyond any truck, and keep the exact arithmetic within 128 bits.
 pub type Places = Int where 1 <= it <= 1000

@@ -20,9 +20,9 @@ spec fn is_angle_of(plan: Plan, task: Int, angle: Int) -> Bool {
     and (angle - angles.offset).floor_mod(angles.period) == 0
 }
 
-// Returns the first real tooth at or after the angle, in steps.
+// Returns the first tooth at or after the angle, which is the one that releases it.
 spec fn tooth_for(angle: Int, plan: Plan) -> Int {
-  first_tooth_from(plan.engine, (angle * plan.engine.places).ceil_div(360)) * 360
+  first_tooth_from(plan.engine, (angle * plan.engine.places).ceil_div(steps_per_place))
 }
 
 spec fn is_right_event(event: Event, plan: Plan, ramps: Trace) -> Bool {
@@ -40,11 +40,12 @@ spec fn is_right_job(job: Job, plan: Plan, ramps: Trace) -> Bool {
   angle = job.angle else return is_timed_job(job, plan)
   due = due_angle(job, plan) else return false
   shaft = motion_of(ramps, plan.engine)
-  passes(shaft, tooth_for(angle, plan), job.released) and every tick, turned in shaft.angles {
-    if keeps_limit_since(ramps, plan.engine, tooth_before(angle, plan), tick) {
-      tick > job.deadline or turned < due * shaft.scale
+  passes(shaft, tooth_for(angle, plan) * steps_per_place, job.released)
+    and every tick, turned in shaft.angles {
+      if keeps_limit_since(ramps, plan.engine, tooth_before(angle, plan), tick) {
+        tick > job.deadline or turned < due * shaft.scale
+      }
     }
-  }
 }
 
 // Each event is right, and each job that was released has either ended or is still waiting.
@@ -81,7 +82,8 @@ spec fn has_released(events: [Event], plan: Plan, next_tooth: Int) -> Bool {
     every angle: Int {
       releases_for(events, task, angle) == Int(
         is_angle_of(plan, task, angle)
-          and angle * plan.engine.places <= last_tooth_before(plan.engine, next_tooth) * 360
+          and angle * plan.engine.places
+            <= last_tooth_before(plan.engine, next_tooth) * steps_per_place
       )
     }
   }
@@ -90,13 +92,13 @@ spec fn has_released(events: [Event], plan: Plan, next_tooth: Int) -> Bool {
 // `pulse` is the time of the tooth that the crank expects, or else the end of the trace.
 spec fn is_next_pulse(pulse: Int, sensor: Sensor, crank: Crank, ramps: Trace) -> Bool {
   shaft = motion_of(ramps, crank.plan.engine)
-  tooth = crank.next_tooth() * steps_per_place
+  steps = crank.next_tooth() * steps_per_place
   crank.is_in_step_with(shaft)
     and if pulse == end_of(ramps) {
-      not is_past(shaft, tooth, pulse)
+      not is_past(shaft, steps, pulse)
     } else {
       pulse < end_of(ramps)
-        and passes(shaft, tooth, pulse)
+        and passes(shaft, steps, pulse)
         and sensor.tooth == first_tooth_from(crank.plan.engine, crank.next_tooth() + 1)
         and sensor.ramp < ramps.size
     }
@@ -110,13 +112,13 @@ proof fn pulse_releases_right_job(job: Job, plan: Plan, ramps: Trace, tooth: Int
   claim is_right_job(job, plan, ramps)
 
   shaft = motion_of(ramps, plan.engine)
-  earlier = last_tooth_before(plan.engine, tooth) * steps_per_place
+  earlier_tooth = last_tooth_before(plan.engine, tooth)
   prove every tick in 0..shaft.angles.size {
-    if keeps_limit_since(ramps, plan.engine, earlier, tick) {
-      is_within_limit(shaft, plan.engine, earlier, tick)
+    if keeps_limit_since(ramps, plan.engine, earlier_tooth, tick) {
+      is_within_limit(shaft, plan.engine, earlier_tooth * steps_per_place, tick)
     }
   } by {
-    shaft_keeps_limit(ramps, plan.engine, earlier, tick)
+    shaft_keeps_limit(ramps, plan.engine, earlier_tooth, tick)
   }
 }
 
@@ -134,10 +136,17 @@ proof fn overtaking_takes_a_jolt(at: Conditions, ending: Ending, plan: Plan, ram
 
 proof fn last_tooth_is_last_passed(crank: Crank, ramps: Trace) {
   require crank.is_in_step_with(motion_of(ramps, crank.plan.engine))
-  require not is_past(motion_of(ramps, crank.plan.engine), crank.next_tooth() * 360, end_of(ramps))
+  require not is_past(
+    motion_of(ramps, crank.plan.engine),
+    crank.next_tooth() * steps_per_place,
+    end_of(ramps),
+  )
   claim every angle: Int {
-    (angle * crank.plan.engine.places <= crank.last_tooth() * 360)
-      == is_past(motion_of(ramps, crank.plan.engine), tooth_for(angle, crank.plan), end_of(ramps))
+    (angle * crank.plan.engine.places <= crank.last_tooth() * steps_per_place) == is_past(
+      motion_of(ramps, crank.plan.engine),
+      tooth_for(angle, crank.plan) * steps_per_place,
+      end_of(ramps),
+    )
   }
 
   shaft_is_a_motion(ramps, crank.plan.engine)

@@ -38,9 +38,9 @@ spec fn is_right_verdict(verdict: Verdict, ending: Ending, plan: Plan, ramps: Tr
   }
 }
 
-// Returns the real tooth before the one that releases this angle, in steps.
+// Returns the tooth before the one that releases this angle.
 spec fn tooth_before(angle: Int, plan: Plan) -> Int {
-  last_tooth_before(plan.engine, tooth_for(angle, plan) / 360) * 360
+  last_tooth_before(plan.engine, tooth_for(angle, plan))
 }
 
 spec fn has_highest_acceleration(at: Conditions, ramps: Trace, shaft: Motion, tooth: Int) -> Bool {
@@ -55,7 +55,7 @@ spec fn has_highest_acceleration(at: Conditions, ramps: Trace, shaft: Motion, to
 // The ramp has a tick from that of the tooth's pulse to `last_tick`, both included. The shaft is
 // past the tooth before the first from the start, so that run-up begins at 0.
 spec fn is_in_run_up(ramp: Ramp, shaft: Motion, tooth: Int, last_tick: Int) -> Bool {
-  is_past(shaft, tooth, ramp.end) and ramp.start <= last_tick
+  is_past(shaft, tooth * steps_per_place, ramp.end) and ramp.start <= last_tick
 }
 
 // This is the ramp's speed at that time, rounded down.
@@ -84,7 +84,10 @@ proof fn peak_is_of_run_up(
   last: Int,
 ) {
   require is_highest(at.acceleration, ramps, first, last + 1)
-  require every index, ramp in ramps { is_past(shaft, tooth, ramp.end) == (index >= first) }
+  require every index, ramp in ramps {
+    is_past(shaft, tooth * steps_per_place, ramp.end) == (index >= first)
+  }
+
   require ramps[last].start <= at.time < ramps[last].end
   claim has_highest_acceleration(at, ramps, shaft, tooth)
 

@@ -1,6 +1,6 @@
 // Counts how jobs ended, and reports the speeds and accelerations where deadlines were missed.
 import unicode
-import ./engine { Engine, is_tooth, place_for }
+import ./engine { Engine, is_tooth, place_for, steps_per_place }
 import ./kernel/scheduler { Ending, Job }
 import ./plan { Plan }
 import ./simulation { Conditions, Trace, Verdict }
@@ -47,7 +47,8 @@ spec fn is_in_range(value: Int, start: Int, step: Step) -> Bool {
 
 // The first place at or after the job's angle has no tooth.
 spec fn is_held_back(job: Job, engine: Engine) -> Bool {
-  job.angle is some(angle) and not is_tooth(engine, (angle * engine.places).ceil_div(360))
+  job.angle is some(angle)
+    and not is_tooth(engine, (angle * engine.places).ceil_div(steps_per_place))
 }
 
 pub fn Tally.new(plan: Plan, steps: Steps) -> Tally {

@@ -40,7 +40,11 @@ pub fn run<E>(plan: Plan, ramps: Trace, observe: fn(Event) fails E) -> ignorable
       every angle: Int {
         releases_for(result, task, angle) == Int(
           is_angle_of(plan, task, angle)
-            and is_past(motion_of(ramps, plan.engine), tooth_for(angle, plan), end_of(ramps))
+            and is_past(
+              motion_of(ramps, plan.engine),
+              tooth_for(angle, plan) * steps_per_place,
+              end_of(ramps),
+            )
         )
       }
     }
@@ -252,8 +256,8 @@ fn judge(plan: Plan, ramps: Trace, peaks: Peaks, ending: Ending) -> Verdict {
       // The deadline was predicted from the tooth period before the release, so the jolt that beat
       // it can be as early as that period's start.
       place = place_for(angle * places)
-      earlier_tooth = (place - plan.engine.span_at(place)) * steps_per_place
-      first = ramp_passing(ramps, plan.engine, earlier_tooth)
+      earlier_tooth = place - plan.engine.span_at(place)
+      first = ramp_passing(ramps, plan.engine, earlier_tooth * steps_per_place)
       acceleration = peaks.highest(ramps, first, last + 1)
       at = Conditions { ..conditions(ramp, arrival), acceleration }
       prove earlier_tooth == tooth_before(angle, plan)

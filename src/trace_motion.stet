@@ -161,11 +161,11 @@ proof fn turns_forward(motion: Motion, ramp: Ramp, places: Int, tick: Int) {
 
 proof fn shaft_keeps_limit(ramps: Trace, engine: Engine, tooth: Int, end: Int) {
   require keeps_limit_since(ramps, engine, tooth, end), end <= end_of(ramps)
-  claim is_within_limit(motion_of(ramps, engine), engine, tooth, end)
+  claim is_within_limit(motion_of(ramps, engine), engine, tooth * steps_per_place, end)
 
   motion = motion_of(ramps, engine)
   prove every tick in -1..end {
-    if is_past(motion, tooth, tick) { gains_little(motion, engine, tick) }
+    if is_past(motion, tooth * steps_per_place, tick) { gains_little(motion, engine, tick) }
   } by {
     if tick >= 0 { tick_keeps_limit(ramps, engine, tooth, tick) }
   }
@@ -174,7 +174,7 @@ proof fn shaft_keeps_limit(ramps: Trace, engine: Engine, tooth: Int, end: Int) {
 // Where two ramps meet, each may use half of a tick's gain.
 proof fn tick_keeps_limit(ramps: Trace, engine: Engine, tooth: Int, tick: Int) {
   require keeps_limit_since(ramps, engine, tooth, tick + 1), 0 <= tick < end_of(ramps)
-  require is_past(motion_of(ramps, engine), tooth, tick)
+  require is_past(motion_of(ramps, engine), tooth * steps_per_place, tick)
   claim gains_little(motion_of(ramps, engine), engine, tick)
 
   shaft_is_a_motion(ramps, engine)

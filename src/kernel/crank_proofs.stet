@@ -22,7 +22,7 @@ proof fn mark_hurries_in_every_cycle(plan: Plan, mark: Mark, cycle: Int) {
 
   engine.each_turn_is_alike(
     plan.engine,
-    (mark.degree * plan.engine.places).ceil_div(360),
+    (mark.degree * plan.engine.places).ceil_div(steps_per_place),
     2 * cycle,
   )
 }
@@ -60,10 +60,10 @@ proof fn job_is_due_before_arrival(
   claim is_due_before_arrival(job, crank.plan, motion, crank.next_tooth())
 
   engine.each_turn_is_alike(crank.plan.engine, crank.tooth, 2 * crank.cycle)
-  tooth = crank.next_tooth() * steps_per_place
+  tooth = crank.next_tooth()
   prove every tick in 0..min(job.deadline + 1, motion.angles.size) {
     if is_within_limit(motion, crank.plan.engine, crank.last_tooth() * steps_per_place, tick) {
-      motion.angle_at(tick) < (tooth + mark.predictor.distance) * motion.scale
+      motion.angle_at(tick) < (tooth * steps_per_place + mark.predictor.distance) * motion.scale
     }
   } by {
     predictor.deadline_is_never_late(mark.predictor, motion, tooth, period, job.released, tick)

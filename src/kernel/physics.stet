@@ -73,11 +73,16 @@ pub proof fn deadline_is_never_late(
   tick: Int,
 ) {
   require never_reverses(motion)
-  require is_within_limit(motion, predictor.engine, tooth - predictor.span * steps_per_place, tick)
-  require is_past(motion, tooth - predictor.span * steps_per_place, now - period + 1)
-  require passes(motion, tooth, now)
+  require is_within_limit(
+    motion,
+    predictor.engine,
+    (tooth - predictor.span) * steps_per_place,
+    tick,
+  )
+  require is_past(motion, (tooth - predictor.span) * steps_per_place, now - period + 1)
+  require passes(motion, tooth * steps_per_place, now)
   require tick <= now + predictor.safe_time(period), tick < motion.angles.size
-  claim motion.angle_at(tick) < (tooth + predictor.distance) * motion.scale
+  claim motion.angle_at(tick) < (tooth * steps_per_place + predictor.distance) * motion.scale
 
   if tick <= now {
     later_is_further(motion, tick, now)
@@ -87,6 +92,7 @@ pub proof fn deadline_is_never_late(
   bucket = bucket_of(min(period, longest_time))
   window = window_of(predictor.engine, predictor.span, bucket)
   spanned = predictor.span * steps_per_place
+  earlier_steps = (tooth - predictor.span) * steps_per_place
   time = tick - now
   half = half_limit(predictor.engine)
   behind = motion.angle_at(now) - motion.angle_at(now - window)
@@ -97,7 +103,7 @@ pub proof fn deadline_is_never_late(
     later_is_further(motion, now - period + 1, now - window)
   }
 
-  prove every each in now - window + 1..tick { is_past(motion, tooth - spanned, each) } by {
+  prove every each in now - window + 1..tick { is_past(motion, earlier_steps, each) } by {
     later_is_further(motion, now - period + 1, each)
   }
 

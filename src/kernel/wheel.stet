@@ -9,14 +9,16 @@ import ./predictor { Distance, Predictor }
 // task does, and a gap holds it back.
 pub data Mark { task: Size, degree: Int, predictor: Frozen<Predictor>, hurries: Bool }
 
-// The degree is one of the task's angles, and lies after the tooth before this one and up to
-// itself.
-pub spec fn is_pass(plan: Plan, task: Int, degree: Int, tooth: Int) -> Bool {
+// The place has a tooth, and the degree is one of the task's angles that lies after the tooth
+// before and up to this one.
+pub spec fn is_pass(plan: Plan, task: Int, degree: Int, place: Int) -> Bool {
   0 <= task < plan.tasks.size
     and plan.tasks[task].trigger is :angular(angles)
     and (degree - angles.offset).floor_mod(angles.period) == 0
-    and is_tooth(plan.engine, tooth)
-    and last_tooth_before(plan.engine, tooth) * 360 < degree * plan.engine.places <= tooth * 360
+    and is_tooth(plan.engine, place)
+    and last_tooth_before(plan.engine, place) * steps_per_place
+      < degree * plan.engine.places
+      <= place * steps_per_place
 }
 
 // The predictor measures from the tooth to the deadline of the task's pass at this degree.
@@ -40,61 +42,63 @@ pub spec fn is_hurried(plan: Plan, task: Int, degree: Int) -> Bool {
   0 <= task < plan.tasks.size
     and plan.tasks[task].trigger is :angular(angles)
     and angles.hurries
-    and not is_tooth(plan.engine, (degree * plan.engine.places).ceil_div(360))
+    and not is_tooth(plan.engine, (degree * plan.engine.places).ceil_div(steps_per_place))
 }
 
-pub spec fn has_each_pass_once(marks: [Mark], plan: Plan, tooth: Int) -> Bool {
+pub spec fn has_each_pass_once(marks: [Mark], plan: Plan, place: Int) -> Bool {
   every task: Int {
     every degree: Int {
       marks.count(mark => mark.task == task and mark.degree == degree)
-        == Int(is_pass(plan, task, degree, tooth))
+        == Int(is_pass(plan, task, degree, place))
     }
   }
 }
 
-pub spec fn is_sound(marks: [Mark], plan: Plan, tooth: Int) -> Bool {
+pub spec fn is_sound(marks: [Mark], plan: Plan, place: Int) -> Bool {
   every mark in marks {
-    aims_at_deadline(mark.predictor, plan, mark.task, mark.degree, tooth)
+    aims_at_deadline(mark.predictor, plan, mark.task, mark.degree, place)
       and mark.hurries == is_hurried(plan, mark.task, mark.degree)
   }
 }
 
-// Returns, for each tooth, the marks that lie after the tooth before it and up to itself. A missing
-// tooth keeps its place in the list, and has none.
+// Returns, for each place, the marks that lie after the tooth before it and up to itself. A place
+// with no tooth has none.
 pub fn marks_by_place(plan: Plan) -> List<List<Mark>> {
   claim result.size == 2 * plan.engine.places
-  claim every tooth, marks in result {
-    has_each_pass_once(marks, plan, tooth) and is_sound(marks, plan, tooth)
+  claim every place, marks in result {
+    has_each_pass_once(marks, plan, place) and is_sound(marks, plan, place)
   }
 
   var predictors = Predictors { engine: plan.engine }, by_place = List<List<Mark>>()
-  for tooth in 0..2 * plan.engine.places { by_place.push(marks_at(plan, tooth, edit predictors)) }
+  for place in 0..2 * plan.engine.places { by_place.push(marks_at(plan, place, edit predictors)) }
   by_place
 }
 
-fn marks_at(plan: Plan, tooth: Int, edit predictors: Predictors) -> List<Mark> {
+fn marks_at(plan: Plan, place: Int, edit predictors: Predictors) -> List<Mark> {
   proved require predictors.engine == plan.engine
   claim predictors.engine == plan.engine
-  claim has_each_pass_once(result, plan, tooth), is_sound(result, plan, tooth)
+  claim has_each_pass_once(result, plan, place), is_sound(result, plan, place)
 
-  if not plan.engine.has_tooth(tooth) { return [] }
+  if not plan.engine.has_tooth(place) { return [] }
   places = plan.engine.places
-  span = plan.engine.span_at(tooth)
-  here = tooth * steps_per_place
+  span = plan.engine.span_at(place)
+  here = place * steps_per_place
   first_degree = (here - span * steps_per_place).floor_div(places) + 1
   end_degree = here.floor_div(places) + 1
   prove every degree: Int {
     (first_degree <= degree < end_degree)
-      == (last_tooth_before(plan.engine, tooth) * 360 < degree * places <= tooth * 360)
+      == (last_tooth_before(plan.engine, place) * steps_per_place
+        < degree * places
+        <= place * steps_per_place)
   }
 
   var marks = List<Mark>()
   for task in 0..plan.tasks.size {
-    invariant is_complete_before(marks, plan, tooth, task, first_degree)  // Earlier tasks are done.
+    invariant is_complete_before(marks, plan, place, task, first_degree)  // Earlier tasks are done.
 
     :angular(angles) = plan.tasks[task].trigger else continue
     for degree in first_degree..end_degree {
-      invariant is_complete_before(marks, plan, tooth, task, degree)
+      invariant is_complete_before(marks, plan, place, task, degree)
 
       if not angles.has(degree) { continue }
       distance = Distance.of((degree + angles.deadline) * places - here)
@@ -110,14 +114,14 @@ fn marks_at(plan: Plan, tooth: Int, edit predictors: Predictors) -> List<Mark> {
 spec fn is_complete_before(
   marks: [Mark],
   plan: Plan,
-  tooth: Int,
+  place: Int,
   next_task: Int,
   next_degree: Int,
 ) -> Bool {
   every task: Int {
     every degree: Int {
       marks.count(mark => mark.task == task and mark.degree == degree) == Int(
-        is_pass(plan, task, degree, tooth)
+        is_pass(plan, task, degree, place)
           and (task < next_task or (task == next_task and degree < next_degree))
       )
     }
