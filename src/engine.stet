@@ -92,6 +92,23 @@ pub spec fn last_tooth_before(engine: Engine, place: Int) -> Int {
   if is_tooth(engine, place - 1) { place - 1 } else { last_tooth_before(engine, place - 1) }
 }
 
+// Returns the first place at or after an angle, which is in degrees.
+pub spec fn first_place_from(engine: Engine, angle: Int) -> Int {
+  (angle * engine.places).ceil_div(steps_per_place)
+}
+
+pub spec fn is_held_back(engine: Engine, angle: Int) -> Bool {
+  not is_tooth(engine, first_place_from(engine, angle))
+}
+
+pub spec fn releasing_tooth(engine: Engine, angle: Int) -> Int {
+  first_tooth_from(engine, first_place_from(engine, angle))
+}
+
+pub spec fn tooth_before_release(engine: Engine, angle: Int) -> Int {
+  last_tooth_before(engine, releasing_tooth(engine, angle))
+}
+
 pub proof fn each_turn_is_alike(engine: Engine, place: Int, turns: Int) {
   spec shift = turns * engine.places
   claim is_tooth(engine, place + shift) == is_tooth(engine, place)

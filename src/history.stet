@@ -13,18 +13,6 @@ spec fn endings_of(events: [Event], job: Job) -> Int {
   events.count(event => event is :ended(ending, _) and ending.job == job)
 }
 
-spec fn is_angle_of(plan: Plan, task: Int, angle: Int) -> Bool {
-  0 <= task < plan.tasks.size
-    and plan.tasks[task].trigger is :angular(angles)
-    and angle >= 0
-    and (angle - angles.offset).floor_mod(angles.period) == 0
-}
-
-// Returns the first tooth at or after the angle, which is the one that releases it.
-spec fn tooth_for(angle: Int, plan: Plan) -> Int {
-  first_tooth_from(plan.engine, (angle * plan.engine.places).ceil_div(steps_per_place))
-}
-
 spec fn is_right_event(event: Event, plan: Plan, ramps: Trace) -> Bool {
   match event {
     :released(job) => is_right_job(job, plan, ramps) and has_right_version(job, plan, ramps)
@@ -40,9 +28,9 @@ spec fn is_right_job(job: Job, plan: Plan, ramps: Trace) -> Bool {
   angle = job.angle else return is_timed_job(job, plan)
   due = due_angle(job, plan) else return false
   shaft = motion_of(ramps, plan.engine)
-  passes(shaft, tooth_for(angle, plan) * steps_per_place, job.released)
+  passes(shaft, releasing_tooth(plan.engine, angle) * steps_per_place, job.released)
     and every tick, turned in shaft.angles {
-      if keeps_limit_since(ramps, plan.engine, tooth_before(angle, plan), tick) {
+      if keeps_limit_since(ramps, plan.engine, tooth_before_release(plan.engine, angle), tick) {
         tick > job.deadline or turned < due * shaft.scale
       }
     }
@@ -82,6 +70,7 @@ spec fn has_released(events: [Event], plan: Plan, next_tooth: Int) -> Bool {
     every angle: Int {
       releases_for(events, task, angle) == Int(
         is_angle_of(plan, task, angle)
+          and angle >= 0
           and angle * plan.engine.places
             <= last_tooth_before(plan.engine, next_tooth) * steps_per_place
       )
@@ -131,7 +120,12 @@ proof fn overtaking_takes_a_jolt(at: Conditions, ending: Ending, plan: Plan, ram
   shaft_is_a_motion(ramps, plan.engine)
   prove 0 <= at.time < ending.time
   angle = ending.job.angle else return
-  prove not keeps_limit_since(ramps, plan.engine, tooth_before(angle, plan), at.time + 1)
+  prove not keeps_limit_since(
+    ramps,
+    plan.engine,
+    tooth_before_release(plan.engine, angle),
+    at.time + 1,
+  )
 }
 
 proof fn last_tooth_is_last_passed(crank: Crank, ramps: Trace) {
@@ -144,7 +138,7 @@ proof fn last_tooth_is_last_passed(crank: Crank, ramps: Trace) {
   claim every angle: Int {
     (angle * crank.plan.engine.places <= crank.last_tooth() * steps_per_place) == is_past(
       motion_of(ramps, crank.plan.engine),
-      tooth_for(angle, crank.plan) * steps_per_place,
+      releasing_tooth(crank.plan.engine, angle) * steps_per_place,
       end_of(ramps),
     )
   }

@@ -13,7 +13,7 @@ pub spec fn has_right_version(job: Job, plan: Plan, ramps: Trace) -> Bool {
 // This is what the timer measures at the pulse that releases the job.
 spec fn is_timing_of(timing: Timing, job: Job, ramps: Trace, engine: Engine) -> Bool {
   angle = job.angle else return false
-  tooth = first_tooth_from(engine, (angle * engine.places).ceil_div(steps_per_place))
+  tooth = releasing_tooth(engine, angle)
   timing.span == tooth - last_tooth_before(engine, tooth)
     and passes(motion_of(ramps, engine), tooth * steps_per_place, job.released)
     and is_pulse_before(job.released - timing.period, tooth, ramps, engine)

@@ -34,13 +34,8 @@ spec fn is_right_verdict(verdict: Verdict, ending: Ending, plan: Plan, ramps: Tr
       and passes(shaft, due, at.time)
       and any ramp in ramps { has_speed_of(at, ramp) and at.time < ramp.end }
       and ending.job.angle is some(angle)
-      and has_highest_acceleration(at, ramps, shaft, tooth_before(angle, plan))
+      and has_highest_acceleration(at, ramps, shaft, tooth_before_release(plan.engine, angle))
   }
-}
-
-// Returns the tooth before the one that releases this angle.
-spec fn tooth_before(angle: Int, plan: Plan) -> Int {
-  last_tooth_before(plan.engine, tooth_for(angle, plan))
 }
 
 spec fn has_highest_acceleration(at: Conditions, ramps: Trace, shaft: Motion, tooth: Int) -> Bool {

@@ -33,6 +33,13 @@ pub type Versions = List<Version>
     and it[0].from_rpm == 0
     and every i in 1..it.size { it[i - 1].from_rpm < it[i].from_rpm }
 
+// A task's angles repeat both ways, so this includes the negative ones from before the start.
+pub spec fn is_angle_of(plan: Plan, task: Int, angle: Int) -> Bool {
+  0 <= task < plan.tasks.size
+    and plan.tasks[task].trigger is :angular(angles)
+    and (angle - angles.offset).floor_mod(angles.period) == 0
+}
+
 pub fn Angles.has(self, degree: Int) -> Bool { (i128(degree) - @offset).floor_mod(@period) == 0 }
 
 // Finds an angle that the wheel can't serve, because its deadline is no further than the next

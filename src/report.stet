@@ -1,7 +1,7 @@
 // Counts how jobs ended, and reports the speeds and accelerations where deadlines were missed.
 import unicode
-import ./engine { Engine, is_tooth, place_for, steps_per_place }
-import ./kernel/scheduler { Ending, Job }
+import ./engine { Engine, is_held_back, place_for }
+import ./kernel/scheduler { Ending }
 import ./plan { Plan }
 import ./simulation { Conditions, Trace, Verdict }
 
@@ -45,12 +45,6 @@ spec fn is_in_range(value: Int, start: Int, step: Step) -> Bool {
   start.floor_mod(step) == 0 and start <= value < start + step
 }
 
-// The first place at or after the job's angle has no tooth.
-spec fn is_held_back(job: Job, engine: Engine) -> Bool {
-  job.angle is some(angle)
-    and not is_tooth(engine, (angle * engine.places).ceil_div(steps_per_place))
-}
-
 pub fn Tally.new(plan: Plan, steps: Steps) -> Tally {
   claim not result.has_misses(), result.steps == steps
   claim result.engine == plan.engine, result.held_back.size == plan.tasks.size
@@ -79,7 +73,8 @@ pub fn Tally.add(edit self, ending: Ending, verdict: Verdict) {
   // A job that was held back is counted once for its task, and so is its miss.
   claim @engine == old @engine, @held_back.size == old @held_back.size
   claim every task, before in old @held_back {
-    is_counted = task == ending.job.task and is_held_back(ending.job, @engine)
+    is_counted =
+      task == ending.job.task and ending.job.angle is some(angle) and is_held_back(@engine, angle)
     @held_back[task].jobs == before.jobs + Int(is_counted)
       and @held_back[task].misses
         == before.misses + Int(is_counted and verdict is :missed(_) | :overtaken(_))

@@ -1,5 +1,8 @@
 // Drives the kernel with the shaft's pulses, and judges each job against the real shaft.
-import ./engine { Engine, first_tooth_from, last_tooth_before, place_for, steps_per_place }
+import ./engine {
+  Engine, first_tooth_from, last_tooth_before, place_for, releasing_tooth, steps_per_place,
+  tooth_before_release,
+}
 import ./kernel/bands { Timing, is_cheapest_from, period_at, reaches }
 import ./kernel/crank { Crank, hurries, next_tooth_is_real, suits_pulse }
 import ./kernel/predictor {
@@ -9,7 +12,7 @@ import ./kernel/scheduler { Ending, Job, Scheduler }
 import ./kernel/timer { Timer, is_timed_job }
 import ./kernel/wheel
 import ./peaks { Peaks, is_highest }
-import ./plan { Plan, Rpm }
+import ./plan { Plan, Rpm, is_angle_of }
 import ./shaft { Ramp }
 
 part history, hurrying, judging, least_speed, trace_motion
@@ -40,9 +43,10 @@ pub fn run<E>(plan: Plan, ramps: Trace, observe: fn(Event) fails E) -> ignorable
       every angle: Int {
         releases_for(result, task, angle) == Int(
           is_angle_of(plan, task, angle)
+            and angle >= 0
             and is_past(
               motion_of(ramps, plan.engine),
-              tooth_for(angle, plan) * steps_per_place,
+              releasing_tooth(plan.engine, angle) * steps_per_place,
               end_of(ramps),
             )
         )
@@ -260,7 +264,7 @@ fn judge(plan: Plan, ramps: Trace, peaks: Peaks, ending: Ending) -> Verdict {
       first = ramp_passing(ramps, plan.engine, earlier_tooth * steps_per_place)
       acceleration = peaks.highest(ramps, first, last + 1)
       at = Conditions { ..conditions(ramp, arrival), acceleration }
-      prove earlier_tooth == tooth_before(angle, plan)
+      prove earlier_tooth == tooth_before_release(plan.engine, angle)
       proof peak_is_of_run_up(at, ramps, motion_of(ramps, plan.engine), earlier_tooth, first, last)
       return :overtaken(at)
     }

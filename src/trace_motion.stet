@@ -4,16 +4,20 @@ part of simulation
 
 spec fn end_of(ramps: Trace) -> Int { ramps[ramps.size - 1].end }
 
-// No ramp gains more than the limit's rpm in a second.
+// The ramp gains no more than the limit's rpm in a second.
+spec fn ramp_keeps_limit(ramp: Ramp, engine: Engine) -> Bool {
+  ramp.gain() * 1_000_000 <= engine.limit * ramp.duration()
+}
+
 spec fn keeps_limit(ramps: Trace, engine: Engine) -> Bool {
-  every ramp in ramps { ramp.gain() * 1_000_000 <= engine.limit * ramp.duration() }
+  every ramp in ramps { ramp_keeps_limit(ramp, engine) }
 }
 
 // The same, from the tick of the tooth's pulse up to the time `end`.
 spec fn keeps_limit_since(ramps: Trace, engine: Engine, tooth: Int, end: Int) -> Bool {
   every ramp in ramps {
     if is_in_run_up(ramp, motion_of(ramps, engine), tooth, end - 1) {
-      ramp.gain() * 1_000_000 <= engine.limit * ramp.duration()
+      ramp_keeps_limit(ramp, engine)
     }
   }
 }
@@ -191,7 +195,7 @@ proof fn tick_keeps_limit(ramps: Trace, engine: Engine, tooth: Int, tick: Int) {
 
 proof fn inside_of_ramp_keeps_limit(motion: Motion, ramp: Ramp, engine: Engine, tick: Int) {
   require is_on_ramp(motion, ramp, engine.places), ramp.start < tick < ramp.end
-  require ramp.gain() * 1_000_000 <= engine.limit * ramp.duration()
+  require ramp_keeps_limit(ramp, engine)
   claim gains_little(motion, engine, tick)
 
   gain_is_limited(
@@ -206,7 +210,7 @@ proof fn inside_of_ramp_keeps_limit(motion: Motion, ramp: Ramp, engine: Engine, 
 
 proof fn ends_of_ramp_keep_limit(motion: Motion, ramp: Ramp, engine: Engine) {
   require is_on_ramp(motion, ramp, engine.places)
-  require ramp.gain() * 1_000_000 <= engine.limit * ramp.duration()
+  require ramp_keeps_limit(ramp, engine)
   claim (speed(motion, ramp.start) * 1_000_000 - ramp.from_rpm * 6 * engine.places * motion.scale)
       * 1_000_000
     <= engine.limit * 3 * engine.places * motion.scale

@@ -22,7 +22,7 @@ proof fn mark_hurries_in_every_cycle(plan: Plan, mark: Mark, cycle: Int) {
 
   engine.each_turn_is_alike(
     plan.engine,
-    (mark.degree * plan.engine.places).ceil_div(steps_per_place),
+    engine.first_place_from(plan.engine, mark.degree),
     2 * cycle,
   )
 }

@@ -1,7 +1,9 @@
 // The table of what each tooth releases, over one engine cycle. It's built before the engine
 // starts.
-import /src/engine { Engine, Span, is_tooth, last_tooth_before, place_for, steps_per_place }
-import /src/plan { Plan }
+import /src/engine {
+  Engine, Span, is_held_back, is_tooth, last_tooth_before, place_for, steps_per_place,
+}
+import /src/plan { Plan, is_angle_of }
 import ./predictor { Distance, Predictor }
 
 // One of a task's angles. For the first tooth, an angle at the end of the cycle before is negative.
@@ -12,9 +14,7 @@ pub data Mark { task: Size, degree: Int, predictor: Frozen<Predictor>, hurries: 
 // The place has a tooth, and the degree is one of the task's angles that lies after the tooth
 // before and up to this one.
 pub spec fn is_pass(plan: Plan, task: Int, degree: Int, place: Int) -> Bool {
-  0 <= task < plan.tasks.size
-    and plan.tasks[task].trigger is :angular(angles)
-    and (degree - angles.offset).floor_mod(angles.period) == 0
+  is_angle_of(plan, task, degree)
     and is_tooth(plan.engine, place)
     and last_tooth_before(plan.engine, place) * steps_per_place
       < degree * plan.engine.places
@@ -37,12 +37,11 @@ pub spec fn aims_at_deadline(
       == (degree + angles.deadline) * plan.engine.places
 }
 
-// The task has `hurry`, and the first place at or after the degree has no tooth.
 pub spec fn is_hurried(plan: Plan, task: Int, degree: Int) -> Bool {
   0 <= task < plan.tasks.size
     and plan.tasks[task].trigger is :angular(angles)
     and angles.hurries
-    and not is_tooth(plan.engine, (degree * plan.engine.places).ceil_div(steps_per_place))
+    and is_held_back(plan.engine, degree)
 }
 
 pub spec fn has_each_pass_once(marks: [Mark], plan: Plan, place: Int) -> Bool {
