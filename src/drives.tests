@@ -71,7 +71,7 @@ pub fn Drive.with_hurry(seed: u64) -> Drive {
   var drive = Drive.with_gaps(seed), rng = random.new(seed +% 1)
   for edit task in drive.plan.tasks {
     :angular(angles) = task.trigger else continue
-    task.trigger = :angular(Angles { ..angles, hurries: rng.below(4) > 0 })
+    task.trigger = :angular(Angles { ..angles, has_hurry: rng.below(4) > 0 })
   }
 
   drive
@@ -109,7 +109,7 @@ pub fn Drive.task_file(self) -> Text {
     text.add(match task.trigger {
       :timed(times) => "{in_ms(times.period)}ms at {times.offset}us within {times.deadline}us\n"
       :angular(arcs) => "{arcs.period}deg at {arcs.offset}deg within {arcs.deadline}deg"
-        + if arcs.hurries { " hurry\n" } else { "\n" }
+        + if arcs.has_hurry { " hurry\n" } else { "\n" }
     })
 
     for version in task.versions {

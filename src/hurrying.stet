@@ -50,8 +50,8 @@ pub proof fn steady_speed_keeps_its_band(job: Job, plan: Plan, ramps: Trace, rpm
 // `usual` is the same pass's job, in a run of the same trace without `hurry`. The job that hurries
 // has the cheapest version from that one's band up, so it's neither of a slower band nor dearer.
 pub proof fn hurry_does_no_harm(job: Job, plan: Plan, usual: Job, calm: Plan, ramps: Trace) {
-  require has_right_version(job, plan, ramps), hurries(job, plan)
-  require has_right_version(usual, calm, ramps), not hurries(usual, calm)
+  require has_right_version(job, plan, ramps), wheel.is_hurried(plan, job.task, job.angle)
+  require has_right_version(usual, calm, ramps), not wheel.is_hurried(calm, usual.task, usual.angle)
   require plan.engine == calm.engine, job.angle == usual.angle
   require plan.tasks[job.task].versions == calm.tasks[usual.task].versions
   claim is_cheapest_from(job.version, usual.version, plan.tasks[job.task].versions)

@@ -115,9 +115,9 @@ fn Model.release_angle_tasks(edit self, now: Int) {
       if angle % angles.period != angles.offset % angles.period { continue }
       due = angle + angles.deadline
       allowed = @predict(due * places - @tooth * 360)
-      hurries = angles.hurries and is_gap(@plan, (angle * places + 359) / 360)
+      is_hurried = angles.has_hurry and is_gap(@plan, (angle * places + 359) / 360)
       usual = @band(task, @period, @span)
-      version = if hurries { @cheapest(task, usual) } else { usual }
+      version = if is_hurried { @cheapest(task, usual) } else { usual }
       job = @job(task, now, version, allowed)
       @release(Job { ..job, angle }, Pass { due_degree: due, earlier_pulse })
     }

@@ -22,7 +22,7 @@ pub data Angles {
   period: Arc,
   offset: Degree,
   deadline: Arc,
-  hurries: Bool = false,  // A job that a gap holds back takes the cheapest from its band up.
+  has_hurry: Bool = false,  // A job that a gap holds back takes the cheapest from its band up.
 } where degrees_per_cycle % period == 0
 
 // A version's band runs from its own speed up to the next version's.

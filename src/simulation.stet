@@ -4,7 +4,7 @@ import ./engine {
   tooth_before_release,
 }
 import ./kernel/bands { Timing, is_cheapest_from, period_at, reaches }
-import ./kernel/crank { Crank, hurries, next_tooth_is_real, suits_pulse }
+import ./kernel/crank { Crank, next_tooth_is_real, suits_pulse }
 import ./kernel/predictor {
   Motion, gains_little, is_past, is_within_limit, never_reverses, passes, speed, starts_at,
 }

@@ -127,8 +127,8 @@ const task_usage = "expected: task NAME every PERIOD [at OFFSET] [within DEADLIN
 fn Line.trigger(self, period: Str) -> Trigger {
   is_angle = period.ends_with("deg")
   zero: Str = if is_angle { "0deg" } else { "0us" }
-  hurries = @words[4..].last() == "hurry"
-  (offset, deadline) = match @words[4..@words.size - Int(hurries)] {
+  has_hurry = @words[4..].last() == "hurry"
+  (offset, deadline) = match @words[4..@words.size - Int(has_hurry)] {
     [] => (zero, period)
     ["at", start] => (start, period)
     ["within", allowed] => (zero, allowed)
@@ -137,10 +137,10 @@ fn Line.trigger(self, period: Str) -> Trigger {
   }
 
   if is_angle {
-    return :angular(Angles { ..@angles(period, offset, deadline), hurries })
+    return :angular(Angles { ..@angles(period, offset, deadline), has_hurry })
   }
 
-  if hurries { fail @mistake("only an angle task can hurry") }
+  if has_hurry { fail @mistake("only an angle task can hurry") }
   :timed(Times { period: @interval(period), offset: @time(offset), deadline: @interval(deadline) })
 }
 

@@ -117,9 +117,10 @@ test "the offset defaults to 0, and the deadline to the period" {
 test "hurry may end an angle task's line, after any other clauses" {
   clauses = "every 90deg{each("", " at 6deg")}{each("", " within 30deg")}"
   :angular(angles) = trigger_of(clauses) else panic("its period is an angle")
-  expect not angles.hurries
+  expect not angles.has_hurry
   expect trigger_of("{clauses} # hurry") == :angular(angles)
-  expect trigger_of("{clauses} hurry  # A comment") == :angular(Angles { ..angles, hurries: true })
+  expect trigger_of("{clauses} hurry  # A comment")
+    == :angular(Angles { ..angles, has_hurry: true })
 }
 
 test "hurry is refused on a timed task, twice, or before another clause" {
@@ -133,7 +134,7 @@ test "a task or a version may be named hurry" {
   task = parse("teeth 60\nlimit 1rpm/s\ntask hurry every 90deg\nversion hurry 1us").tasks[0]
   expect task == Task {
     name: "hurry",
-    trigger: :angular(Angles { period: 90, offset: 0, deadline: 90, hurries: false }),
+    trigger: :angular(Angles { period: 90, offset: 0, deadline: 90, has_hurry: false }),
     versions: [Version { name: "hurry", cost: 1, from_rpm: 0 }],
   }
 }

@@ -93,10 +93,6 @@ pub spec fn has_version_for(job: Job, plan: Plan, timing: Timing) -> Bool {
     and job.cost == plan.tasks[job.task].versions[job.version].cost
 }
 
-pub spec fn hurries(job: Job, plan: Plan) -> Bool {
-  job.angle is some(angle) and is_hurried(plan, job.task, angle)
-}
-
 // The job has its own task's cheapest version from this timing's band up, and that version's cost.
 pub spec fn has_cheapest_version(job: Job, plan: Plan, timing: Timing) -> Bool {
   task = plan.tasks.get(job.task) else return false
@@ -108,7 +104,7 @@ pub spec fn has_cheapest_version(job: Job, plan: Plan, timing: Timing) -> Bool {
 
 // The job has the version that a pulse with this timing should give it.
 pub spec fn suits_pulse(job: Job, plan: Plan, timing: Timing) -> Bool {
-  if hurries(job, plan) {
+  if is_hurried(plan, job.task, job.angle) {
     has_cheapest_version(job, plan, timing)
   } else {
     has_version_for(job, plan, timing)
@@ -211,7 +207,7 @@ pub fn Crank.on_pulse(edit self, now: Int, edit released: Buffer<Job>) {
     angle = @cycle * degrees_per_cycle + mark.degree
     if angle < 0 { continue }  // The shaft was already past it at the start.
     band = @bands[mark.task].version_for(timing)
-    version = if mark.hurries { @cheapest[mark.task][band] } else { band }
+    version = if mark.takes_cheapest { @cheapest[mark.task][band] } else { band }
     proof mark_hurries_in_every_cycle(@plan, mark, @cycle)
     proof bands.version_suits_timing(
       @bands[mark.task],

@@ -7,9 +7,9 @@ import /src/plan { Plan, is_angle_of }
 import ./predictor { Distance, Predictor }
 
 // One of a task's angles. For the first tooth, an angle at the end of the cycle before is negative.
-// The predictor covers the distance from the tooth to the task's deadline. A mark hurries if its
-// task does, and a gap holds it back.
-pub data Mark { task: Size, degree: Int, predictor: Frozen<Predictor>, hurries: Bool }
+// The predictor covers the distance from the tooth to the task's deadline. A mark takes the
+// cheapest version from its band up if its task has `hurry`, and a gap holds it back.
+pub data Mark { task: Size, degree: Int, predictor: Frozen<Predictor>, takes_cheapest: Bool }
 
 // The place has a tooth, and the degree is one of the task's angles that lies after the tooth
 // before and up to this one.
@@ -37,10 +37,12 @@ pub spec fn aims_at_deadline(
       == (degree + angles.deadline) * plan.engine.places
 }
 
-pub spec fn is_hurried(plan: Plan, task: Int, degree: Int) -> Bool {
+// Says whether the task's job for this angle hurries. A timed task's job has no angle.
+pub spec fn is_hurried(plan: Plan, task: Int, angle: Int?) -> Bool {
   0 <= task < plan.tasks.size
     and plan.tasks[task].trigger is :angular(angles)
-    and angles.hurries
+    and angles.has_hurry
+    and angle is some(degree)
     and is_held_back(plan.engine, degree)
 }
 
@@ -56,7 +58,7 @@ pub spec fn has_each_pass_once(marks: [Mark], plan: Plan, place: Int) -> Bool {
 pub spec fn is_sound(marks: [Mark], plan: Plan, place: Int) -> Bool {
   every mark in marks {
     aims_at_deadline(mark.predictor, plan, mark.task, mark.degree, place)
-      and mark.hurries == is_hurried(plan, mark.task, mark.degree)
+      and mark.takes_cheapest == is_hurried(plan, mark.task, mark.degree)
   }
 }
 
@@ -102,8 +104,8 @@ fn marks_at(plan: Plan, place: Int, edit predictors: Predictors) -> List<Mark> {
       if not angles.has(degree) { continue }
       distance = Distance.of((degree + angles.deadline) * places - here)
         else panic("a plan has no blind angles")
-      hurries = angles.hurries and not plan.engine.has_tooth(place_for(degree * places))
-      marks.push(Mark { task, degree, predictor: predictors.get(span, distance), hurries })
+      takes_cheapest = angles.has_hurry and not plan.engine.has_tooth(place_for(degree * places))
+      marks.push(Mark { task, degree, predictor: predictors.get(span, distance), takes_cheapest })
     }
   }
 
