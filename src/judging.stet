@@ -47,12 +47,6 @@ spec fn has_highest_acceleration(at: Conditions, ramps: Trace, shaft: Motion, to
     }
 }
 
-// The ramp has a tick from that of the tooth's pulse to `last_tick`, both included. The shaft is
-// past the tooth before the first from the start, so that run-up begins at 0.
-spec fn is_in_run_up(ramp: Ramp, shaft: Motion, tooth: Int, last_tick: Int) -> Bool {
-  is_past(shaft, tooth * steps_per_place, ramp.end) and ramp.start <= last_tick
-}
-
 // This is the ramp's speed at that time, rounded down.
 spec fn has_speed_of(at: Conditions, ramp: Ramp) -> Bool {
   duration = ramp.end - ramp.start
@@ -87,33 +81,4 @@ proof fn peak_is_of_run_up(
   claim has_highest_acceleration(at, ramps, shaft, tooth)
 
   ramps_are_in_order(ramps)
-}
-
-proof fn ramps_are_in_order(ramps: Trace) {
-  claim every later in 0..ramps.size {
-    every earlier in 0..later { ramps[earlier].end <= ramps[later].start }
-  }
-}
-
-// A ramp's own arithmetic agrees with the shaft's motion.
-proof fn ramp_sees_shaft(ramps: Trace, engine: Engine, ramp: Ramp, angle: Int, time: Int) {
-  require ramps.has(ramp), ramp.start <= time <= ramp.end
-  claim is_past(motion_of(ramps, engine), angle, time)
-    == (travel_at(ramp, time) * 3 * engine.places > angle * 1_000_000 * ramp.duration())
-
-  shaft = motion_of(ramps, engine)
-  prove is_on_ramp(shaft, ramp, engine.places)
-  same_side(
-    shaft.angles[time],
-    shaft.scale,
-    travel_at(ramp, time) * 3 * engine.places,
-    1_000_000 * ramp.duration(),
-    angle,
-  )
-}
-
-// If two fractions are equal, they're on the same side of any number.
-proof fn same_side(a: Int, a_parts: Int, b: Int, b_parts: Int, number: Int) {
-  require a_parts > 0, b_parts > 0, a * b_parts == b * a_parts
-  claim (a > number * a_parts) == (b > number * b_parts)
 }

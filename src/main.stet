@@ -8,7 +8,8 @@ import ./input/plan_file
 import ./input/trace_file
 import ./plan { Plan }
 import ./report { Step, Steps, Tally }
-import ./simulation { Trace }
+import ./simulation
+import ./speed_trace { Trace }
 
 // Schedules an engine's tasks over a speed trace, and reports where deadlines were missed.
 data Options {

@@ -3,7 +3,8 @@ import unicode
 import ./engine { Engine, is_held_back, place_for }
 import ./kernel/scheduler { Ending }
 import ./plan { Plan }
-import ./simulation { Conditions, Trace, Verdict }
+import ./simulation { Conditions, Verdict }
+import ./speed_trace { Trace }
 
 pub type Step = Int where 1 <= it <= 1_000_000
 

@@ -5,20 +5,20 @@ import ./engine {
 }
 import ./kernel/bands { Timing, is_cheapest_from, period_at, reaches }
 import ./kernel/crank { Crank, next_tooth_is_real, suits_pulse }
-import ./kernel/predictor {
-  Motion, gains_little, is_past, is_within_limit, never_reverses, passes, speed, starts_at,
-}
+import ./kernel/predictor { Motion, is_past, is_within_limit, passes, speed }
 import ./kernel/scheduler { Ending, Job, Scheduler }
 import ./kernel/timer { Timer, is_timed_job }
 import ./kernel/wheel
 import ./peaks { Peaks, is_highest }
 import ./plan { Plan, Rpm, is_angle_of }
 import ./shaft { Ramp }
+import ./speed_trace {
+  Trace, end_of, is_in_run_up, is_on_ramp, keeps_limit, keeps_limit_since, motion_of,
+  ramp_leading_to, ramp_of, ramp_passing, ramp_sees_shaft, ramps_are_in_order, shaft_is_a_motion,
+  shaft_keeps_limit, turns_at_trace_speed,
+}
 
-part history, hurrying, judging, least_speed, trace_motion
-
-pub type Trace = List<Ramp>
-  where it.size > 0 and it[0].start == 0 and every i in 1..it.size { it[i].follows(it[i - 1]) }
+part history, hurrying, judging, least_speed
 
 pub type Event = released(Job) | ended(Ending, Verdict)
 
@@ -273,32 +273,6 @@ fn judge(plan: Plan, ramps: Trace, peaks: Peaks, ending: Ending) -> Verdict {
   if ending.work_left == 0 { return :met }
   if ending.time < ending.job.deadline { return :unfinished }
   :missed(conditions(ramp_leading_to(ramps, ending.time), ending.time))
-}
-
-// Returns the position of the first ramp that ends with the shaft past the angle.
-fn ramp_passing(ramps: Trace, engine: Engine, angle: Int) -> Size {
-  claim every at, ramp in ramps {
-    is_past(motion_of(ramps, engine), angle, ramp.end) == (at >= result)
-  }
-
-  proof shaft_is_a_motion(ramps, engine)
-  proof ramps_are_in_order(ramps)
-  found = ramps.partition_point(ramp => not ramp.is_past(angle, engine.places, ramp.end))
-  proof if ramps.get(found - 1) is some(ramp) {
-    ramp_sees_shaft(ramps, engine, ramp, angle, ramp.end)
-  }
-
-  proof if ramps.get(found) is some(ramp) { ramp_sees_shaft(ramps, engine, ramp, angle, ramp.end) }
-  found
-}
-
-// Where two ramps meet, this takes the earlier, since that's the one in which a job ran out of
-// time.
-fn ramp_leading_to(ramps: Trace, time: Int) -> Ramp {
-  require time >= 0
-  claim ramps.has(result), time <= result.end, time > result.start or time == 0 == result.start
-
-  ramps[ramps.partition_point(ramp => ramp.end < time)]
 }
 
 fn conditions(ramp: Ramp, time: Int) -> Conditions {

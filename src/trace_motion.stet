@@ -1,24 +1,36 @@
 // Why the simulated shaft is one of the motions that the kernel's claims are about. Without this,
 // those could be true only because no motion meets their conditions. None of this runs.
-part of simulation
+part of speed_trace
 
-spec fn end_of(ramps: Trace) -> Int { ramps[ramps.size - 1].end }
+pub spec fn end_of(ramps: Trace) -> Int { ramps[ramps.size - 1].end }
 
 // The ramp gains no more than the limit's rpm in a second.
 spec fn ramp_keeps_limit(ramp: Ramp, engine: Engine) -> Bool {
   ramp.gain() * 1_000_000 <= engine.limit * ramp.duration()
 }
 
-spec fn keeps_limit(ramps: Trace, engine: Engine) -> Bool {
+pub spec fn keeps_limit(ramps: Trace, engine: Engine) -> Bool {
   every ramp in ramps { ramp_keeps_limit(ramp, engine) }
 }
 
 // The same, from the tick of the tooth's pulse up to the time `end`.
-spec fn keeps_limit_since(ramps: Trace, engine: Engine, tooth: Int, end: Int) -> Bool {
+pub spec fn keeps_limit_since(ramps: Trace, engine: Engine, tooth: Int, end: Int) -> Bool {
   every ramp in ramps {
     if is_in_run_up(ramp, motion_of(ramps, engine), tooth, end - 1) {
       ramp_keeps_limit(ramp, engine)
     }
+  }
+}
+
+// The ramp has a tick from that of the tooth's pulse to `last_tick`, both included. The shaft is
+// past the tooth before the first from the start, so that run-up begins at 0.
+pub spec fn is_in_run_up(ramp: Ramp, shaft: Motion, tooth: Int, last_tick: Int) -> Bool {
+  is_past(shaft, tooth * steps_per_place, ramp.end) and ramp.start <= last_tick
+}
+
+pub proof fn ramps_are_in_order(ramps: Trace) {
+  claim every later in 0..ramps.size {
+    every earlier in 0..later { ramps[earlier].end <= ramps[later].start }
   }
 }
 
@@ -35,7 +47,7 @@ spec fn travel_at(ramp: Ramp, time: Int) -> Int {
   (ramp.travel + 2 * ramp.from_rpm * elapsed) * ramp.duration() + ramp.gain() * elapsed * elapsed
 }
 
-spec fn is_on_ramp(motion: Motion, ramp: Ramp, places: Int) -> Bool {
+pub spec fn is_on_ramp(motion: Motion, ramp: Ramp, places: Int) -> Bool {
   motion.scale > 0 and ramp.end < motion.angles.size and every tick in ramp.start..ramp.end + 1 {
     motion.angles[tick] * 1_000_000 * ramp.duration()
       == travel_at(ramp, tick) * 3 * places * motion.scale
@@ -54,7 +66,7 @@ spec fn is_motion_of(motion: Motion, ramps: Trace, engine: Engine) -> Bool {
   is_on_ramps(motion, ramps, engine, ramps.size)
 }
 
-spec fn motion_of(ramps: Trace, engine: Engine) -> Motion {
+pub spec fn motion_of(ramps: Trace, engine: Engine) -> Motion {
   opaque
 
   claim is_motion_of(result, ramps, engine)
@@ -133,8 +145,31 @@ proof fn extension_stays_on_ramp(motion: Motion, next: Ramp, ramp: Ramp, places:
   claim is_on_ramp(extended(motion, next, places), ramp, places)
 }
 
+// A ramp's own arithmetic agrees with the shaft's motion.
+pub proof fn ramp_sees_shaft(ramps: Trace, engine: Engine, ramp: Ramp, angle: Int, time: Int) {
+  require ramps.has(ramp), ramp.start <= time <= ramp.end
+  claim is_past(motion_of(ramps, engine), angle, time)
+    == (travel_at(ramp, time) * 3 * engine.places > angle * 1_000_000 * ramp.duration())
+
+  shaft = motion_of(ramps, engine)
+  prove is_on_ramp(shaft, ramp, engine.places)
+  same_side(
+    shaft.angles[time],
+    shaft.scale,
+    travel_at(ramp, time) * 3 * engine.places,
+    1_000_000 * ramp.duration(),
+    angle,
+  )
+}
+
+// If two fractions are equal, they're on the same side of any number.
+proof fn same_side(a: Int, a_parts: Int, b: Int, b_parts: Int, number: Int) {
+  require a_parts > 0, b_parts > 0, a * b_parts == b * a_parts
+  claim (a > number * a_parts) == (b > number * b_parts)
+}
+
 // Returns the position of the ramp that a tick belongs to, among the first `count`.
-spec fn ramp_of(ramps: Trace, tick: Int, count: Int) -> Int {
+pub spec fn ramp_of(ramps: Trace, tick: Int, count: Int) -> Int {
   require 1 <= count <= ramps.size, 0 <= tick < ramps[count - 1].end
   claim 0 <= result < count and ramps[result].start <= tick < ramps[result].end
 
@@ -163,7 +198,7 @@ proof fn turns_forward(motion: Motion, ramp: Ramp, places: Int, tick: Int) {
   claim speed(motion, tick) >= 0
 }
 
-proof fn shaft_keeps_limit(ramps: Trace, engine: Engine, tooth: Int, end: Int) {
+pub proof fn shaft_keeps_limit(ramps: Trace, engine: Engine, tooth: Int, end: Int) {
   require keeps_limit_since(ramps, engine, tooth, end), end <= end_of(ramps)
   claim is_within_limit(motion_of(ramps, engine), engine, tooth * steps_per_place, end)
 

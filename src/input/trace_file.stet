@@ -3,7 +3,7 @@ import csv
 import system
 import /src/plan { Micros, Rpm }
 import /src/shaft { Ramp }
-import /src/simulation { Trace }
+import /src/speed_trace { Trace }
 import ./mistake { Mistake }
 
 type Milliseconds = Decimal(3)
