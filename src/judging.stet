@@ -1,5 +1,66 @@
-// What it means for a verdict to be right, and the lemmas for `judge`. None of this runs.
-part of simulation
+// Judges how each job ended, against the real shaft. The spec functions say what a right verdict
+// is.
+import ./engine { place_for, steps_per_place, tooth_before_release }
+import ./kernel/predictor { Motion, is_past, passes }
+import ./kernel/scheduler { Ending, Job }
+import ./peaks { Peaks, is_highest }
+import ./plan { Plan }
+import ./shaft { Ramp }
+import ./speed_trace {
+  Trace, is_in_run_up, motion_of, ramp_leading_to, ramp_passing, ramp_sees_shaft,
+  ramps_are_in_order,
+}
+
+pub type Verdict =
+  | met
+  | missed(Conditions)     // Its deadline came before it finished.
+  | overtaken(Conditions)  // The shaft arrived before it finished, and before its deadline.
+  | unfinished             // The trace ended before any of those.
+
+// What the real shaft was doing at the time of a miss.
+pub data Conditions { time: Int, rpm: Int, acceleration: Int }
+
+pub fn judge(plan: Plan, ramps: Trace, peaks: Peaks, ending: Ending) -> Verdict {
+  proved require peaks.is_for(ramps)
+  claim is_right_verdict(result, ending, plan, ramps)
+
+  if plan.tasks[ending.job.task].trigger is :angular(angles) and ending.job.angle is some(angle) {
+    places = plan.engine.places
+    due = (angle + angles.deadline) * places
+    last_ramp = ramp_leading_to(ramps, ending.time)
+    prove due_angle(ending.job, plan) == due
+    proof ramp_sees_shaft(ramps, plan.engine, last_ramp, due, ending.time)
+    if last_ramp.is_past(due, places, ending.time) {
+      last = ramp_passing(ramps, plan.engine, due)
+      ramp = ramps[last]
+      arrival = ramp.passing_time(due, places) else panic("this ramp ends past the angle")
+      proof ramp_sees_shaft(ramps, plan.engine, ramp, due, arrival)
+      proof ramp_sees_shaft(ramps, plan.engine, ramp, due, arrival + 1)
+      prove passes(motion_of(ramps, plan.engine), due, arrival)
+
+      // The deadline was predicted from the tooth period before the release, so the jolt that beat
+      // it can be as early as that period's start.
+      place = place_for(angle * places)
+      earlier_tooth = place - plan.engine.span_at(place)
+      first = ramp_passing(ramps, plan.engine, earlier_tooth * steps_per_place)
+      acceleration = peaks.highest(ramps, first, last + 1)
+      at = Conditions { ..conditions(ramp, arrival), acceleration }
+      prove earlier_tooth == tooth_before_release(plan.engine, angle)
+      proof peak_is_of_run_up(at, ramps, motion_of(ramps, plan.engine), earlier_tooth, first, last)
+      return :overtaken(at)
+    }
+  }
+
+  if ending.work_left == 0 { return :met }
+  if ending.time < ending.job.deadline { return :unfinished }
+  :missed(conditions(ramp_leading_to(ramps, ending.time), ending.time))
+}
+
+fn conditions(ramp: Ramp, time: Int) -> Conditions {
+  claim result.time == time, has_speed_of(result, ramp), has_acceleration_of(result, ramp)
+
+  Conditions { time, rpm: ramp.rpm_at(time), acceleration: ramp.acceleration() }
+}
 
 // By the time that the job ended, the shaft had gone past the angle where it was due.
 spec fn is_late(ending: Ending, plan: Plan, shaft: Motion) -> Bool {
@@ -7,12 +68,12 @@ spec fn is_late(ending: Ending, plan: Plan, shaft: Motion) -> Bool {
 }
 
 // This is in steps, and is none for a timed task.
-spec fn due_angle(job: Job, plan: Plan) -> Int? {
+pub spec fn due_angle(job: Job, plan: Plan) -> Int? {
   :angular(angles) = (try plan.tasks.get(job.task)).trigger else return none
   ((try job.angle) + angles.deadline) * plan.engine.places
 }
 
-spec fn is_right_verdict(verdict: Verdict, ending: Ending, plan: Plan, ramps: Trace) -> Bool {
+pub spec fn is_right_verdict(verdict: Verdict, ending: Ending, plan: Plan, ramps: Trace) -> Bool {
   shaft = motion_of(ramps, plan.engine)
   is_cut_short = not is_late(ending, plan, shaft) and ending.work_left != 0
   match verdict {

@@ -3,10 +3,11 @@
 // It shares only its types and the Predictor with the program. The Predictor has its own proof, and
 // its own test against the textbook formula. Keep everything else apart, or one slip would change
 // both.
+import ./judging { Conditions, Verdict }
 import ./kernel/predictor { Predictor }
 import ./kernel/scheduler { Ending, Job }
 import ./plan { Plan, Task }
-import ./simulation { Conditions, Event, Verdict }
+import ./simulation { Event }
 
 pub data Sample { time: Int, rpm: Int }
 

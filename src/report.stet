@@ -1,9 +1,9 @@
 // Counts how jobs ended, and reports the speeds and accelerations where deadlines were missed.
 import unicode
 import ./engine { Engine, is_held_back, place_for }
+import ./judging { Conditions, Verdict }
 import ./kernel/scheduler { Ending }
 import ./plan { Plan }
-import ./simulation { Conditions, Verdict }
 import ./speed_trace { Trace }
 
 pub type Step = Int where 1 <= it <= 1_000_000

@@ -1,35 +1,27 @@
 // Drives the kernel with the shaft's pulses, and judges each job against the real shaft.
 import ./engine {
-  Engine, first_tooth_from, last_tooth_before, place_for, releasing_tooth, steps_per_place,
+  Engine, first_tooth_from, last_tooth_before, releasing_tooth, steps_per_place,
   tooth_before_release,
 }
+import ./judging { Conditions, Verdict, due_angle, is_right_verdict, judge }
 import ./kernel/bands { Timing, is_cheapest_from, period_at, reaches }
 import ./kernel/crank { Crank, next_tooth_is_real, suits_pulse }
 import ./kernel/predictor { Motion, is_past, is_within_limit, passes, speed }
 import ./kernel/scheduler { Ending, Job, Scheduler }
 import ./kernel/timer { Timer, is_timed_job }
 import ./kernel/wheel
-import ./peaks { Peaks, is_highest }
+import ./peaks { Peaks }
 import ./plan { Plan, Rpm, is_angle_of }
+import ./sensor { Sensor }
 import ./shaft { Ramp }
 import ./speed_trace {
-  Trace, end_of, is_in_run_up, is_on_ramp, keeps_limit, keeps_limit_since, motion_of,
-  ramp_leading_to, ramp_of, ramp_passing, ramp_sees_shaft, ramps_are_in_order, shaft_is_a_motion,
+  Trace, end_of, is_on_ramp, keeps_limit, keeps_limit_since, motion_of, ramp_of, shaft_is_a_motion,
   shaft_keeps_limit, turns_at_trace_speed,
 }
 
-part history, hurrying, judging, least_speed
+part history, hurrying, least_speed
 
 pub type Event = released(Job) | ended(Ending, Verdict)
-
-pub type Verdict =
-  | met
-  | missed(Conditions)     // Its deadline came before it finished.
-  | overtaken(Conditions)  // The shaft arrived before it finished, and before its deadline.
-  | unfinished             // The trace ended before any of those.
-
-// What the real shaft was doing at the time of a miss.
-pub data Conditions { time: Int, rpm: Int, acceleration: Int }
 
 // The events that have been observed. Only claims read it, and it's never built.
 pub type History = ProofOnly<List<Event>>
@@ -68,7 +60,7 @@ pub fn run<E>(plan: Plan, ramps: Trace, observe: fn(Event) fails E) -> ignorable
 
   var crank = Crank(plan, ramps[0].from_rpm)
   var timer = Timer(plan), scheduler = Scheduler()
-  var sensor = Sensor {}, released = crank.job_buffer(), history: History = proof_only([])
+  var sensor = Sensor(), released = crank.job_buffer(), history: History = proof_only([])
   peaks = Peaks(ramps)
   end = ramps[ramps.size - 1].end
   var pulse = sensor.next_pulse(plan, ramps) else end
@@ -209,74 +201,4 @@ inline fn announce_ending<E>(
 inline fn announce<E>(event: Event, observe: fn(Event) fails E, edit history: History) {
   observe(event)
   history = proof_only(history + [event])
-}
-
-type Sensor { ramp: Size = 0, tooth: Size = 0 }
-
-fn Sensor.next_pulse(edit self, plan: Plan, ramps: Trace) -> Int? {
-  proved require @ramp < ramps.size
-  claim if result is some(time) {
-    passes(motion_of(ramps, plan.engine), old @tooth * steps_per_place, time)
-      and time < end_of(ramps)
-      and @tooth == first_tooth_from(plan.engine, old @tooth + 1)
-      and @ramp < ramps.size
-  } else {
-    not is_past(motion_of(ramps, plan.engine), old @tooth * steps_per_place, end_of(ramps))
-  }
-
-  while ramps.get(@ramp) is some(ramp) {
-    if ramp.passing_time(@tooth * steps_per_place, plan.engine.places) is some(time) {
-      proof ramp_sees_shaft(ramps, plan.engine, ramp, @tooth * steps_per_place, time)
-      proof ramp_sees_shaft(ramps, plan.engine, ramp, @tooth * steps_per_place, time + 1)
-      @tooth += 1 + plan.engine.places_to_tooth(@tooth + 1)
-      return time
-    }
-
-    proof ramp_sees_shaft(ramps, plan.engine, ramp, @tooth * steps_per_place, ramp.end)
-    @ramp += 1
-  }
-
-  none
-}
-
-fn judge(plan: Plan, ramps: Trace, peaks: Peaks, ending: Ending) -> Verdict {
-  proved require peaks.is_for(ramps)
-  claim is_right_verdict(result, ending, plan, ramps)
-
-  if plan.tasks[ending.job.task].trigger is :angular(angles) and ending.job.angle is some(angle) {
-    places = plan.engine.places
-    due = (angle + angles.deadline) * places
-    last_ramp = ramp_leading_to(ramps, ending.time)
-    prove due_angle(ending.job, plan) == due
-    proof ramp_sees_shaft(ramps, plan.engine, last_ramp, due, ending.time)
-    if last_ramp.is_past(due, places, ending.time) {
-      last = ramp_passing(ramps, plan.engine, due)
-      ramp = ramps[last]
-      arrival = ramp.passing_time(due, places) else panic("this ramp ends past the angle")
-      proof ramp_sees_shaft(ramps, plan.engine, ramp, due, arrival)
-      proof ramp_sees_shaft(ramps, plan.engine, ramp, due, arrival + 1)
-      prove passes(motion_of(ramps, plan.engine), due, arrival)
-
-      // The deadline was predicted from the tooth period before the release, so the jolt that beat
-      // it can be as early as that period's start.
-      place = place_for(angle * places)
-      earlier_tooth = place - plan.engine.span_at(place)
-      first = ramp_passing(ramps, plan.engine, earlier_tooth * steps_per_place)
-      acceleration = peaks.highest(ramps, first, last + 1)
-      at = Conditions { ..conditions(ramp, arrival), acceleration }
-      prove earlier_tooth == tooth_before_release(plan.engine, angle)
-      proof peak_is_of_run_up(at, ramps, motion_of(ramps, plan.engine), earlier_tooth, first, last)
-      return :overtaken(at)
-    }
-  }
-
-  if ending.work_left == 0 { return :met }
-  if ending.time < ending.job.deadline { return :unfinished }
-  :missed(conditions(ramp_leading_to(ramps, ending.time), ending.time))
-}
-
-fn conditions(ramp: Ramp, time: Int) -> Conditions {
-  claim result.time == time, has_speed_of(result, ramp), has_acceleration_of(result, ramp)
-
-  Conditions { time, rpm: ramp.rpm_at(time), acceleration: ramp.acceleration() }
 }
