@@ -15,7 +15,7 @@ spec fn endings_of(events: [Event], job: Job) -> Int {
 
 spec fn is_right_event(event: Event, plan: Plan, ramps: Trace) -> Bool {
   match event {
-    :released(job) => is_right_job(job, plan, ramps) and has_right_version(job, plan, ramps)
+    :released(job) => is_right_job(job, plan, ramps) and version_follows_trace(job, plan, ramps)
     :ended(ending, verdict) => is_right_verdict(verdict, ending, plan, ramps)
       and not (verdict is :overtaken(_) and keeps_limit(ramps, plan.engine))
       and not (verdict is :overtaken(at) and at.acceleration < plan.engine.limit)

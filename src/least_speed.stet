@@ -12,6 +12,15 @@ spec fn is_fast_enough(job: Job, plan: Plan, ramps: Trace) -> Bool {
   }
 }
 
+// At a steady speed, no job gets a slower band than that speed's, whether or not it hurries.
+pub proof fn steady_speed_keeps_its_band(job: Job, plan: Plan, ramps: Trace, rpm: Rpm) {
+  require version_follows_trace(job, plan, ramps)
+  require every ramp in ramps { ramp.from_rpm == rpm == ramp.to_rpm }
+  claim every at, version in plan.tasks[job.task].versions {
+    if version.from_rpm <= rpm { job.version >= at }
+  }
+}
+
 spec fn shows_least_speed(timing: Timing, ramps: Trace, engine: Engine) -> Bool {
   every rpm: Rpm {
     if never_drops_below(ramps, rpm) { reaches(timing, rpm, engine.places) }

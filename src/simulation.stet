@@ -5,7 +5,7 @@ import ./engine {
 }
 import ./judging { Conditions, Verdict, due_angle, is_right_verdict, judge }
 import ./kernel/bands { Timing, is_cheapest_from, period_at, reaches }
-import ./kernel/crank { Crank, next_tooth_is_real, suits_pulse }
+import ./kernel/crank { Crank, next_tooth_is_real, has_usual_or_hurried_version }
 import ./kernel/predictor { Motion, is_past, is_within_limit, passes, speed }
 import ./kernel/scheduler { Ending, Job, Scheduler }
 import ./kernel/timer { Timer, is_timed_job }
@@ -19,7 +19,7 @@ import ./speed_trace {
   shaft_keeps_limit, turns_at_trace_speed,
 }
 
-part history, hurrying, least_speed
+part history, hurrying, least_speed, version_rule
 
 pub type Event = released(Job) | ended(Ending, Verdict)
 
@@ -93,7 +93,7 @@ pub fn run<E>(plan: Plan, ramps: Trace, observe: fn(Event) fails E) -> ignorable
         pulse_releases_right_job(job, plan, ramps, tooth)
       }
 
-      prove every job in released.items() { has_right_version(job, plan, ramps) } by {
+      prove every job in released.items() { version_follows_trace(job, plan, ramps) } by {
         pulse_gives_right_version(job, plan, ramps, tooth, crank.timing)
       }
 
@@ -162,7 +162,7 @@ inline fn add_jobs<E>(
   proved require accounts_for(history, scheduler, plan, ramps)
   proved require scheduler.room() >= jobs.size
   proved require every job in jobs { is_right_job(job, plan, ramps) }
-  proved require every job in jobs { has_right_version(job, plan, ramps) }
+  proved require every job in jobs { version_follows_trace(job, plan, ramps) }
   claim if succeeds { accounts_for(history, scheduler, plan, ramps) }
   claim if succeeds { adds_releases(history, old history, jobs) }
 

@@ -83,7 +83,7 @@ pub spec fn reaches(timing: Timing, rpm: Rpm, places: Places) -> Bool {
 }
 
 // This is the fastest version whose band the timing reaches.
-pub spec fn is_version_for(
+pub spec fn is_fastest_band_reached(
   version: Int,
   versions: Versions,
   places: Places,
@@ -112,7 +112,7 @@ pub proof fn version_suits_timing(
   timing: Timing,
 ) {
   require bands.is_for(versions, places), timing.span <= places
-  claim is_version_for(bands.version_for(timing), versions, places, timing)
+  claim is_fastest_band_reached(bands.version_for(timing), versions, places, timing)
 
   if timing.span == 1 {
     long_edges_come_first(bands.edges, timing.period)

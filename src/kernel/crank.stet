@@ -7,8 +7,8 @@ import /src/engine {
 }
 import /src/plan { Plan, Rpm }
 import ./bands {
-  Bands, Timing, cheapest_by_band, is_cheapest_by_band, is_cheapest_from, is_version_for, period_at,
-  reaches, slower,
+  Bands, Timing, cheapest_by_band, is_cheapest_by_band, is_cheapest_from, is_fastest_band_reached,
+  period_at, reaches, slower,
 }
 import ./buffer { Buffer }
 import ./predictor { Motion, Period, is_past, is_within_limit, never_reverses, passes, starts_at }
@@ -86,28 +86,33 @@ pub spec fn is_due_before_arrival(job: Job, plan: Plan, motion: Motion, tooth: I
     }
 }
 
-// The job has its own task's version for this timing, and that version's cost.
-pub spec fn has_version_for(job: Job, plan: Plan, timing: Timing) -> Bool {
+// The job has its own task's version for this timing's band, and that version's cost.
+pub spec fn has_usual_version(job: Job, plan: Plan, timing: Timing) -> Bool {
   job.task < plan.tasks.size
-    and is_version_for(job.version, plan.tasks[job.task].versions, plan.engine.places, timing)
+    and is_fastest_band_reached(
+      job.version,
+      plan.tasks[job.task].versions,
+      plan.engine.places,
+      timing,
+    )
     and job.cost == plan.tasks[job.task].versions[job.version].cost
 }
 
 // The job has its own task's cheapest version from this timing's band up, and that version's cost.
-pub spec fn has_cheapest_version(job: Job, plan: Plan, timing: Timing) -> Bool {
+pub spec fn has_hurried_version(job: Job, plan: Plan, timing: Timing) -> Bool {
   task = plan.tasks.get(job.task) else return false
   task.versions.get(job.version)?.cost == job.cost and any band in 0..task.versions.size {
-    is_version_for(band, task.versions, plan.engine.places, timing)
+    is_fastest_band_reached(band, task.versions, plan.engine.places, timing)
       and is_cheapest_from(job.version, band, task.versions)
   }
 }
 
-// The job has the version that a pulse with this timing should give it.
-pub spec fn suits_pulse(job: Job, plan: Plan, timing: Timing) -> Bool {
+// The job has whichever of those two a pulse should give it.
+pub spec fn has_usual_or_hurried_version(job: Job, plan: Plan, timing: Timing) -> Bool {
   if is_hurried(plan, job.task, job.angle) {
-    has_cheapest_version(job, plan, timing)
+    has_hurried_version(job, plan, timing)
   } else {
-    has_version_for(job, plan, timing)
+    has_usual_version(job, plan, timing)
   }
 }
 
@@ -166,7 +171,7 @@ pub fn Crank.on_pulse(edit self, now: Int, edit released: Buffer<Job>) {
   claim @plan == old @plan, @last_pulse == now
   claim @next_tooth() == first_tooth_from(@plan.engine, (old self).next_tooth() + 1)
   claim (old self).is_wait_at(@timing, now)
-  claim every job in released.items() { suits_pulse(job, @plan, @timing) }
+  claim every job in released.items() { has_usual_or_hurried_version(job, @plan, @timing) }
 
   claim every job in released.items() {
     job.released == now <= job.deadline and job.angle is not none
@@ -257,7 +262,7 @@ pub fn Crank.wait_at(self, now: Int) -> Timing {
 // engine doesn't still look fast.
 pub fn Crank.version_at(self, task: Size, now: Int) -> Size {
   require task < @plan.tasks.size
-  claim is_version_for(
+  claim is_fastest_band_reached(
     result,
     @plan.tasks[task].versions,
     @plan.engine.places,

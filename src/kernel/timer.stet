@@ -1,7 +1,7 @@
 // The timer interrupt, which releases the timed tasks.
 import /src/plan { Plan, Times }
 import ./bands { Timing, slower }
-import ./crank { Crank, has_version_for }
+import ./crank { Crank, has_usual_version }
 import ./scheduler { Job }
 
 data Alarm { due: Int, task: Size, times: Times }
@@ -56,7 +56,7 @@ pub fn Timer.on_alarm(edit self, crank: Crank) -> Job {
   claim result.released == (old self).next_alarm(), result.angle is none
   claim any wait: Timing {
     crank.is_wait_at(wait, result.released)
-      and has_version_for(result, crank.plan, slower(crank.timing, wait))
+      and has_usual_version(result, crank.plan, slower(crank.timing, wait))
   }
 
   claim if (old self).is_for(crank.plan) {
