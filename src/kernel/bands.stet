@@ -82,15 +82,15 @@ pub spec fn reaches(timing: Timing, rpm: Rpm, places: Places) -> Bool {
   rpm == 0 or timing.period <= (60_000_000 * timing.span).ceil_div(rpm * places)
 }
 
-// This is the fastest version whose band the timing reaches.
+// A band has the same position as its version.
 pub spec fn is_fastest_band_reached(
-  version: Int,
+  band: Int,
   versions: Versions,
   places: Places,
   timing: Timing,
 ) -> Bool {
-  0 <= version < versions.size
-    and every at, each in versions { (at <= version) == reaches(timing, each.from_rpm, places) }
+  0 <= band < versions.size
+    and every at, each in versions { (at <= band) == reaches(timing, each.from_rpm, places) }
 }
 
 // Of the versions from this band up, none is cheaper, and no later one is as cheap.

@@ -211,15 +211,8 @@ pub fn Crank.on_pulse(edit self, now: Int, edit released: Buffer<Job>) {
 
     angle = @cycle * degrees_per_cycle + mark.degree
     if angle < 0 { continue }  // The shaft was already past it at the start.
-    band = @bands[mark.task].version_for(timing)
-    version = if mark.takes_cheapest { @cheapest[mark.task][band] } else { band }
+    version = @version_for(mark, timing)
     proof mark_hurries_in_every_cycle(@plan, mark, @cycle)
-    proof bands.version_suits_timing(
-      @bands[mark.task],
-      @plan.tasks[mark.task].versions,
-      @plan.engine.places,
-      timing,
-    )
     job = Job {
       task: mark.task,
       version,
@@ -250,6 +243,14 @@ pub fn Crank.on_pulse(edit self, now: Int, edit released: Buffer<Job>) {
   }
 }
 
+// Chooses a version at a pulse.
+fn Crank.version_for(self, mark: Mark, timing: Timing) -> Size {
+  proved require mark.task < @plan.tasks.size, timing.span <= @plan.engine.places
+
+  band = @band_for(mark.task, timing)
+  if mark.takes_cheapest { @cheapest[mark.task][band] } else { band }
+}
+
 // Returns how long the next pulse has been coming.
 pub fn Crank.wait_at(self, now: Int) -> Timing {
   claim @is_wait_at(result, now)
@@ -269,12 +270,15 @@ pub fn Crank.version_at(self, task: Size, now: Int) -> Size {
     slower(@timing, @wait_at(now)),
   )
 
-  timing = slower(@timing, @wait_at(now))
-  proof bands.version_suits_timing(
-    @bands[task],
-    @plan.tasks[task].versions,
-    @plan.engine.places,
-    timing,
-  )
+  @band_for(task, slower(@timing, @wait_at(now)))
+}
+
+// Returns the position of the task's usual version for this timing.
+fn Crank.band_for(self, task: Size, timing: Timing) -> Size {
+  proved require task < @plan.tasks.size, timing.span <= @plan.engine.places
+  spec versions = @plan.tasks[task].versions
+  claim is_fastest_band_reached(result, versions, @plan.engine.places, timing)
+
+  proof bands.version_suits_timing(@bands[task], versions, @plan.engine.places, timing)
   @bands[task].version_for(timing)
 }
