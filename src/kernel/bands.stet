@@ -22,6 +22,8 @@ pub fn slower(a: Timing, b: Timing) -> Timing {
     faster_reaches_too(b, a, rpm, places)  // Either may be the slower.
   }
 
+  // The general test gives the same answer. Skipping its wide products saves 3% of the instructions
+  // in a run that's mostly timed jobs.
   if a.span == b.span { return Timing { ..a, period: max(a.period, b.period) } }
   if i128(a.period - 1) * b.span >= i128(b.period - 1) * a.span { a } else { b }
 }
@@ -33,6 +35,11 @@ pub fn period_at(rpm: Rpm, places: Places, span: Span) -> Period {
 
 // Each version after the first has its speed in places a minute, and an edge, which is the longest
 // period that selects it over one place.
+//
+// The speeds alone would give the same answers, but most pulses have no gap before them, and an
+// edge needs no multiplying. Searching the speeds at every pulse took 3% more instructions for the
+// example truck, and 2% more time for a task of three versions at every tooth. Counting through the
+// speeds was as quick for those, but took 2.5 times the instructions with 2,000 versions.
 pub type Bands { speeds: List<u32>, edges: List<Period> }
 
 pub spec fn Bands.is_for(self, versions: Versions, places: Places) -> Bool {
@@ -53,7 +60,6 @@ pub fn Bands.new(versions: Versions, places: Places) -> Bands {
 // Returns the version's position. If the timer's rounding leaves the band in doubt, this takes the
 // faster one, so that a routine never runs at a speed that's too high for it because of rounding.
 pub fn Bands.version_for(self, timing: Timing) -> Size {
-  // Most pulses have no gap before them, and comparing is quicker than multiplying.
   if timing.span == 1 { return @edges.count(edge => timing.period <= edge) }
 
   // Timestamps are rounded down, so the span took longer than a tick less than its period. A period
