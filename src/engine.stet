@@ -40,7 +40,8 @@ pub fn Engine.has_tooth(self, place: Int) -> Bool { @places_to_tooth(place) == 0
 pub fn Engine.places_to_tooth(self, place: Int) -> Size {
   claim place + result == first_tooth_from(self, place), result < @places
 
-  if @is_missing.is_empty() { return 0 }  // This saves a whole wheel a division for each pulse.
+  // The reader leaves a whole wheel's list empty, so this saves it a division for each pulse.
+  if @is_missing.is_empty() { return 0 }
   start = place.floor_mod(@places)
   var at = start
   while @is_missing.get(at) == true {

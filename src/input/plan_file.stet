@@ -1,9 +1,8 @@
 // Reads the file of tasks, whose format is in README.md.
 import /src/engine { AccelerationLimit, Engine, Places, degrees_per_cycle, place_for }
 import /src/plan { Angles, Arc, Degree, Interval, Micros, Plan, Rpm, Task, Times, Trigger, Version }
+import ./milliseconds { Milliseconds }
 import ./mistake { Mistake }
-
-type Milliseconds = Decimal(3)
 
 // A line's words, without its comment.
 data Line { number: Int, words: List<Str> }
@@ -118,6 +117,7 @@ fn Wheel.missing_teeth(self, gaps: [Gap]) -> List<Bool> {
     }
   }
 
+  // This leaves a whole wheel's list empty, which `Engine.places_to_tooth` counts on for speed.
   while is_missing.last() == false { _ = is_missing.pop() }
   is_missing
 }

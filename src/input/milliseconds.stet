@@ -1,0 +1,2 @@
+// A time as either file writes it. With three decimals, its `units` are microseconds.
+pub type Milliseconds = Decimal(3)
