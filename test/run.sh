@@ -23,6 +23,12 @@ examples=$(dirname "$0")/../examples
 # These are the four runs that README.md describes.
 expect_exit 1 "$PROGRAM" "$examples/truck.tasks" "$examples/hill.csv"
 expect_text out '1700 to 1799'
+for shown in "$examples/truck.tasks" "$examples/hill.csv" out; do
+  if sed '/./s/^/    /' "$shown" | grep -vxFf "$examples/../README.md"; then
+    echo "README.md doesn't show those lines of $shown"
+    exit 1
+  fi
+done
 
 sed 's/from 1800rpm/from 1600rpm/' "$examples/truck.tasks" > mended.tasks
 expect_exit 0 "$PROGRAM" mended.tasks "$examples/hill.csv"
