@@ -32,7 +32,7 @@ pub data Engine {
 pub fn Engine.has_gap(self) -> Bool { @is_missing.has(true) }
 
 // Returns the first place at or after an angle, which is in steps.
-pub fn place_for(angle: Int) -> Int { angle.ceil_div(steps_per_place) }
+pub fn place_for(steps: Int) -> Int { steps.ceil_div(steps_per_place) }
 
 pub fn Engine.has_tooth(self, place: Int) -> Bool { @places_to_tooth(place) == 0 }
 

@@ -1,11 +1,11 @@
-// Drives the kernel with the shaft's pulses, and judges each job against the real shaft.
+// Drives the kernel with the sensor's pulses, and announces each job's release and verdict.
 import ./engine {
   Engine, first_tooth_from, last_tooth_before, releasing_tooth, steps_per_place,
   tooth_before_release,
 }
 import ./judging { Conditions, Verdict, due_angle, is_right_verdict, judge }
 import ./kernel/bands { Timing, is_cheapest_from, period_at, reaches }
-import ./kernel/crank { Crank, next_tooth_is_real, has_usual_or_hurried_version }
+import ./kernel/crank { Crank, has_usual_or_hurried_version, next_tooth_is_real }
 import ./kernel/predictor { Motion, is_past, is_within_limit, passes, speed }
 import ./kernel/scheduler { Ending, Job, Scheduler }
 import ./kernel/timer { Timer, is_timed_job }
