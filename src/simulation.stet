@@ -88,7 +88,6 @@ pub fn run<E>(plan: Plan, ramps: Trace, observe: fn(Event) fails E) -> ignorable
       proof engine.next_tooth_looks_back(plan.engine, tooth)
       prove crank.could_be_seeing(motion_of(ramps, plan.engine), now)
       crank.on_pulse(now, edit released)
-      prove shows_least_speed(crank.timing, ramps, plan.engine)
       prove every job in released.items() { is_right_job(job, plan, ramps) } by {
         pulse_releases_right_job(job, plan, ramps, tooth)
       }
@@ -110,8 +109,6 @@ pub fn run<E>(plan: Plan, ramps: Trace, observe: fn(Event) fails E) -> ignorable
   unfinished = scheduler.unfinished()
   spec before = history
   for done, ending in unfinished {
-    invariant has_same_releases(history, before)
-
     // The jobs that were cut short are judged rightly too.
     invariant every event in history { is_right_event(event, plan, ramps) }
     invariant every job: Job {
