@@ -60,12 +60,12 @@ proof fn job_is_due_before_arrival(
   claim is_due_before_arrival(job, crank.plan, motion, crank.next_tooth())
 
   engine.each_turn_is_alike(crank.plan.engine, crank.tooth, 2 * crank.cycle)
-  tooth = crank.next_tooth()
+  steps = crank.next_tooth() * steps_per_place
   prove every tick in 0..min(job.deadline + 1, motion.angles.size) {
     if is_within_limit(motion, crank.plan.engine, crank.last_tooth() * steps_per_place, tick) {
-      motion.angle_at(tick) < (tooth * steps_per_place + mark.predictor.distance) * motion.scale
+      motion.angle_at(tick) < (steps + mark.predictor.distance) * motion.scale
     }
   } by {
-    predictor.deadline_is_never_late(mark.predictor, motion, tooth, period, job.released, tick)
+    predictor.deadline_is_never_late(mark.predictor, motion, steps, period, job.released, tick)
   }
 }

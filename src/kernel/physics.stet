@@ -63,26 +63,21 @@ pub spec fn passes(motion: Motion, angle: Int, tick: Int) -> Bool {
 }
 
 // At any tick up to the deadline, the shaft hasn't arrived if it has kept the limit since the tooth
-// before.
+// before. `steps` is the angle of the pulse at `now`.
 pub proof fn deadline_is_never_late(
   predictor: Predictor,
   motion: Motion,
-  tooth: Int,
+  steps: Int,
   period: Period,
   now: Int,
   tick: Int,
 ) {
   require never_reverses(motion)
-  require is_within_limit(
-    motion,
-    predictor.engine,
-    (tooth - predictor.span) * steps_per_place,
-    tick,
-  )
-  require is_past(motion, (tooth - predictor.span) * steps_per_place, now - period + 1)
-  require passes(motion, tooth * steps_per_place, now)
+  require is_within_limit(motion, predictor.engine, steps - predictor.span * steps_per_place, tick)
+  require is_past(motion, steps - predictor.span * steps_per_place, now - period + 1)
+  require passes(motion, steps, now)
   require tick <= now + predictor.safe_time(period), tick < motion.angles.size
-  claim motion.angle_at(tick) < (tooth * steps_per_place + predictor.distance) * motion.scale
+  claim motion.angle_at(tick) < (steps + predictor.distance) * motion.scale
 
   if tick <= now {
     later_is_further(motion, tick, now)
@@ -92,7 +87,6 @@ pub proof fn deadline_is_never_late(
   bucket = bucket_of(min(period, longest_time))
   window = window_of(predictor.engine, predictor.span, bucket)
   spanned = predictor.span * steps_per_place
-  earlier_steps = (tooth - predictor.span) * steps_per_place
   time = tick - now
   half = half_limit(predictor.engine)
   behind = motion.angle_at(now) - motion.angle_at(now - window)
@@ -103,7 +97,7 @@ pub proof fn deadline_is_never_late(
     later_is_further(motion, now - period + 1, now - window)
   }
 
-  prove every each in now - window + 1..tick { is_past(motion, earlier_steps, each) } by {
+  prove every each in now - window + 1..tick { is_past(motion, steps - spanned, each) } by {
     later_is_further(motion, now - period + 1, each)
   }
 
